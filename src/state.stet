@@ -1,0 +1,46 @@
+// The stored data, and the rules that every change to it has to pass.
+import json { Json }
+import server/saved_state { Tx }
+import server/store
+
+pub type Title = Text where 1 <= it.size <= 500 and not it.is_blank()
+
+// A name that the client chooses for something, and which is safe to put in a path.
+pub type Reference = Text
+  where is_reference(it), "must be 1 to 64 letters, digits or any of -_. and not begin with a dot"
+
+const reference_chars =
+  ascii_set_where(c => c is 'a'..='z' | 'A'..='Z' | '0'..='9' | '-' | '_' | '.')
+
+fn is_reference(text: Str) -> Bool {
+  1 <= text.size <= 64 and not text.starts_with(".") and text.bytes.all(c => reference_chars.has(c))
+}
+
+// Asks whether a contract has one kind of troublesome clause.
+pub data Question is Json { id: Reference, text: Title }
+
+pub type Checklist = List<Question> where 1 <= it.size <= 100, "must have 1 to 100 questions"
+
+// One purchase of a company.
+pub data Matter { name: Title, checklist: Checklist }
+
+pub type State { pub matters: store.Table<Text, Matter> = store.Table() }
+pub State is store.Tables
+
+pub const database = saved_state.Database<State>.new()
+
+pub State is saved_state.Stored {
+  keeps_members = true
+
+  fn rules(before: State, after: State, edit tx: Tx) {
+    // A new table won't compile until it's listed here.
+    State { matters } = after
+
+    // Answers are stored and compared in the checklist's order.
+    is_checklist_fixed = matters.all_changes(before.matters, (_, was, now) => {
+      was is none or was?.checklist == now?.checklist
+    })
+
+    tx.guard_rule("a matter's checklist never changes", is_checklist_fixed)
+  }
+}
