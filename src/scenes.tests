@@ -13,6 +13,15 @@ pub fn log_in(name: Str) -> TestClient {
   as_user(name).with_login(anonymous().post("/login", login))
 }
 
+pub data Lawyer { id: Text, client: TestClient }
+
+// Has the admin add an account, and logs in to it.
+pub fn hire(admin: TestClient, name: Str, is_partner: Bool = false) -> Lawyer {
+  account = json.object().put("name", name).put("password", "{name} password")
+  added = admin.post("/lawyers", account.put("is_partner", is_partner).finish())
+  Lawyer { id: added.text_at("id"), client: log_in(name) }
+}
+
 // The body that opens a matter with two questions.
 pub fn new_matter(name: Str) -> Text {
   checklist =
