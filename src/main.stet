@@ -12,10 +12,12 @@ import server/saved_state
 import ./accounts
 import ./matters
 import ./state { database }
+import ./teams
 
 fn add_routes(edit router: http.Router<Text>) {
   accounts.add_routes(edit router)
   matters.add_routes(edit router)
+  teams.add_routes(edit router)
   router.health("/healthz", () => true)
 }
 

@@ -28,3 +28,30 @@ pub fn new_matter(name: Str) -> Text {
     `[{"id":"control","text":"Change of control?"},{"id":"exclusive","text":"Exclusive?"}]`
   "\{\"name\":\"{name}\",\"checklist\":{checklist}}"
 }
+
+// A matter with a partner, a senior and two reviewers.
+pub data Deal { path: Text, pat: Lawyer, sam: Lawyer, rae: Lawyer, rob: Lawyer }
+
+// The lawyers' names begin with `prefix`, so that one server can have several teams.
+pub fn open_deal(prefix: Str = "") -> Deal {
+  admin = log_in("admin")
+  pat = hire(admin, "{prefix}pat", is_partner: true)
+  id = pat.client.post("/matters", new_matter("{prefix} Acme")).text_at("id")
+  deal = Deal {
+    path: "/matters/{id}",
+    pat,
+    sam: hire(admin, "{prefix}sam"),
+    rae: hire(admin, "{prefix}rae"),
+    rob: hire(admin, "{prefix}rob"),
+  }
+
+  deal.seat(deal.sam, "senior")
+  deal.seat(deal.rae, "reviewer")
+  deal.seat(deal.rob, "reviewer")
+  deal
+}
+
+pub fn Deal.seat(self, lawyer: Lawyer, role: Str) {
+  body = json.object().put("role", role).finish()
+  expect @pat.client.put("{@path}/team/{lawyer.id}", body).status() == 200
+}

@@ -24,8 +24,27 @@ pub type Checklist = List<Question> where 1 <= it.size <= 100, "must have 1 to 1
 // One purchase of a company.
 pub data Matter { name: Title, checklist: Checklist }
 
-pub type State { pub matters: store.Table<Text, Matter> = store.Table() }
+pub type Role = reviewer | senior | partner
+pub Role is Json
+
+pub data SeatIndexes { lawyer: store.Index<Text> }
+
+pub SeatIndexes is store.Indexes<(Text, Text), Role> {
+  fn add_keys(edit self, key: (Text, Text), _role: Role) { @lawyer.add(key.1) }
+}
+
+pub type State {
+  pub matters: store.Table<Text, Matter> = store.Table(),
+  // By matter and lawyer.
+  pub seats: store.Table<(Text, Text), Role, store.InMemory, SeatIndexes> = store.Table(),
+}
+
 pub State is store.Tables
+
+// For an id that's stored in another row.
+pub fn State.matter(self, id: Str) -> Matter {
+  @matters.get(id) else panic("matters are never removed")
+}
 
 pub const database = saved_state.Database<State>.new()
 
@@ -34,7 +53,7 @@ pub State is saved_state.Stored {
 
   fn rules(before: State, after: State, edit tx: Tx) {
     // A new table won't compile until it's listed here.
-    State { matters } = after
+    State { matters, seats } = after
 
     // Answers are stored and compared in the checklist's order.
     is_checklist_fixed = matters.all_changes(before.matters, (_, was, now) => {
@@ -42,5 +61,11 @@ pub State is saved_state.Stored {
     })
 
     tx.guard_rule("a matter's checklist never changes", is_checklist_fixed)
+
+    only_partners = seats.all_changes(before.seats, ((matter, _), _, _) => {
+      not before.matters.has(matter) or before.seats.get((matter, tx.user_id)) is some(:partner)
+    })
+
+    tx.guard_rule("only a matter's partners change its team", only_partners)
   }
 }

@@ -1,0 +1,37 @@
+// These tests break each rule in `State.rules` on purpose. The routes never do, so nothing else
+// would notice if a rule were weakened.
+
+// Pat is the partner on matter m, and Rae is a reviewer.
+fn starting_state() -> State {
+  var state = State {}
+  checklist: Checklist = [Question { id: "control", text: "Change of control?" }]
+  state.matters.put("m", Matter { name: "Acme", checklist })
+  state.seats.put(("m", "pat"), :partner)
+  state.seats.put(("m", "rae"), :reviewer)
+  state
+}
+
+// Returns the name of the rule that `lawyer` breaks by this edit, or "".
+fn broken_by(lawyer: Str, make_edit: fn(edit State)) -> Text {
+  before = starting_state()
+  var after = copy before, tx = saved_state.fake_tx(lawyer, Moment.epoch())
+  make_edit(edit after)
+  saved_state.run_rules(before, after, edit tx)
+  tx.broken_rule?.text() else ""
+}
+
+test "a matter's checklist never changes" {
+  expect broken_by("pat", state => state.matters.remove("m")).contains("checklist")
+  expect broken_by("pat", state => {
+    _ = state.matters.update("m", matter => {
+      matter.checklist = [Question { id: "a", text: "A?" }]
+    })
+  }).contains("checklist")
+}
+
+test "only a matter's partners change its team" {
+  expect broken_by("pat", state => state.seats.put(("m", "eve"), :senior)) == ""
+  for lawyer in ["rae", "eve", ""] {
+    expect broken_by(lawyer, state => state.seats.put(("m", lawyer), :partner)).contains("its team")
+  }
+}

@@ -1,0 +1,72 @@
+// The routes for a matter's team.
+import error
+import json { Json }
+import server/http { Request, Response, SignedIn }
+import server/verbs { Verbs }
+import ./access { Seat }
+import ./paging { Page, Wanted }
+import ./state { Role, State, database }
+
+pub fn add_routes(edit router: http.Router<Text>) {
+  router.read("GET /matters/:matter/team", list)
+  router.write("PUT /matters/:matter/team/:lawyer", set_role)
+  router.write("DELETE /matters/:matter/team/:lawyer", remove)
+}
+
+data SeatView is Json { id: Text, name: Text, role: Role }
+
+fn list(caller: SignedIn<Text>, request: Request, matter: Str, wanted: Wanted) -> Page<SeatView> {
+  page = database.read(request, state => {
+    seat = access.seat_for(state, matter, caller.id, :see_matter)
+    state.seats.all()
+      .under(seat.matter)
+      .page(wanted.from, wanted.limit, ((_, id), role) => some((copy id, role)))
+  })
+
+  accounts = database.members()
+  items = page.items.map(((id, role)) => {
+    account = accounts.get(id) else panic("accounts are never removed")
+    SeatView { id, name: account.name, role }
+  })
+
+  Page { items, next: page.next }
+}
+
+data NewRole is Json { role: Role }
+
+fn set_role(
+  caller: SignedIn<Text>,
+  request: Request,
+  matter: Str,
+  lawyer: Str,
+  new: NewRole,
+) -> Response {
+  database.write(request, caller, (state, tx) => {
+    seat = access.seat_for(state, matter, tx.user_id, :manage)
+    name = error.found(tx.members.get(lawyer)).name
+    if state.seats.get(seat.key(lawyer)) is some(role) and role != new.role {
+      tx.withhold_stored_responses(lawyer)
+    }
+
+    state.seats.put(seat.key(lawyer), new.role)
+    check_has_partner(state, seat)
+    http.json_of(200, SeatView { id: lawyer, name, role: new.role })
+  })
+}
+
+fn remove(caller: SignedIn<Text>, request: Request, matter: Str, lawyer: Str) -> Response {
+  database.write(request, caller, (state, tx) => {
+    seat = access.seat_for(state, matter, tx.user_id, :manage)
+    if not state.seats.has(seat.key(lawyer)) { fail error.not_found() }
+    state.seats.remove(seat.key(lawyer))
+    check_has_partner(state, seat)
+    tx.withhold_stored_responses(lawyer)
+    http.empty(204)
+  })
+}
+
+fn check_has_partner(state: State, seat: Seat) {
+  if not state.seats.all().under(seat.matter).values().has(:partner) {
+    fail error.conflict("a matter needs a partner", code: "last_partner")
+  }
+}

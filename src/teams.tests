@@ -1,0 +1,35 @@
+import server/scenarios
+import ./scenes { hire, log_in, open_deal, with_server }
+
+with scenarios
+
+test "a matter is hidden from everyone outside its team, even the admin" {
+  with_server(() => {
+    deal = open_deal()
+    admin = log_in("admin")
+    expect deal.rae.client.get("/matters").text_at("items.0.role") == "reviewer"
+    expect deal.rae.client.get(deal.path).text_at("checklist.0.id") == "control"
+    expect deal.rae.client.get("{deal.path}/team").int_at("items.size") == 4
+
+    expect deal.pat.client.delete("{deal.path}/team/{deal.rae.id}").status() == 204
+    for outsider in [admin, deal.rae.client, hire(admin, "other", is_partner: true).client] {
+      expect outsider.get("/matters").int_at("items.size") == 0
+      expect outsider.get(deal.path).status() == 404
+      expect outsider.put("{deal.path}/team/{deal.rae.id}", `{"role":"partner"}`).status() == 404
+    }
+  })
+}
+
+test "only a matter's partners change its team, and the last one can't leave" {
+  with_server(() => {
+    deal = open_deal()
+    (pat, sam) = (deal.pat, deal.sam)
+    expect sam.client.put("{deal.path}/team/{sam.id}", `{"role":"partner"}`).status() == 403
+    expect pat.client.put("{deal.path}/team/nobody", `{"role":"senior"}`).status() == 404
+    expect pat.client.put("{deal.path}/team/{pat.id}", `{"role":"senior"}`).status() == 409
+    expect pat.client.delete("{deal.path}/team/{pat.id}").text_at("error") == "last_partner"
+
+    deal.seat(sam, "partner")
+    expect pat.client.delete("{deal.path}/team/{pat.id}").status() == 204
+  })
+}
