@@ -1,7 +1,7 @@
 // Steps that the tests of the routes share. They run the real server on a simulated network, disk
 // and clock.
 import json
-import server/scenarios { TestClient, anonymous, as_user }
+import server/scenarios { Reply, TestClient, anonymous, as_user }
 import ./main
 
 pub fn with_server(scene: fn()) {
@@ -54,4 +54,10 @@ pub fn open_deal(prefix: Str = "") -> Deal {
 pub fn Deal.seat(self, lawyer: Lawyer, role: Str) {
   body = json.object().put("role", role).finish()
   expect @pat.client.put("{@path}/team/{lawyer.id}", body).status() == 200
+}
+
+pub fn Deal.file(self, reference: Str, amends: Str? = none) -> Reply {
+  var body = json.object().put("reference", reference).put("title", "The {reference} agreement")
+  if amends is some(amended) { body = body.put("amends", amended) }
+  @pat.client.post("{@path}/documents", body.put("text", "The text of {reference}.").finish())
 }

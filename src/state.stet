@@ -2,6 +2,7 @@
 import json { Json }
 import server/saved_state { Tx }
 import server/store
+import ./contract { Contract }
 
 pub type Title = Text where 1 <= it.size <= 500 and not it.is_blank()
 
@@ -33,10 +34,18 @@ pub SeatIndexes is store.Indexes<(Text, Text), Role> {
   fn add_keys(edit self, key: (Text, Text), _role: Role) { @lawyer.add(key.1) }
 }
 
+pub type DocumentText = Text where 1 <= it.size <= 4_000_000
+
+// A contract or an amendment. `contract` is the reference of the contract that it is or amends.
+pub data Document { contract: Text, title: Title, text: DocumentText }
+
 pub type State {
   pub matters: store.Table<Text, Matter> = store.Table(),
   // By matter and lawyer.
   pub seats: store.Table<(Text, Text), Role, store.InMemory, SeatIndexes> = store.Table(),
+  // Both by matter and reference.
+  pub documents: store.Table<(Text, Text), Document> = store.Table(),
+  pub contracts: store.Table<(Text, Text), Contract> = store.Table(),
 }
 
 pub State is store.Tables
@@ -46,6 +55,10 @@ pub fn State.matter(self, id: Str) -> Matter {
   @matters.get(id) else panic("matters are never removed")
 }
 
+pub fn State.contract(self, key: (Text, Text)) -> Contract {
+  @contracts.get(key) else panic("contracts are never removed")
+}
+
 pub const database = saved_state.Database<State>.new()
 
 pub State is saved_state.Stored {
@@ -53,7 +66,7 @@ pub State is saved_state.Stored {
 
   fn rules(before: State, after: State, edit tx: Tx) {
     // A new table won't compile until it's listed here.
-    State { matters, seats } = after
+    State { matters, seats, documents, contracts } = after
 
     // Answers are stored and compared in the checklist's order.
     is_checklist_fixed = matters.all_changes(before.matters, (_, was, now) => {
@@ -67,5 +80,23 @@ pub State is saved_state.Stored {
     })
 
     tx.guard_rule("only a matter's partners change its team", only_partners)
+
+    are_documents_fixed = documents.all_old_rows(before.documents, _ => false)
+    tx.guard_rule("a filed document never changes", are_documents_fixed)
+
+    is_beside_contract = documents.all_changes(before.documents, ((matter, reference), _, now) => {
+      now is some(document)
+        and contracts.get((matter, document.contract)) is some(contract)
+        and (document.contract == reference
+          or (contract.amendments.has(reference) and not contracts.has((matter, reference))))
+    })
+
+    keeps_amendments = contracts.all_changes(before.contracts, (_, was, now) => {
+      earlier = was else return true
+      now is some(later)
+        and later.amendments.first_items(earlier.amendments.size) == earlier.amendments
+    })
+
+    tx.guard_rule("an amendment stays beside its contract", is_beside_contract and keeps_amendments)
   }
 }

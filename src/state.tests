@@ -1,15 +1,22 @@
 // These tests break each rule in `State.rules` on purpose. The routes never do, so nothing else
 // would notice if a rule were weakened.
 
-// Pat is the partner on matter m, and Rae is a reviewer.
+// Pat is the partner on matter m, and Rae is a reviewer. The lease has one amendment.
 fn starting_state() -> State {
   var state = State {}
   checklist: Checklist = [Question { id: "control", text: "Change of control?" }]
   state.matters.put("m", Matter { name: "Acme", checklist })
   state.seats.put(("m", "pat"), :partner)
   state.seats.put(("m", "rae"), :reviewer)
+  var lease = Contract("Lease")
+  lease.amend("rent")
+  state.contracts.put(("m", "lease"), lease)
+  state.documents.put(("m", "lease"), document_of("lease"))
+  state.documents.put(("m", "rent"), document_of("lease"))
   state
 }
+
+fn document_of(contract: Str) -> Document { Document { contract, title: "Title", text: "Text" } }
 
 // Returns the name of the rule that `lawyer` breaks by this edit, or "".
 fn broken_by(lawyer: Str, make_edit: fn(edit State)) -> Text {
@@ -34,4 +41,17 @@ test "only a matter's partners change its team" {
   for lawyer in ["rae", "eve", ""] {
     expect broken_by(lawyer, state => state.seats.put(("m", lawyer), :partner)).contains("its team")
   }
+}
+
+test "a filed document never changes" {
+  expect broken_by("pat", state => {
+    _ = state.documents.update(("m", "rent"), document => { document.text = "Other" })
+  }).contains("filed document")
+}
+
+test "an amendment stays beside its contract" {
+  rule = "an amendment stays beside its contract"
+  expect broken_by("pat", state => state.contracts.put(("m", "lease"), Contract("Lease"))) == rule
+  expect broken_by("pat", state => state.contracts.remove(("m", "lease"))) == rule
+  expect broken_by("pat", state => state.documents.put(("m", "a"), document_of("lease"))) == rule
 }
