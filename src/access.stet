@@ -1,6 +1,7 @@
 // Who may do what in a matter. Handlers take their keys from a Seat, and don't test roles
 // themselves.
 import error
+import ./batch { Batch }
 import ./state { Role, State }
 
 pub type Action = see_matter | manage | review | spot_check | see_checks | see_findings
@@ -34,3 +35,10 @@ pub fn Seat.may(self, action: Action) -> Bool { may(@role, action) }
 
 // The key of one of the matter's rows.
 pub fn Seat.key(self, id: Str) -> (Text, Text) { (@matter, id) }
+
+// A partner may release anyone's batch, as when its reviewer has left.
+pub fn Seat.permit_release(self, batch: Batch) {
+  if not @may(:manage) and not batch.is_held_by(@lawyer) {
+    fail error.forbidden("you don't hold that batch", code: "not_yours")
+  }
+}

@@ -4,8 +4,15 @@ import server/store
 
 pub const max_amendments = 200
 
+pub type Place = waiting | batched(batch: Text)
+
 // `amendments` has their references, in the order that they were filed.
-pub type Contract { pub readonly title: Text, pub readonly amendments: List<Text> = [] }
+pub type Contract {
+  pub readonly title: Text,
+  pub readonly amendments: List<Text> = [],
+  pub readonly place: Place = :waiting,
+}
+
 pub Contract is store.Row
 pub Contract is Equal
 
@@ -15,4 +22,10 @@ pub fn Contract.amend(edit self, amendment: Str) {
   claim @amendments == old @amendments + [amendment]
 
   @amendments.push(amendment)
+}
+
+pub fn Contract.join_batch(edit self, batch: Str) {
+  require @place is :waiting
+
+  @place = :batched(batch)
 }

@@ -61,3 +61,15 @@ pub fn Deal.file(self, reference: Str, amends: Str? = none) -> Reply {
   if amends is some(amended) { body = body.put("amends", amended) }
   @pat.client.post("{@path}/documents", body.put("text", "The text of {reference}.").finish())
 }
+
+// Batches all the waiting contracts together, and returns the batch's path.
+pub fn Deal.batch_waiting(self) -> Text {
+  made = @pat.client.post("{@path}/batches", `{"size":500}`)
+  "{@path}/batches/{made.text_at("batches.0.id")}"
+}
+
+// Files contracts named c0, c1 and so on, and batches them.
+pub fn Deal.new_batch(self, size: Int, prefix: Str = "c") -> Text {
+  for n in 0..size { expect @file("{prefix}{n}").status() == 201 }
+  @batch_waiting()
+}

@@ -2,6 +2,7 @@
 import json { Json }
 import server/saved_state { Tx }
 import server/store
+import ./batch { Batch }
 import ./contract { Contract }
 
 pub type Title = Text where 1 <= it.size <= 500 and not it.is_blank()
@@ -39,13 +40,24 @@ pub type DocumentText = Text where 1 <= it.size <= 4_000_000
 // A contract or an amendment. `contract` is the reference of the contract that it is or amends.
 pub data Document { contract: Text, title: Title, text: DocumentText }
 
+pub data ContractIndexes { waiting_in: store.Index<Text> }
+
+pub ContractIndexes is store.Indexes<(Text, Text), Contract> {
+  fn add_keys(edit self, key: (Text, Text), contract: Contract) {
+    if contract.place is :waiting { @waiting_in.add(key.0) }
+  }
+}
+
 pub type State {
   pub matters: store.Table<Text, Matter> = store.Table(),
   // By matter and lawyer.
   pub seats: store.Table<(Text, Text), Role, store.InMemory, SeatIndexes> = store.Table(),
   // Both by matter and reference.
   pub documents: store.Table<(Text, Text), Document> = store.Table(),
-  pub contracts: store.Table<(Text, Text), Contract> = store.Table(),
+  pub contracts: store.Table<(Text, Text), Contract, store.InMemory, ContractIndexes> =
+    store.Table(),
+  // By matter and id.
+  pub batches: store.Table<(Text, Text), Batch> = store.Table(),
 }
 
 pub State is store.Tables
@@ -66,7 +78,7 @@ pub State is saved_state.Stored {
 
   fn rules(before: State, after: State, edit tx: Tx) {
     // A new table won't compile until it's listed here.
-    State { matters, seats, documents, contracts } = after
+    State { matters, seats, documents, contracts, batches } = after
 
     // Answers are stored and compared in the checklist's order.
     is_checklist_fixed = matters.all_changes(before.matters, (_, was, now) => {
@@ -98,5 +110,16 @@ pub State is saved_state.Stored {
     })
 
     tx.guard_rule("an amendment stays beside its contract", is_beside_contract and keeps_amendments)
+
+    keeps_contracts = batches.all_changes(before.batches, ((matter, id), was, now) => {
+      batch = now else return false
+      if was is some(earlier) { return batch.contracts == earlier.contracts }
+      batch.contracts.all(reference => {
+        before.contracts.get((matter, reference))?.place is some(:waiting)
+          and contracts.get((matter, reference))?.place == some(:batched(id))
+      })
+    })
+
+    tx.guard_rule("a batch is made of waiting contracts, and keeps them", keeps_contracts)
   }
 }

@@ -1,7 +1,8 @@
 // These tests break each rule in `State.rules` on purpose. The routes never do, so nothing else
 // would notice if a rule were weakened.
 
-// Pat is the partner on matter m, and Rae is a reviewer. The lease has one amendment.
+// Pat is the partner on matter m, and Rae is a reviewer. The lease has one amendment, and is in
+// batch b.
 fn starting_state() -> State {
   var state = State {}
   checklist: Checklist = [Question { id: "control", text: "Change of control?" }]
@@ -10,6 +11,8 @@ fn starting_state() -> State {
   state.seats.put(("m", "rae"), :reviewer)
   var lease = Contract("Lease")
   lease.amend("rent")
+  lease.join_batch("b")
+  state.batches.put(("m", "b"), Batch(["lease"]))
   state.contracts.put(("m", "lease"), lease)
   state.documents.put(("m", "lease"), document_of("lease"))
   state.documents.put(("m", "rent"), document_of("lease"))
@@ -54,4 +57,11 @@ test "an amendment stays beside its contract" {
   expect broken_by("pat", state => state.contracts.put(("m", "lease"), Contract("Lease"))) == rule
   expect broken_by("pat", state => state.contracts.remove(("m", "lease"))) == rule
   expect broken_by("pat", state => state.documents.put(("m", "a"), document_of("lease"))) == rule
+}
+
+test "a batch is made of waiting contracts, and keeps them" {
+  rule = "a batch is made of waiting contracts, and keeps them"
+  expect broken_by("pat", state => state.batches.put(("m", "b2"), Batch(["lease"]))) == rule
+  expect broken_by("pat", state => state.batches.put(("m", "b"), Batch(["rent"]))) == rule
+  expect broken_by("pat", state => state.batches.remove(("m", "b"))) == rule
 }

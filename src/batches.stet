@@ -1,0 +1,123 @@
+// The routes for making, finding and claiming batches.
+import error
+import format
+import json { Json }
+import server/http { Created, Reply, Request, Response, SignedIn }
+import server/verbs { Verbs }
+import ./access { Seat }
+import ./batch { Batch, Refusal }
+import ./paging { Page, PageSize }
+import ./refusals
+import ./sampling { BatchSize }
+import ./state { State, database }
+
+pub fn add_routes(edit router: http.Router<Text>) {
+  router.write("POST /matters/:matter/batches", make)
+  router.read("GET /matters/:matter/batches", list)
+  router.read("GET /matters/:matter/batches/:id", show)
+  router.write("POST /matters/:matter/batches/:id/claim", claim_batch)
+  router.write("POST /matters/:matter/batches/:id/release", release)
+}
+
+type Status = open | in_review
+
+fn status_of(batch: Batch) -> Status {
+  match batch.stage {
+    :open => :open
+    :in_review(_) => :in_review
+  }
+}
+
+pub data Summary is Json { id: Text, size: Int, status: Status, reviewer: Text? }
+
+pub fn summary_of(id: Str, batch: Batch) -> Summary {
+  reviewer: Text? = if batch.stage is :in_review(holder) { holder } else { none }
+  Summary { id, size: batch.contracts.size, status: status_of(batch), reviewer }
+}
+
+// Other writers wait for a change, so one request batches no more contracts than this.
+const max_batched_at_once = 5_000
+
+data NewBatches is Json { size: BatchSize }
+data Made is Json { batches: List<Summary>, still_waiting: Int }
+
+fn make(caller: SignedIn<Text>, request: Request, matter: Str, new: NewBatches) -> Response {
+  database.write(request, caller, (state, tx) => {
+    seat = access.seat_for(state, matter, tx.user_id, :manage)
+    waiting = state.contracts.all_with_key(it => it.waiting_in, seat.matter)
+    keys = waiting.limit(max_batched_at_once / new.size * new.size).keys()
+    if keys.is_empty() {
+      fail error.conflict("no contract is waiting", code: "none_waiting")
+    }
+
+    var batches = List<Summary>()
+    for chunk in keys.chunks(new.size) {
+      id = tx.new_id()
+      for key in chunk {
+        _ = state.contracts.update(key, contract => contract.join_batch(id))
+      }
+
+      batch = Batch(chunk.map(key => key.1))
+      batches.push(summary_of(id, batch))
+      state.batches.insert(seat.key(id), batch)
+    }
+
+    still_waiting = state.contracts.count_by(it => it.waiting_in, seat.matter)
+    Created(Made { batches, still_waiting }).respond()
+  })
+}
+
+data Wanted is http.Query { status: Status?, from: Text = "", limit: PageSize = 50 }
+
+fn list(caller: SignedIn<Text>, request: Request, matter: Str, wanted: Wanted) -> Page<Summary> {
+  database.read(request, state => {
+    seat = access.seat_for(state, matter, caller.id, :see_matter)
+    rows = state.batches.all().under(seat.matter)
+    page = rows.page<Summary>(wanted.from, wanted.limit, ((_, id), batch) => {
+      if wanted.status is some(status) and status != status_of(batch) { return none }
+      summary_of(id, batch)
+    })
+
+    Page { items: page.items, next: page.next }
+  })
+}
+
+data Entry is Json { reference: Text, title: Text, amendments: List<Text> }
+data Detail is Json { summary: format.Flat<Summary>, contracts: List<Entry> }
+
+fn detail_of(state: State, seat: Seat, id: Str, batch: Batch) -> Detail {
+  contracts = batch.contracts.map(reference => {
+    contract = state.contract(seat.key(reference))
+    Entry { reference, title: contract.title, amendments: contract.amendments }
+  })
+
+  Detail { summary: format.Flat(summary_of(id, batch)), contracts }
+}
+
+fn show(caller: SignedIn<Text>, request: Request, matter: Str, id: Str) -> Detail {
+  database.read(request, state => {
+    seat = access.seat_for(state, matter, caller.id, :see_matter)
+    detail_of(state, seat, id, error.found(state.batches.get(seat.key(id))))
+  })
+}
+
+fn claim_batch(caller: SignedIn<Text>, request: Request, matter: Str, id: Str) -> Response {
+  database.write(request, caller, (state, tx) => {
+    seat = access.seat_for(state, matter, tx.user_id, :review)
+    var batch = error.found(state.batches.get(seat.key(id)))
+    batch.claim_for(seat.lawyer) catch e { fail refusals.to_error(e) }
+    state.batches.put(seat.key(id), batch)
+    http.json_of(200, summary_of(id, batch))
+  })
+}
+
+fn release(caller: SignedIn<Text>, request: Request, matter: Str, id: Str) -> Response {
+  database.write(request, caller, (state, tx) => {
+    seat = access.seat_for(state, matter, tx.user_id, :see_matter)
+    var batch = error.found(state.batches.get(seat.key(id)))
+    seat.permit_release(batch)
+    batch.release() catch e { fail refusals.to_error(e) }
+    state.batches.put(seat.key(id), batch)
+    http.json_of(200, summary_of(id, batch))
+  })
+}
