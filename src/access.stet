@@ -2,7 +2,7 @@
 // themselves.
 import error
 import ./batch { Batch }
-import ./state { Role, State }
+import ./state { Role, State, WorkKey }
 
 pub type Action = see_matter | manage | review | spot_check | see_checks | see_findings
 
@@ -36,9 +36,13 @@ pub fn Seat.may(self, action: Action) -> Bool { may(@role, action) }
 // The key of one of the matter's rows.
 pub fn Seat.key(self, id: Str) -> (Text, Text) { (@matter, id) }
 
+pub fn Seat.work_key(self, batch: Str, reviewer: Str, contract: Str) -> WorkKey {
+  (@matter, batch, reviewer, contract)
+}
+
 // A partner may release anyone's batch, as when its reviewer has left.
 pub fn Seat.permit_release(self, batch: Batch) {
   if not @may(:manage) and not batch.is_held_by(@lawyer) {
-    fail error.forbidden("you don't hold that batch", code: "not_yours")
+    fail error.forbidden("only its reviewer or a partner can release it", code: "not_yours")
   }
 }

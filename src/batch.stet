@@ -4,7 +4,7 @@ import ./sampling { max_batch_size }
 
 pub type Stage = open | in_review(reviewer: Text)
 
-pub type Refusal = not_open | not_in_review
+pub type Refusal = not_open | not_in_review | not_holder
 
 // `contracts` has their references.
 pub type Batch { pub readonly contracts: List<Text>, pub readonly stage: Stage = :open }

@@ -82,13 +82,20 @@ fn list(caller: SignedIn<Text>, request: Request, matter: Str, wanted: Wanted) -
   })
 }
 
-data Entry is Json { reference: Text, title: Text, amendments: List<Text> }
+// `is_answered` is about the caller's own answers, and is only sent to the batch's reviewer.
+data Entry is Json { reference: Text, title: Text, amendments: List<Text>, is_answered: Bool? }
 data Detail is Json { summary: format.Flat<Summary>, contracts: List<Entry> }
 
 fn detail_of(state: State, seat: Seat, id: Str, batch: Batch) -> Detail {
   contracts = batch.contracts.map(reference => {
     contract = state.contract(seat.key(reference))
-    Entry { reference, title: contract.title, amendments: contract.amendments }
+    is_answered = if batch.is_held_by(seat.lawyer) {
+      some(state.is_answered(seat.work_key(id, seat.lawyer, reference)))
+    } else {
+      none
+    }
+
+    Entry { reference, title: contract.title, amendments: contract.amendments, is_answered }
   })
 
   Detail { summary: format.Flat(summary_of(id, batch)), contracts }

@@ -13,6 +13,7 @@ import ./accounts
 import ./batches
 import ./documents
 import ./matters
+import ./reviews
 import ./state { database }
 import ./teams
 
@@ -22,6 +23,7 @@ fn add_routes(edit router: http.Router<Text>) {
   teams.add_routes(edit router)
   documents.add_routes(edit router)
   batches.add_routes(edit router)
+  reviews.add_routes(edit router)
   router.health("/healthz", () => true)
 }
 
@@ -33,7 +35,7 @@ pub fn main() {
   system.private_file_modes()  // so that this machine's other users can't read what it saves
   host = settings.host("HOST") else "127.0.0.1"
   port = settings.port("PORT") else 8080
-  http_config = http.Config { max_body: 1 << 20, staff_role: accounts.admin_rank }
+  http_config = http.Config { max_body: 2_000_000, staff_role: accounts.admin_rank }
 
   // Check the settings first, since opening the data may upgrade it, and that can't be undone.
   http_config.validate(host)

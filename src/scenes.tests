@@ -3,6 +3,7 @@
 import json
 import server/scenarios { Reply, TestClient, anonymous, as_user }
 import ./main
+import ./reading { Answer, Reading }
 
 pub fn with_server(scene: fn()) {
   scenarios.run(main.main, settings: ["ADMIN_NAME=admin", "ADMIN_PASSWORD=admin password"], scene)
@@ -72,4 +73,11 @@ pub fn Deal.batch_waiting(self) -> Text {
 pub fn Deal.new_batch(self, size: Int, prefix: Str = "c") -> Text {
   for n in 0..size { expect @file("{prefix}{n}").status() == 201 }
   @batch_waiting()
+}
+
+// Answers to the checklist. `found` is whether there's a change of control clause.
+pub fn answers(found: Bool = false, amendments: Int = 0) -> Text {
+  control = Answer { question: "control", found, note: if found { "Clause 14" } else { "" } }
+  exclusive = Answer { question: "exclusive", found: false }
+  json.encode(Reading { amendments_read: amendments, answers: [control, exclusive] })
 }

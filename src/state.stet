@@ -4,6 +4,7 @@ import server/saved_state { Tx }
 import server/store
 import ./batch { Batch }
 import ./contract { Contract }
+import ./reading { Reading }
 
 pub type Title = Text where 1 <= it.size <= 500 and not it.is_blank()
 
@@ -48,6 +49,9 @@ pub ContractIndexes is store.Indexes<(Text, Text), Contract> {
   }
 }
 
+// A matter, a batch, a reviewer of that batch and a contract in it.
+pub type WorkKey = (Text, Text, Text, Text)
+
 pub type State {
   pub matters: store.Table<Text, Matter> = store.Table(),
   // By matter and lawyer.
@@ -58,6 +62,7 @@ pub type State {
     store.Table(),
   // By matter and id.
   pub batches: store.Table<(Text, Text), Batch> = store.Table(),
+  pub reviews: store.Table<WorkKey, Reading> = store.Table(),
 }
 
 pub State is store.Tables
@@ -71,6 +76,12 @@ pub fn State.contract(self, key: (Text, Text)) -> Contract {
   @contracts.get(key) else panic("contracts are never removed")
 }
 
+// Returns true if the reviewer's answers cover every amendment that the contract has now.
+pub fn State.is_answered(self, key: WorkKey) -> Bool {
+  @reviews.read(key, reading => reading.amendments_read)
+    == @contract((key.0, key.3)).amendments.size
+}
+
 pub const database = saved_state.Database<State>.new()
 
 pub State is saved_state.Stored {
@@ -78,9 +89,9 @@ pub State is saved_state.Stored {
 
   fn rules(before: State, after: State, edit tx: Tx) {
     // A new table won't compile until it's listed here.
-    State { matters, seats, documents, contracts, batches } = after
+    State { matters, seats, documents, contracts, batches, reviews } = after
 
-    // Answers are stored and compared in the checklist's order.
+    // Otherwise a reviewer and a senior could be answering different questions.
     is_checklist_fixed = matters.all_changes(before.matters, (_, was, now) => {
       was is none or was?.checklist == now?.checklist
     })
@@ -121,5 +132,13 @@ pub State is saved_state.Stored {
     })
 
     tx.guard_rule("a batch is made of waiting contracts, and keeps them", keeps_contracts)
+
+    only_while_held = reviews.all_changes(before.reviews, ((matter, id, reviewer, _), _, _) => {
+      reviewer == tx.user_id
+        and before.batches.get((matter, id)) is some(batch)
+        and batch.is_held_by(reviewer)
+    })
+
+    tx.guard_rule("answers change only while their author holds the batch", only_while_held)
   }
 }

@@ -2,7 +2,7 @@
 // would notice if a rule were weakened.
 
 // Pat is the partner on matter m, and Rae is a reviewer. The lease has one amendment, and is in
-// batch b.
+// batch b, which Rae holds.
 fn starting_state() -> State {
   var state = State {}
   checklist: Checklist = [Question { id: "control", text: "Change of control?" }]
@@ -12,7 +12,9 @@ fn starting_state() -> State {
   var lease = Contract("Lease")
   lease.amend("rent")
   lease.join_batch("b")
-  state.batches.put(("m", "b"), Batch(["lease"]))
+  var batch = Batch(["lease"])
+  batch.claim_for("rae")
+  state.batches.put(("m", "b"), batch)
   state.contracts.put(("m", "lease"), lease)
   state.documents.put(("m", "lease"), document_of("lease"))
   state.documents.put(("m", "rent"), document_of("lease"))
@@ -64,4 +66,12 @@ test "a batch is made of waiting contracts, and keeps them" {
   expect broken_by("pat", state => state.batches.put(("m", "b2"), Batch(["lease"]))) == rule
   expect broken_by("pat", state => state.batches.put(("m", "b"), Batch(["rent"]))) == rule
   expect broken_by("pat", state => state.batches.remove(("m", "b"))) == rule
+}
+
+test "answers change only while their author holds the batch" {
+  rule = "answers change only while their author holds the batch"
+  reading = Reading { answers: [] }
+  expect broken_by("rae", state => state.reviews.put(("m", "b", "rae", "lease"), reading)) == ""
+  expect broken_by("pat", state => state.reviews.put(("m", "b", "rae", "lease"), reading)) == rule
+  expect broken_by("pat", state => state.reviews.put(("m", "b", "pat", "lease"), reading)) == rule
 }

@@ -1,0 +1,20 @@
+// One lawyer's answers to the checklist, for one contract with its amendments.
+import json { Json }
+import ./state { Question, Reference }
+
+pub type Note = Text where it.size <= 2_000
+pub type Count = Int where it >= 0
+
+// `found` says that the contract has the clause that the question asks about.
+pub data Answer { question: Reference, found: Bool, note: Note = "" }
+  where not found or not note.is_blank(), "needs a note that says where the clause was found"
+
+// An amendment may be filed while a lawyer reads, so they say how many they read.
+pub data Reading { amendments_read: Count = 0, answers: List<Answer> }
+pub Reading is Json
+
+// Returns true if this answers each question once, and nothing else.
+pub fn Reading.completes(self, checklist: [Question]) -> Bool {
+  @answers.size == checklist.size
+    and checklist.all(question => @answers.any(answer => answer.question == question.id))
+}

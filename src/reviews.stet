@@ -1,0 +1,48 @@
+// The routes for a reviewer's work on the batch that they hold.
+import error
+import server/http { Request, Response, SignedIn }
+import server/verbs { Verbs }
+import ./access
+import ./reading { Reading }
+import ./refusals
+import ./state { database }
+
+pub fn add_routes(edit router: http.Router<Text>) {
+  // allow(mass-assignment): a Reading holds only what its author says.
+  router.write("PUT /matters/:matter/batches/:id/answers/:reference", answer)
+  router.read("GET /matters/:matter/batches/:id/answers/:reference", show_own)
+}
+
+fn answer(
+  caller: SignedIn<Text>,
+  request: Request,
+  matter: Str,
+  id: Str,
+  reference: Str,
+  reading: Reading,
+) -> Response {
+  database.write(request, caller, (state, tx) => {
+    seat = access.seat_for(state, matter, tx.user_id, :review)
+    batch = error.found(state.batches.get(seat.key(id)))
+    if not batch.contracts.has(reference) { fail error.not_found() }
+    if not batch.is_held_by(seat.lawyer) { fail refusals.to_error(:not_holder) }
+
+    amendments = state.contract(seat.key(reference)).amendments.size
+    refusals.check_reading(reading, state.matter(seat.matter).checklist, amendments)
+    state.reviews.put(seat.work_key(id, seat.lawyer, reference), reading)
+    http.empty(204)
+  })
+}
+
+fn show_own(
+  caller: SignedIn<Text>,
+  request: Request,
+  matter: Str,
+  id: Str,
+  reference: Str,
+) -> Reading {
+  database.read(request, state => {
+    seat = access.seat_for(state, matter, caller.id, :review)
+    error.found(state.reviews.get(seat.work_key(id, seat.lawyer, reference)))
+  })
+}

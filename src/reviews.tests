@@ -1,0 +1,56 @@
+import server/scenarios
+import ./scenes { answers, open_deal, with_server }
+
+with scenarios
+
+test "the reviewer who holds a batch saves and corrects answers, which no other reviewer sees" {
+  with_server(() => {
+    deal = open_deal()
+    batch = deal.new_batch(1)
+    (rae, rob, path) = (deal.rae.client, deal.rob.client, "{batch}/answers/c0")
+    expect rae.put(path, answers()).text_at("error") == "not_holder"
+    _ = rae.post("{batch}/claim", "")
+    _ = deal.file("elsewhere")
+    expect rae.put("{batch}/answers/elsewhere", answers()).status() == 404
+    expect rob.put(path, answers()).text_at("error") == "not_holder"
+
+    expect rae.put(path, answers()).status() == 204
+    expect rae.put(path, answers(found: true)).status() == 204
+    expect rae.get(path).json_at("answers.0.found") == "true"
+    expect rob.get(path).status() == 404 and deal.sam.client.get(path).status() == 403
+  })
+}
+
+test "answers cover each question once, and say where a clause was found" {
+  with_server(() => {
+    deal = open_deal()
+    batch = deal.new_batch(1)
+    _ = deal.rae.client.post("{batch}/claim", "")
+    for body in [
+      `{"answers":[]}`,
+      `{"answers":[{"question":"control","found":false}]}`,
+      answers().replace("exclusive", "control"),
+      answers().replace("exclusive", "unknown"),
+      answers().replace("false", "true"),
+    ] {
+      expect deal.rae.client.put("{batch}/answers/c0", body).status() == 400
+    }
+  })
+}
+
+test "an amendment that's filed during a review has to be read" {
+  with_server(() => {
+    deal = open_deal()
+    batch = deal.new_batch(1)
+    (rae, path) = (deal.rae.client, "{batch}/answers/c0")
+    _ = rae.post("{batch}/claim", "")
+    expect rae.put(path, answers()).status() == 204
+    expect rae.get(batch).json_at("contracts.0.is_answered") == "true"
+
+    _ = deal.file("late", amends: "c0")
+    expect rae.get(batch).json_at("contracts.0.is_answered") == "false"
+    expect rae.put(path, answers()).text_at("error") == "wrong_amendments"
+    expect rae.put(path, answers(amendments: 2)).text_at("error") == "wrong_amendments"
+    expect rae.put(path, answers(amendments: 1)).status() == 204
+  })
+}
