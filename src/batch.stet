@@ -1,26 +1,80 @@
-// A batch of contracts, and the stages that it goes through.
+// A batch of contracts, and the stages that it goes through:
+//
+//     open -> in_review -> in_check -> accepted
+//
+// A release or a return makes it open again.
 import server/store
-import ./sampling { max_batch_size }
+import ./round { Check, Round, Verdict }
+import ./sampling { Level, max_batch_size }
 
-pub type Stage = open | in_review(reviewer: Text)
+pub type Stage = open | in_review(reviewer: Text) | in_check(Round) | accepted(Round)
 
-pub type Refusal = not_open | not_in_review | not_holder
+pub type Refusal =
+  | not_open
+  | not_in_review
+  | not_holder
+  | returned_from_you
+  | not_in_check
+  | own_work
+  | not_sampled
+  | already_checked
 
-// `contracts` has their references.
-pub type Batch { pub readonly contracts: List<Text>, pub readonly stage: Stage = :open }
+// `contracts` has their references, and `returned` has the rounds that failed, oldest first.
+pub type Batch {
+  pub readonly contracts: List<Text>,
+  pub readonly stage: Stage = :open,
+  pub readonly returned: List<Round> = [],
+}
   claim 1 <= @contracts.size <= max_batch_size
+  // allow(slow-guard): a batch has at most 500 contracts.
+  claim every j in 0..@contracts.size {
+    every i in 0..j { @contracts[i] != @contracts[j] }
+  }
+  claim every round in @returned { round.verdict() is :returned }
+  claim if @stage is :in_check(round) { round.verdict() is :undecided }
+  claim if @stage is :accepted(round) { round.verdict() is :accepted }
+  // It never goes back to a reviewer whom it was returned from.
+  claim if @stage is :in_review(reviewer) {
+    every past in @returned { past.reviewer != reviewer }
+  }
+  claim if @stage is :in_check(round) | :accepted(round) {
+    every past in @returned { past.reviewer != round.reviewer }
+  }
 
 pub Batch is store.Row
 pub Batch is Equal
 
 pub fn Batch.new(take contracts: List<Text>) -> Batch {
   require 1 <= contracts.size <= max_batch_size
+  require every j in 0..contracts.size {
+    every i in 0..j { contracts[i] != contracts[j] }
+  }
 
   Batch { contracts }
 }
 
+pub fn Batch.is_held_by(self, lawyer: Str) -> Bool {
+  @stage is :in_review(reviewer) and reviewer == lawyer
+}
+
+pub fn Batch.was_returned_from(self, lawyer: Str) -> Bool {
+  @returned.any(round => round.reviewer == lawyer)
+}
+
+// Every round so far, oldest first.
+pub fn Batch.rounds(self) -> List<Round> {
+  match @stage {
+    :in_check(round) | :accepted(round) => @returned + [round]
+    :open | :in_review(_) => @returned
+  }
+}
+
 pub fn Batch.claim_for(edit self, reviewer: Str) {
+  claim succeeds == (old @stage is :open and every past in @returned { past.reviewer != reviewer })
+  claim if succeeds { @is_held_by(reviewer) } else { self == old self }
+
   if @stage is not :open { fail Refusal.not_open }
+  if @was_returned_from(reviewer) { fail Refusal.returned_from_you }
   @stage = :in_review(reviewer)
 }
 
@@ -29,6 +83,68 @@ pub fn Batch.release(edit self) {
   @stage = :open
 }
 
-pub fn Batch.is_held_by(self, lawyer: Str) -> Bool {
-  @stage is :in_review(reviewer) and reviewer == lawyer
+// Ends the review, and draws the sample from the whole batch, whatever earlier rounds drew.
+pub fn Batch.submit(edit self, reviewer: Str, level: Level, seed: u64) {
+  claim succeeds == (old self).is_held_by(reviewer)
+  claim if succeeds {
+    @stage is :in_check(round)
+      and round.reviewer == reviewer
+      and round.checks.is_empty()
+      and round.plan == sampling.plan_for(@contracts.size, level)
+      and every contract in round.sample { @contracts.has(contract) }
+  }
+
+  if not @is_held_by(reviewer) { fail Refusal.not_holder }
+  @stage = :in_check(Round.draw(reviewer, @contracts, level, seed))
+}
+
+// Returns the round in which `senior` may check `contract` now.
+pub fn Batch.round_to_check(self, senior: Str, contract: Str) -> Round {
+  :in_check(round) = @stage else fail Refusal.not_in_check
+  if round.reviewer == senior or @was_returned_from(senior) { fail Refusal.own_work }
+  if not round.sample.has(contract) { fail Refusal.not_sampled }
+  if round.has_checked(contract) { fail Refusal.already_checked }
+  round
+}
+
+pub fn Batch.record(edit self, check: Check) -> Verdict {
+  // A check is taken just when it's of an unchecked contract in the sample, and by someone who
+  // never submitted this batch.
+  claim succeeds
+    == (old @stage is :in_check(was)
+      and was.sample.has(check.contract)
+      and (every earlier in was.checks { earlier.contract != check.contract })
+      and check.senior != was.reviewer
+      and every past in old @returned { past.reviewer != check.senior })
+  claim if fails { self == old self }
+
+  // It's added to the same plan and sample, and the verdict decides where the batch goes.
+  claim if succeeds and old @stage is :in_check(was) {
+    match result {
+      :undecided => @stage is :in_check(now) and follows(now, was, check)
+      :accepted => @stage is :accepted(now) and follows(now, was, check)
+      :returned => @stage is :open and @returned.last() is some(now) and follows(now, was, check)
+    }
+  }
+
+  var round = @round_to_check(check.senior, check.contract)
+  round.add(check)
+  verdict = round.verdict()
+  match verdict {
+    :undecided => @stage = :in_check(round)
+    :accepted => @stage = :accepted(round)
+    :returned => {
+      @returned.push(round)
+      @stage = :open
+    }
+  }
+
+  verdict
+}
+
+spec fn follows(now: Round, was: Round, check: Check) -> Bool {
+  now.reviewer == was.reviewer
+    and now.plan == was.plan
+    and now.sample == was.sample
+    and now.checks == was.checks + [check]
 }

@@ -19,20 +19,34 @@ pub fn add_routes(edit router: http.Router<Text>) {
   router.write("POST /matters/:matter/batches/:id/release", release)
 }
 
-type Status = open | in_review
+type Status = open | in_review | in_check | accepted
 
 fn status_of(batch: Batch) -> Status {
   match batch.stage {
     :open => :open
     :in_review(_) => :in_review
+    :in_check(_) => :in_check
+    :accepted(_) => :accepted
   }
 }
 
-pub data Summary is Json { id: Text, size: Int, status: Status, reviewer: Text? }
+pub data Summary is Json {
+  id: Text,
+  size: Int,
+  status: Status,
+  reviewer: Text?,
+  returned_from: List<Text>,
+}
 
 pub fn summary_of(id: Str, batch: Batch) -> Summary {
-  reviewer: Text? = if batch.stage is :in_review(holder) { holder } else { none }
-  Summary { id, size: batch.contracts.size, status: status_of(batch), reviewer }
+  reviewer: Text? = match batch.stage {
+    :open => none
+    :in_review(holder) => holder
+    :in_check(round) | :accepted(round) => round.reviewer
+  }
+
+  returned_from = batch.returned.map(round => round.reviewer)
+  Summary { id, size: batch.contracts.size, status: status_of(batch), reviewer, returned_from }
 }
 
 // Other writers wait for a change, so one request batches no more contracts than this.

@@ -67,8 +67,8 @@ pub fn Round.verdict(self) -> Verdict {
 }
 
 pub fn Round.add(edit self, take check: Check) {
-  require @errors() <= @plan.allowed_errors
-  require @sample.has(check.contract) and not @has_checked(check.contract)
+  proved require @errors() <= @plan.allowed_errors
+  proved require @sample.has(check.contract) and not @has_checked(check.contract)
   claim @checks == old @checks + [old check]
   claim @reviewer == old @reviewer and @plan == old @plan and @sample == old @sample
 

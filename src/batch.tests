@@ -1,0 +1,45 @@
+// Ten contracts have a sample of three, and no error is allowed.
+fn submitted_by(reviewer: Str) -> Batch {
+  var batch = Batch(List.filled_by(10, n => "c{n}"))
+  batch.claim_for(reviewer)
+  batch.submit(reviewer, :normal, 1)
+  batch
+}
+
+fn Batch.sample(self) -> List<Text> { @rounds().last()?.sample else panic("no round has begun") }
+
+fn Batch.check(edit self, senior: Str, contract: Str, is_error: Bool = false) -> Verdict {
+  @record(Check { contract, senior, is_error })
+}
+
+test "a batch is accepted once its whole sample is checked, and that's final" {
+  var batch = submitted_by("rae")
+  sample = batch.sample()
+  expect batch.release() fails :not_in_review
+  expect batch.check("sam", sample[0]) == :undecided
+  expect batch.check("sue", sample[0]) fails :already_checked
+  expect batch.check("sam", "elsewhere") fails :not_sampled
+  expect batch.check("sue", sample[1]) == :undecided
+  expect batch.check("sam", sample[2]) == :accepted
+
+  expect batch.claim_for("rob") fails :not_open
+  expect batch.check("sam", sample[2], is_error: true) fails :not_in_check
+}
+
+test "a returned batch goes to another reviewer, and neither of them may check it" {
+  var batch = submitted_by("rae")
+  first = batch.sample()
+  expect batch.check("sam", first[0], is_error: true) == :returned
+  expect batch.check("sam", first[1]) fails :not_in_check
+  expect batch.claim_for("rae") fails :returned_from_you
+
+  batch.claim_for("rob")
+  expect batch.submit("rae", :normal, 2) fails :not_holder
+  batch.submit("rob", :normal, 2)
+  second = batch.sample()
+  expect second != first
+  for reviewer in ["rae", "rob"] { expect batch.check(reviewer, second[0]) fails :own_work }
+
+  expect batch.check("sam", second[0], is_error: true) == :returned
+  for reviewer in ["rae", "rob"] { expect batch.claim_for(reviewer) fails :returned_from_you }
+}
