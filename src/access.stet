@@ -2,6 +2,7 @@
 // themselves.
 import error
 import ./batch { Batch }
+import ./round { Round }
 import ./state { Role, State, WorkKey }
 
 pub type Action = see_matter | manage | review | spot_check | see_checks | see_findings
@@ -45,4 +46,9 @@ pub fn Seat.permit_release(self, batch: Batch) {
   if not @may(:manage) and not batch.is_held_by(@lawyer) {
     fail error.forbidden("only its reviewer or a partner can release it", code: "not_yours")
   }
+}
+
+// A reviewer sees only their own round, so the next one can't copy from an earlier check.
+pub fn Seat.visible_rounds(self, batch: Batch) -> List<Round> {
+  batch.rounds().filter(round => @may(:see_checks) or round.reviewer == @lawyer)
 }

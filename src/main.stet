@@ -11,6 +11,7 @@ import server/members
 import server/saved_state
 import ./accounts
 import ./batches
+import ./checks
 import ./documents
 import ./matters
 import ./reviews
@@ -24,6 +25,7 @@ fn add_routes(edit router: http.Router<Text>) {
   documents.add_routes(edit router)
   batches.add_routes(edit router)
   reviews.add_routes(edit router)
+  checks.add_routes(edit router)
   router.health("/healthz", () => true)
 }
 

@@ -54,3 +54,40 @@ test "an amendment that's filed during a review has to be read" {
     expect rae.put(path, answers(amendments: 1)).status() == 204
   })
 }
+
+test "a batch can't be submitted until every contract and amendment is answered" {
+  with_server(() => {
+    deal = open_deal()
+    batch = deal.new_batch(2)
+    rae = deal.rae.client
+    _ = rae.post("{batch}/claim", "")
+    _ = rae.put("{batch}/answers/c0", answers())
+    expect rae.post("{batch}/submit", "").text_at("error") == "unanswered"
+
+    _ = rae.put("{batch}/answers/c1", answers())
+    _ = deal.file("late", amends: "c0")
+    expect rae.post("{batch}/submit", "").text_at("error") == "unanswered"
+    expect deal.sam.client.get("{batch}/rounds").int_at("rounds.size") == 0
+
+    _ = rae.put("{batch}/answers/c0", answers(amendments: 1))
+    expect deal.rob.client.post("{batch}/submit", "").text_at("error") == "not_holder"
+    expect rae.post("{batch}/submit", "").text_at("status") == "in_check"
+  })
+}
+
+test "submitting fixes the plan, the sample and the answers" {
+  with_server(() => {
+    deal = open_deal()
+    batch = deal.new_batch(26)
+    deal.rae.review(batch)
+    rounds = deal.sam.client.get("{batch}/rounds")
+    expect rounds.json_at("rounds.0.plan")
+      == `{"level":"normal","sample_size":13,"allowed_errors":1}`
+    expect rounds.int_at("rounds.0.sample.size") == 13
+
+    expect deal.rae.client.put("{batch}/answers/c0", answers(found: true)).status() == 409
+    expect deal.rae.client.post("{batch}/submit", "").status() == 409
+    expect deal.pat.client.post("{batch}/release", "").status() == 409
+    expect deal.sam.client.get("{batch}/rounds").body == rounds.body
+  })
+}

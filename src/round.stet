@@ -1,4 +1,5 @@
 // The check of one reviewer's work on a batch: its plan, its sample and what seniors have found.
+import json { Json }
 import random
 import server/store
 import ./sampling { Level, Plan, max_batch_size }
@@ -7,6 +8,7 @@ import ./sampling { Level, Plan, max_batch_size }
 pub data Check { contract: Text, senior: Text, is_error: Bool }
 
 pub type Verdict = undecided | accepted | returned
+pub Verdict is Json
 
 pub type Round {
   pub readonly reviewer: Text,

@@ -81,3 +81,15 @@ pub fn answers(found: Bool = false, amendments: Int = 0) -> Text {
   exclusive = Answer { question: "exclusive", found: false }
   json.encode(Reading { amendments_read: amendments, answers: [control, exclusive] })
 }
+
+// Claims and submits a batch, finding a clause in the contracts that are listed in `found`.
+pub fn Lawyer.review(self, batch: Str, found: [Str] = []) {
+  expect @client.post("{batch}/claim", "").status() == 200
+  for entry in json.parse(@client.get(batch).body).at("contracts").items() {
+    reference = entry.at("reference").text()
+    body = answers(found.has(reference), entry.at("amendments").items().count())
+    expect @client.put("{batch}/answers/{reference}", body).status() == 204
+  }
+
+  expect @client.post("{batch}/submit", "").text_at("status") == "in_check"
+}

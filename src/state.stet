@@ -5,6 +5,8 @@ import server/store
 import ./batch { Batch }
 import ./contract { Contract }
 import ./reading { Reading }
+import ./round { Round }
+import ./sampling { Record }
 
 pub type Title = Text where 1 <= it.size <= 500 and not it.is_blank()
 
@@ -63,6 +65,8 @@ pub type State {
   // By matter and id.
   pub batches: store.Table<(Text, Text), Batch> = store.Table(),
   pub reviews: store.Table<WorkKey, Reading> = store.Table(),
+  // By reviewer, across all matters.
+  pub records: store.Table<Text, Record> = store.Table(),
 }
 
 pub State is store.Tables
@@ -75,6 +79,13 @@ pub fn State.matter(self, id: Str) -> Matter {
 pub fn State.contract(self, key: (Text, Text)) -> Contract {
   @contracts.get(key) else panic("contracts are never removed")
 }
+
+// For a batch that the reviewer has submitted.
+pub fn State.review(self, key: WorkKey) -> Reading {
+  @reviews.get(key) else panic("a submitted batch has all its answers")
+}
+
+pub fn State.record_of(self, reviewer: Str) -> Record { @records.get(reviewer) else Record {} }
 
 // Returns true if the reviewer's answers cover every amendment that the contract has now.
 pub fn State.is_answered(self, key: WorkKey) -> Bool {
@@ -89,7 +100,7 @@ pub State is saved_state.Stored {
 
   fn rules(before: State, after: State, edit tx: Tx) {
     // A new table won't compile until it's listed here.
-    State { matters, seats, documents, contracts, batches, reviews } = after
+    State { matters, seats, documents, contracts, batches, reviews, records: _ } = after
 
     // Otherwise a reviewer and a senior could be answering different questions.
     is_checklist_fixed = matters.all_changes(before.matters, (_, was, now) => {
@@ -140,5 +151,23 @@ pub State is saved_state.Stored {
     })
 
     tx.guard_rule("answers change only while their author holds the batch", only_while_held)
+
+    are_samples_fixed = batches.all_changes(before.batches, (_, was, now) => {
+      earlier = was else return true
+      now is some(later) and keeps_rounds(earlier.rounds(), later.rounds())
+    })
+
+    tx.guard_rule("a plan, its sample and its checks never change", are_samples_fixed)
   }
+}
+
+// Rounds and checks may only be added at the end.
+fn keeps_rounds(earlier: [Round], later: [Round]) -> Bool {
+  for at, was in earlier {
+    now = later.get(at) else return false
+    if (now.reviewer, now.plan, now.sample) != (was.reviewer, was.plan, was.sample) { return false }
+    if now.checks.first_items(was.checks.size) != was.checks { return false }
+  }
+
+  true
 }

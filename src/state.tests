@@ -25,7 +25,10 @@ fn document_of(contract: Str) -> Document { Document { contract, title: "Title",
 
 // Returns the name of the rule that `lawyer` breaks by this edit, or "".
 fn broken_by(lawyer: Str, make_edit: fn(edit State)) -> Text {
-  before = starting_state()
+  broken_after(starting_state(), lawyer, make_edit)
+}
+
+fn broken_after(before: State, lawyer: Str, make_edit: fn(edit State)) -> Text {
   var after = copy before, tx = saved_state.fake_tx(lawyer, Moment.epoch())
   make_edit(edit after)
   saved_state.run_rules(before, after, edit tx)
@@ -74,4 +77,30 @@ test "answers change only while their author holds the batch" {
   expect broken_by("rae", state => state.reviews.put(("m", "b", "rae", "lease"), reading)) == ""
   expect broken_by("pat", state => state.reviews.put(("m", "b", "rae", "lease"), reading)) == rule
   expect broken_by("pat", state => state.reviews.put(("m", "b", "pat", "lease"), reading)) == rule
+}
+
+// Rae has submitted this batch, and a senior has checked the first `checked` of its sample.
+fn submitted(level: sampling.Level, seed: u64, checked: Int) -> Batch {
+  var batch = Batch(List.filled_by(10, n => "c{n}"))
+  batch.claim_for("rae")
+  batch.submit("rae", level, seed)
+  for contract in copy batch.rounds()[0].sample[..checked] {
+    _ = batch.record(round.Check { contract, senior: "sam", is_error: false })
+  }
+
+  batch
+}
+
+test "a plan, its sample and its checks never change" {
+  rule = "a plan, its sample and its checks never change"
+  var before = starting_state()
+  before.batches.put(("m", "b"), submitted(:normal, 1, 1))
+  for (batch, broken) in [
+    (submitted(:normal, 1, 2), ""),
+    (submitted(:normal, 1, 0), rule),
+    (submitted(:normal, 2, 1), rule),
+    (submitted(:reduced, 1, 1), rule),
+  ] {
+    expect broken_after(before, "sam", state => state.batches.put(("m", "b"), batch)) == broken
+  }
 }
