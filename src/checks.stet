@@ -1,15 +1,22 @@
 // The routes for seniors' checks of a sample.
 import error
 import json { Json }
-import server/http { Request, SignedIn }
+import server/http { Request, Response, SignedIn }
 import server/verbs { Verbs }
 import ./access { Seat }
-import ./round { Round, Verdict }
+import ./batch { Refusal }
+import ./reading { Answer, Reading }
+import ./refusals
+import ./round { Check, Round, Verdict }
 import ./sampling { Plan }
 import ./state { State, database }
 
 pub fn add_routes(edit router: http.Router<Text>) {
   router.read("GET /matters/:matter/batches/:id/rounds", list_rounds)
+
+  // allow(mass-assignment): a Reading holds only what its author says.
+  router.write("POST /matters/:matter/batches/:id/checks/:reference", check_contract)
+  router.read("GET /matters/:matter/batches/:id/checks/:reference", compare)
 }
 
 // `amendments` has the ones that the reviewer read, which are the ones to check against.
@@ -47,5 +54,91 @@ fn list_rounds(caller: SignedIn<Text>, request: Request, matter: Str, id: Str) -
     seat = access.seat_for(state, matter, caller.id, :see_matter)
     batch = error.found(state.batches.get(seat.key(id)))
     Rounds { rounds: seat.visible_rounds(batch).map(round => view_of(state, seat, id, round)) }
+  })
+}
+
+data Outcome is Json { is_error: Bool, verdict: Verdict }
+
+// The senior answers the checklist without seeing the reviewer's answers.
+fn check_contract(
+  caller: SignedIn<Text>,
+  request: Request,
+  matter: Str,
+  id: Str,
+  reference: Str,
+  reading: Reading,
+) -> Response {
+  database.write(request, caller, (state, tx) => {
+    seat = access.seat_for(state, matter, tx.user_id, :spot_check)
+    outcome = record_check(edit state, seat, id, reference, reading) catch Refusal(e) {
+      fail refusals.to_error(e)
+    }
+
+    http.json_of(201, outcome)
+  })
+}
+
+fn record_check(
+  edit state: State,
+  seat: Seat,
+  id: Str,
+  reference: Str,
+  reading: Reading,
+) -> Outcome {
+  var batch = error.found(state.batches.get(seat.key(id)))
+  reviewer = batch.round_to_check(seat.lawyer, reference).reviewer
+  key = seat.work_key(id, reviewer, reference)
+  review = state.review(key)
+  refusals.check_reading(reading, state.matter(seat.matter).checklist, review.amendments_read)
+
+  is_error = reading.differs_from(review)
+  verdict = batch.record(Check { contract: reference, senior: seat.lawyer, is_error })
+  state.checks.insert(key, reading)
+  match verdict {
+    :undecided => {}
+    :accepted => state.records.put(reviewer, state.record_of(reviewer).after_acceptance())
+    :returned => state.records.put(reviewer, state.record_of(reviewer).after_return())
+  }
+
+  state.batches.put(seat.key(id), batch)
+  Outcome { is_error, verdict }
+}
+
+data Comparison is Json {
+  reviewer: Text,
+  reviewer_answers: List<Answer>,
+  senior: Text,
+  senior_answers: List<Answer>,
+  is_error: Bool,
+}
+
+data Comparisons is Json { checks: List<Comparison> }
+
+// A reviewer's answers are shown only once they've been checked.
+fn compare(
+  caller: SignedIn<Text>,
+  request: Request,
+  matter: Str,
+  id: Str,
+  reference: Str,
+) -> Comparisons {
+  database.read(request, state => {
+    seat = access.seat_for(state, matter, caller.id, :see_matter)
+    batch = error.found(state.batches.get(seat.key(id)))
+    if not batch.contracts.has(reference) { fail error.not_found() }
+
+    checks = seat.visible_rounds(batch).filter_map(round => {
+      check = try round.checks.first_where(each => each.contract == reference)
+      key = seat.work_key(id, round.reviewer, reference)
+      Comparison {
+        reviewer: round.reviewer,
+        reviewer_answers: state.review(key).answers,
+        senior: check.senior,
+        senior_answers: state.check(key).answers,
+        is_error: check.is_error,
+      }
+    })
+
+    Comparisons { checks }
   })
 }

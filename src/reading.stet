@@ -18,3 +18,16 @@ pub fn Reading.completes(self, checklist: [Question]) -> Bool {
   @answers.size == checklist.size
     and checklist.all(question => @answers.any(answer => answer.question == question.id))
 }
+
+// Notes are in each lawyer's own words, so only what they found is compared.
+pub fn Reading.differs_from(self, other: Reading) -> Bool {
+  claim result == any mine in @answers {
+    any theirs in other.answers {
+      mine.question == theirs.question and mine.found != theirs.found
+    }
+  }
+
+  @answers.any(mine => {
+    other.answers.any(theirs => mine.question == theirs.question and mine.found != theirs.found)
+  })
+}

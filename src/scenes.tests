@@ -93,3 +93,26 @@ pub fn Lawyer.review(self, batch: Str, found: [Str] = []) {
 
   expect @client.post("{batch}/submit", "").text_at("status") == "in_check"
 }
+
+// The sample of the batch's latest round.
+pub fn Deal.sample(self, batch: Str) -> List<Text> {
+  reply = @pat.client.get("{batch}/rounds")
+  path = "rounds.{reply.int_at("rounds.size") - 1}.sample"
+  List.filled_by(reply.int_at("{path}.size"), at => reply.text_at("{path}.{at}.reference"))
+}
+
+pub fn Lawyer.check(
+  self,
+  batch: Str,
+  reference: Str,
+  found: Bool = false,
+  amendments: Int = 0,
+) -> Reply {
+  @client.post("{batch}/checks/{reference}", answers(found, amendments))
+}
+
+// Has the senior find nothing in the whole sample.
+pub fn Deal.pass(self, batch: Str) {
+  for reference in @sample(batch) { expect @sam.check(batch, reference).status() == 201 }
+  expect @pat.client.get(batch).text_at("status") == "accepted"
+}

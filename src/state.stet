@@ -64,7 +64,9 @@ pub type State {
     store.Table(),
   // By matter and id.
   pub batches: store.Table<(Text, Text), Batch> = store.Table(),
+  // The reviewers' answers, and under the same keys, the answers of the seniors who checked them.
   pub reviews: store.Table<WorkKey, Reading> = store.Table(),
+  pub checks: store.Table<WorkKey, Reading> = store.Table(),
   // By reviewer, across all matters.
   pub records: store.Table<Text, Record> = store.Table(),
 }
@@ -85,6 +87,11 @@ pub fn State.review(self, key: WorkKey) -> Reading {
   @reviews.get(key) else panic("a submitted batch has all its answers")
 }
 
+// For a check that a round lists.
+pub fn State.check(self, key: WorkKey) -> Reading {
+  @checks.get(key) else panic("a check is saved with its answers")
+}
+
 pub fn State.record_of(self, reviewer: Str) -> Record { @records.get(reviewer) else Record {} }
 
 // Returns true if the reviewer's answers cover every amendment that the contract has now.
@@ -100,7 +107,7 @@ pub State is saved_state.Stored {
 
   fn rules(before: State, after: State, edit tx: Tx) {
     // A new table won't compile until it's listed here.
-    State { matters, seats, documents, contracts, batches, reviews, records: _ } = after
+    State { matters, seats, documents, contracts, batches, reviews, checks, records: _ } = after
 
     // Otherwise a reviewer and a senior could be answering different questions.
     is_checklist_fixed = matters.all_changes(before.matters, (_, was, now) => {
@@ -158,6 +165,14 @@ pub State is saved_state.Stored {
     })
 
     tx.guard_rule("a plan, its sample and its checks never change", are_samples_fixed)
+
+    is_independent = checks.all_changes(before.checks, ((matter, _, reviewer, _), was, _) => {
+      was is none
+        and reviewer != tx.user_id
+        and before.seats.get((matter, tx.user_id)) is some(:senior)
+    })
+
+    tx.guard_rule("a check is made once, by a senior, of someone else's work", is_independent)
   }
 }
 

@@ -104,3 +104,18 @@ test "a plan, its sample and its checks never change" {
     expect broken_after(before, "sam", state => state.batches.put(("m", "b"), batch)) == broken
   }
 }
+
+test "a check is made once, by a senior, of someone else's work" {
+  rule = "a check is made once, by a senior, of someone else's work"
+  reading = Reading { answers: [] }
+  var before = starting_state()
+  before.seats.put(("m", "sam"), :senior)
+  key: WorkKey = ("m", "b", "rae", "lease")
+  expect broken_after(before, "sam", state => state.checks.put(key, reading)) == ""
+  expect broken_after(before, "pat", state => state.checks.put(key, reading)) == rule
+  expect broken_after(before, "sam", state => state.checks.put(("m", "b", "sam", "lease"), reading))
+    == rule
+
+  before.checks.put(key, reading)
+  expect broken_after(before, "sam", state => state.checks.remove(key)) == rule
+}

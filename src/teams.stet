@@ -5,12 +5,14 @@ import server/http { Request, Response, SignedIn }
 import server/verbs { Verbs }
 import ./access { Seat }
 import ./paging { Page, Wanted }
+import ./sampling { Record }
 import ./state { Role, State, database }
 
 pub fn add_routes(edit router: http.Router<Text>) {
   router.read("GET /matters/:matter/team", list)
   router.write("PUT /matters/:matter/team/:lawyer", set_role)
   router.write("DELETE /matters/:matter/team/:lawyer", remove)
+  router.read("GET /matters/:matter/team/:lawyer/record", show_record)
 }
 
 data SeatView is Json { id: Text, name: Text, role: Role }
@@ -69,4 +71,17 @@ fn check_has_partner(state: State, seat: Seat) {
   if not state.seats.all().under(seat.matter).values().has(:partner) {
     fail error.conflict("a matter needs a partner", code: "last_partner")
   }
+}
+
+fn show_record(caller: SignedIn<Text>, request: Request, matter: Str, lawyer: Str) -> Record {
+  database.read(request, state => {
+    seat = access.seat_for(
+      state,
+      matter,
+      caller.id,
+      if lawyer == caller.id { :see_matter } else { :see_checks },
+    )
+    if not state.seats.has(seat.key(lawyer)) { fail error.not_found() }
+    state.record_of(lawyer)
+  })
 }
