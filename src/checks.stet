@@ -5,6 +5,7 @@ import server/http { Request, Response, SignedIn }
 import server/verbs { Verbs }
 import ./access { Seat }
 import ./batch { Refusal }
+import ./contract { Work }
 import ./reading { Answer, Reading }
 import ./refusals
 import ./round { Check, Round, Verdict }
@@ -94,14 +95,25 @@ fn record_check(
   is_error = reading.differs_from(review)
   verdict = batch.record(Check { contract: reference, senior: seat.lawyer, is_error })
   state.checks.insert(key, reading)
+  work = Work { batch: id, reviewer, amendments_read: review.amendments_read }
+  _ = state.contracts.update(seat.key(reference), contract => contract.note_check(work))
   match verdict {
     :undecided => {}
-    :accepted => state.records.put(reviewer, state.record_of(reviewer).after_acceptance())
+    :accepted => {
+      state.records.put(reviewer, state.record_of(reviewer).after_acceptance())
+      for each in batch.contracts { accept_contract(edit state, seat, id, reviewer, each) }
+    }
     :returned => state.records.put(reviewer, state.record_of(reviewer).after_return())
   }
 
   state.batches.put(seat.key(id), batch)
   Outcome { is_error, verdict }
+}
+
+fn accept_contract(edit state: State, seat: Seat, id: Str, reviewer: Str, reference: Str) {
+  amendments_read = state.review(seat.work_key(id, reviewer, reference)).amendments_read
+  work = Work { batch: id, reviewer, amendments_read }
+  _ = state.contracts.update(seat.key(reference), contract => contract.accept(work))
 }
 
 data Comparison is Json {

@@ -4,23 +4,36 @@ import server/store
 
 pub const max_amendments = 200
 
-pub type Place = waiting | batched(batch: Text)
+pub type Place = waiting | batched(batch: Text) | accepted
 
-// `amendments` has their references, in the order that they were filed.
+// Identifies one reviewer's answers for the contract, or a senior's check of them.
+pub data Work { batch: Text, reviewer: Text, amendments_read: Int }
+
+// `amendments` has their references, in the order that they were filed. `review` is the latest work
+// to be accepted, and `check` is the latest that a senior checked, even in a batch that was
+// returned.
 pub type Contract {
   pub readonly title: Text,
   pub readonly amendments: List<Text> = [],
   pub readonly place: Place = :waiting,
+  pub readonly review: Work? = none,
+  pub readonly check: Work? = none,
 }
+  claim if @place is :accepted {
+    @review is some(work) and work.amendments_read == @amendments.size
+  }
 
 pub Contract is store.Row
 pub Contract is Equal
 
 pub fn Contract.new(title: Str) -> Contract { Contract { title } }
 
+// An accepted contract has to be reviewed again, as a whole.
 pub fn Contract.amend(edit self, amendment: Str) {
   claim @amendments == old @amendments + [amendment]
+  claim @review == old @review and @check == old @check
 
+  if @place is :accepted { @place = :waiting }
   @amendments.push(amendment)
 }
 
@@ -28,4 +41,38 @@ pub fn Contract.join_batch(edit self, batch: Str) {
   require @place is :waiting
 
   @place = :batched(batch)
+}
+
+// The senior's answers take the place of any earlier ones.
+pub fn Contract.note_check(edit self, take work: Work) {
+  require @place is :batched(_)
+
+  @check = work
+  @review = none
+}
+
+// Called when its batch is accepted. If an amendment was filed during the check, the contract waits
+// for another batch.
+pub fn Contract.accept(edit self, work: Work) {
+  require @place is :batched(_)
+  claim @review == work
+  claim @place
+    == if work.amendments_read == @amendments.size { Place.accepted } else { Place.waiting }
+
+  // What a senior found outlasts a reviewer who missed it in the same documents.
+  claim if old @check is some(check) and check.amendments_read >= work.amendments_read {
+    @check == check
+  }
+
+  if @check is some(check) and check.amendments_read < work.amendments_read { @check = none }
+  @review = work
+  @place = if work.amendments_read == @amendments.size { :accepted } else { :waiting }
+}
+
+// Returns true if it's accepted, and a senior checked the very answers that were accepted.
+pub fn Contract.is_independently_checked(self) -> Bool { @place is :accepted and @check == @review }
+
+// The accepted answers, unless a senior has given their own in place of them.
+pub fn Contract.unchecked_review(self) -> Work? {
+  if @review == @check { none } else { @review }
 }

@@ -13,6 +13,7 @@ import ./accounts
 import ./batches
 import ./checks
 import ./documents
+import ./findings
 import ./matters
 import ./reviews
 import ./state { database }
@@ -26,6 +27,7 @@ fn add_routes(edit router: http.Router<Text>) {
   batches.add_routes(edit router)
   reviews.add_routes(edit router)
   checks.add_routes(edit router)
+  findings.add_routes(edit router)
   router.health("/healthz", () => true)
 }
 

@@ -173,6 +173,19 @@ pub State is saved_state.Stored {
     })
 
     tx.guard_rule("a check is made once, by a senior, of someone else's work", is_independent)
+
+    is_earned = contracts.all_changes(before.contracts, ((matter, reference), _, now) => {
+      contract = now else return true
+      contract.place is not :accepted
+        or (contract.review is some(work)
+          and batches.read(
+            (matter, work.batch),
+            batch => batch.stage is :accepted(round) and round.reviewer == work.reviewer,
+          ) == true
+          and after.is_answered((matter, work.batch, work.reviewer, reference)))
+    })
+
+    tx.guard_rule("a contract is accepted only with its batch, and when read in full", is_earned)
   }
 }
 

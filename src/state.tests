@@ -119,3 +119,16 @@ test "a check is made once, by a senior, of someone else's work" {
   before.checks.put(key, reading)
   expect broken_after(before, "sam", state => state.checks.remove(key)) == rule
 }
+
+test "a contract is accepted only with its batch, and when read in full" {
+  rule = "a contract is accepted only with its batch, and when read in full"
+  work = contract.Work { batch: "b", reviewer: "rae", amendments_read: 1 }
+  for (checked, amendments_read, broken) in [(3, 1, ""), (2, 1, rule), (3, 0, rule)] {
+    var before = starting_state()
+    before.batches.put(("m", "b"), submitted(:normal, 1, checked))
+    before.reviews.put(("m", "b", "rae", "lease"), Reading { amendments_read, answers: [] })
+    expect broken == broken_after(before, "sam", state => {
+      _ = state.contracts.update(("m", "lease"), lease => lease.accept(work))
+    })
+  }
+}
