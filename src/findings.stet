@@ -1,16 +1,18 @@
-// The routes that tell partners what has been found.
+// The routes that tell partners what has been found, and how much was checked.
 import error
 import json { Json }
 import server/http { Request, SignedIn }
 import server/verbs { Verbs }
 import ./access { Seat }
 import ./contract { Contract }
+import ./coverage { BatchCounts, ContractCounts }
 import ./paging { Page, PageSize }
 import ./reading { Reading }
 import ./state { Reference, State, database }
 
 pub fn add_routes(edit router: http.Router<Text>) {
   router.read("GET /matters/:matter/findings", list)
+  router.read("GET /matters/:matter/coverage", show_coverage)
 }
 
 type Source = reviewer | senior
@@ -70,5 +72,17 @@ fn list(caller: SignedIn<Text>, request: Request, matter: Str, wanted: Wanted) -
     })
 
     Page { items: page.items, next: page.next }
+  })
+}
+
+data Coverage is Json { contracts: ContractCounts, batches: BatchCounts }
+
+fn show_coverage(caller: SignedIn<Text>, request: Request, matter: Str) -> Coverage {
+  database.read(request, state => {
+    seat = access.seat_for(state, matter, caller.id, :see_findings)
+    var batches = BatchCounts {}
+    for row in state.batches.all().under(seat.matter) { batches.add(row.value()) }
+    contracts = state.contracts.all().under(seat.matter).values()
+    Coverage { contracts: coverage.count_contracts(contracts), batches }
   })
 }
