@@ -85,9 +85,10 @@ pub fn answers(found: Bool = false, amendments: Int = 0) -> Text {
 // Claims and submits a batch, finding a clause in the contracts that are listed in `found`.
 pub fn Lawyer.review(self, batch: Str, found: [Str] = []) {
   expect @client.post("{batch}/claim", "").status() == 200
-  for entry in json.parse(@client.get(batch).body).at("contracts").items() {
-    reference = entry.at("reference").text()
-    body = answers(found.has(reference), entry.at("amendments").items().count())
+  shown = @client.get(batch)
+  for at in 0..shown.int_at("size") {
+    reference = shown.text_at("contracts.{at}.reference")
+    body = answers(found.has(reference), shown.int_at("contracts.{at}.amendments.size"))
     expect @client.put("{batch}/answers/{reference}", body).status() == 204
   }
 

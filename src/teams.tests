@@ -15,6 +15,7 @@ test "a matter is hidden from everyone outside its team, even the admin" {
     for outsider in [admin, deal.rae.client, hire(admin, "other", is_partner: true).client] {
       expect outsider.get("/matters").int_at("items.size") == 0
       expect outsider.get(deal.path).status() == 404
+      expect outsider.get("{deal.path}/team/{deal.rob.id}/record").status() == 404
       expect outsider.put("{deal.path}/team/{deal.rae.id}", `{"role":"partner"}`).status() == 404
     }
   })

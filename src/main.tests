@@ -1,0 +1,120 @@
+// Tests of the whole server, under faults and under requests that nobody planned for.
+import tasks
+import server/access_test { Customer }
+import server/request_search
+import server/scenarios { Reply }
+import ./scenes { Deal, answers, hire, log_in, open_deal, with_server }
+
+with scenarios
+
+fn check_once(deal: Deal, batch: Str, reference: Str) -> Reply {
+  sam = deal.sam.client.with_header("idempotency-key", reference)
+  sam.post("{batch}/checks/{reference}", answers())
+}
+
+test "whatever fails, a sample that was shown is kept, and retried checks count once" {
+  set_time_limit(3m)
+  with_server(() => {
+    deal = open_deal()
+    batch = deal.new_batch(5)
+    deal.rae.review(batch)
+    sample = deal.sample(batch)
+    replies = simulate(() => sample.map(reference => check_once(deal, batch, reference)))
+
+    expect deal.sample(batch) == sample
+    for at, reply in replies {
+      saved = deal.pat.client.get("{batch}/checks/{sample[at]}").int_at("checks.size")
+      if reply.end is :status(201) { expect saved == 1 }
+      expect check_once(deal, batch, sample[at]).status() == 201
+    }
+
+    coverage = deal.pat.client.get("{deal.path}/coverage")
+    expect coverage.int_at("contracts.accepted") == 5 and coverage.int_at("batches.checks") == 3
+    expect deal.pat.client.get("{deal.path}/team/{deal.rae.id}/record").int_at("accepted") == 1
+  })
+}
+
+test "an amendment that races with the last check never leaves its contract accepted" {
+  with_server(() => {
+    deal = open_deal()
+    batch = deal.new_batch(1)
+    deal.rae.review(batch)
+    statuses = simulate(only: [], () => tasks.map_index(2, at => {
+      if at == 0 {
+        deal.sam.check(batch, "c0").status()
+      } else {
+        deal.file("late", amends: "c0").status()
+      }
+    }))
+
+    expect statuses == [201, 201]
+    expect deal.pat.client.get("{deal.path}/coverage").int_at("contracts.waiting") == 1
+  })
+}
+
+// A customer is one matter's team. It has a batch at each stage, and one of them was returned.
+fn set_up_team(name: Str) -> Customer {
+  deal = open_deal(name)
+  done = deal.new_batch(1, "{name}-done")
+  deal.rae.review(done)
+  _ = deal.sam.check(done, "{name}-done0", found: true)
+  deal.rob.review(done, found: ["{name}-done0"])
+  _ = deal.sam.check(done, "{name}-done0", found: true)
+  deal.rae.review(deal.new_batch(2, "{name}-check"))
+
+  held = deal.new_batch(1, "{name}-held")
+  _ = deal.file("{name}-rider", amends: "{name}-held0")
+  _ = deal.rae.client.post("{held}/claim", "")
+  for found in [false, true] {
+    body = answers(found, amendments: 1).replace(`"note":""`, "\"note\":\"{name} has none\"")
+    expect deal.rae.client.put("{held}/answers/{name}-held0", body).status() == 204
+  }
+
+  _ = deal.new_batch(1, "{name}-open")
+  _ = deal.file("{name}-waiting")
+
+  spare = hire(log_in("admin"), "{name}spare")
+  deal.seat(spare, "partner")
+  Customer {
+    people: [deal.pat.client, deal.sam.client, deal.rae.client, deal.rob.client],
+    staff: [log_in("admin")],
+    staff_only: ["POST /lawyers", "PATCH /lawyers/:id"],
+    refused: [deal.sam, deal.rae].flat_map(lawyer => [
+      (lawyer.client, "GET /matters/:matter/findings /matters/:matter/coverage"),
+      (lawyer.client, "POST /matters /matters/:matter/documents /matters/:matter/batches"),
+    ]),
+    leavers: [
+      (spare.client, deal.pat.client.new_request("DELETE", "{deal.path}/team/{spare.id}", "")),
+    ],
+  }
+}
+
+test "each route keeps matters apart" {
+  set_time_limit(8m)
+
+  // Partners pick their teams from one list of the whole firm.
+  access_test.run(with_server, set_up_team, [
+    :shared_reply("GET /lawyers"),
+    :shared_input("GET /lawyers", "from"),
+    :shared_input("PUT /matters/:matter/team/:lawyer", "lawyer"),
+    :grants_access("PUT /matters/:matter/team/:lawyer"),
+  ])
+}
+
+test "no sequence of requests breaks a rule" (seed: request_search.Seed) {
+  set_time_limit(8m)
+  request_search.run(with_server, seed, set_up_team, requests: 300)
+}
+
+// The access test can't tell whose answers or record it's shown, so this asks directly.
+test "a reviewer who has left the team can't read their answers or record there" {
+  with_server(() => {
+    deal = open_deal()
+    batch = deal.new_batch(1)
+    deal.rae.review(batch)
+    paths = ["{batch}/answers/c0", "{deal.path}/team/{deal.rae.id}/record"]
+    for path in paths { expect deal.rae.client.get(path).status() == 200 }
+    _ = deal.pat.client.delete("{deal.path}/team/{deal.rae.id}")
+    for path in paths { expect deal.rae.client.get(path).status() == 404 }
+  })
+}
