@@ -1,0 +1,110 @@
+#!/usr/bin/env python3
+"""Takes the built server through a deal with the largest sizes that it allows, and a kill."""
+import http.client
+import json
+import os
+import subprocess
+import time
+from concurrent.futures import ThreadPoolExecutor
+
+CONTRACTS = 5_200
+QUESTIONS = [f"q{n}".ljust(64, "x") for n in range(100)]
+
+
+def start():
+    env = {**os.environ, "ADMIN_NAME": "admin", "ADMIN_PASSWORD": "admin password"}
+    with open("server.log", "a") as log:
+        process = subprocess.Popen([env["PROGRAM"]], env=env, stdout=subprocess.PIPE, stderr=log)
+    assert process.stdout.readline(), "the server didn't start"
+    return process
+
+
+def call(token, method, path, body=None):
+    headers = {"content-type": "application/json"}
+    if token:
+        headers["authorization"] = f"Bearer {token}"
+    connection = http.client.HTTPConnection("127.0.0.1", int(os.environ["PORT"]), timeout=60)
+    began = time.monotonic()
+    connection.request(method, path, None if body is None else json.dumps(body), headers)
+    response = connection.getresponse()
+    text = response.read()
+    connection.close()
+    assert response.status < 300, (method, path, response.status, text[:300])
+    if (took := time.monotonic() - began) > 0.25:
+        print(f"{method} {path} took {took:.2f} s")
+    return json.loads(text) if text else None
+
+
+def in_parallel(function, items):
+    with ThreadPoolExecutor(8) as pool:
+        return list(pool.map(function, items))
+
+
+def log_in(name):
+    return call(None, "POST", "/login", {"name": name, "password": f"{name} password"})["token"]
+
+
+def hire(admin, matter, name, role):
+    added = call(admin, "POST", "/lawyers", {"name": name, "password": f"{name} password"})
+    call(admin, "PUT", f"{matter}/team/{added['id']}", {"role": role})
+    return log_in(name)
+
+
+def file(partner, matter, reference, text, **more):
+    document = {"reference": reference, "title": "t" * 500, "text": text, **more}
+    call(partner, "POST", f"{matter}/documents", document)
+
+
+def answers(entry):
+    found = [{"question": id, "found": True, "note": "n" * 2_000} for id in QUESTIONS]
+    return {"amendments_read": len(entry["amendments"]), "answers": found}
+
+
+def count_findings(partner, matter):
+    count, cursor = 0, ""
+    while cursor is not None:
+        page = call(partner, "GET", f"{matter}/findings?limit=200&from={cursor}")
+        count += sum(len(item["findings"]) for item in page["items"])
+        cursor = page["next"]
+    return count
+
+
+server = start()
+try:
+    pat = log_in("admin")
+    checklist = [{"id": id, "text": "?" * 500} for id in QUESTIONS]
+    matter = "/matters/" + call(pat, "POST", "/matters", {"name": "Acme", "checklist": checklist})["id"]
+    rae, sam = hire(pat, matter, "rae", "reviewer"), hire(pat, matter, "sam", "senior")
+
+    longest = "é" * 2_000_000  # This is 4 MB, and three times that once it's escaped.
+    file(pat, matter, "a", longest)
+    in_parallel(lambda n: file(pat, matter, f"a{n}".ljust(64, "x"), "More.", amends="a"), range(200))
+    in_parallel(lambda n: file(pat, matter, f"c{n}".ljust(64, "x"), "c" * 10_000), range(1, CONTRACTS))
+
+    made = call(pat, "POST", f"{matter}/batches", {"size": 500})
+    assert (len(made["batches"]), made["still_waiting"]) == (10, 200)
+    batch = f"{matter}/batches/{made['batches'][0]['id']}"
+    call(rae, "POST", f"{batch}/claim")
+    entries = call(rae, "GET", batch)["contracts"]
+    assert len(entries[0]["amendments"]) == 200
+    in_parallel(lambda e: call(rae, "PUT", f"{batch}/answers/{e['reference']}", answers(e)), entries)
+    call(rae, "POST", f"{batch}/submit")
+    rounds = call(sam, "GET", f"{batch}/rounds")
+
+    server.kill()
+    server.wait()
+    server = start()
+    assert call(sam, "GET", f"{batch}/rounds") == rounds
+    assert call(sam, "GET", f"{matter}/documents/a")["text"] == longest
+
+    sample = rounds["rounds"][0]["sample"]
+    outcomes = in_parallel(lambda e: call(sam, "POST", f"{batch}/checks/{e['reference']}", answers(e)), sample)
+    assert sorted(outcome["verdict"] for outcome in outcomes) == ["accepted"] + ["undecided"] * 49
+    assert count_findings(pat, matter) == 500 * 100
+    counts = call(pat, "GET", f"{matter}/coverage")["contracts"]
+    assert (counts["total"], counts["accepted"], counts["independently_checked"]) == (CONTRACTS, 500, 50)
+
+    server.terminate()
+    assert server.wait(30) == 0
+finally:
+    server.kill()
