@@ -40,6 +40,12 @@ pub type Batch {
   claim if @stage is :in_check(round) | :accepted(round) {
     every past in @returned { past.reviewer != round.reviewer }
   }
+  // No step takes a contract out, forgets a return or undoes an acceptance.
+  claim every method { @contracts == old @contracts }
+  claim every method { @returned.first_items(old @returned.size) == old @returned }
+  claim every method {
+    if old @stage is :accepted(_) { self == old self }
+  }
 
 pub Batch is store.Row
 pub Batch is Equal

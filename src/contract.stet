@@ -22,6 +22,9 @@ pub type Contract {
   claim if @place is :accepted {
     @review is some(work) and work.amendments_read == @amendments.size
   }
+  claim every method {
+    @amendments.first_items(old @amendments.size) == old @amendments
+  }
 
 pub Contract is store.Row
 pub Contract is Equal

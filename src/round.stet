@@ -30,6 +30,7 @@ pub type Round {
   }
   // Checking stops at the first error beyond the allowed count.
   claim @checks.count(check => check.is_error) <= @plan.allowed_errors + 1
+  claim every method { @plan == old @plan and @sample == old @sample }
 
 pub Round is store.Row
 pub Round is Equal
@@ -72,7 +73,7 @@ pub fn Round.add(edit self, take check: Check) {
   proved require @errors() <= @plan.allowed_errors
   proved require @sample.has(check.contract) and not @has_checked(check.contract)
   claim @checks == old @checks + [old check]
-  claim @reviewer == old @reviewer and @plan == old @plan and @sample == old @sample
+  claim @reviewer == old @reviewer
 
   @checks.push(check)
 }
