@@ -24,3 +24,27 @@ SPEC.md is a short brief. These are the answers that the program takes for now.
 5. Nobody checks their own work, and partners are never told that more was checked than really was.
 6. A returned batch never eases a reviewer's sampling, and an accepted one never tightens it.
 7. Only a matter's team can see or change it.
+
+## Other rules
+- A document can't be changed or withdrawn once it's filed, and nor can a checklist. A reference is
+  used once in a matter, and upper and lower case differ.
+- An amendment is filed after the document that it amends. One that amends another amendment joins
+  the same contract.
+- Answers say how many of the contract's amendments were read. If one is filed during a review, that
+  contract has to be answered again before the batch is submitted.
+- If one is filed during the check, the senior checks against the documents that the reviewer read.
+  When the batch is accepted, that contract waits for another batch, as does one that's amended
+  after acceptance. Its findings stay on show meanwhile, marked `is_outdated`.
+- A clause that's found needs a note. Notes aren't compared.
+- The plan comes from the reviewer's level at the moment that they submit.
+- Several seniors may share a sample. Each sampled contract is checked once, and a check is final.
+- The next reviewer of a returned batch starts from nothing, and sees no earlier answers or checks.
+- A reviewer may hold several batches. A claim doesn't expire, even if its reviewer leaves the team,
+  so a partner releases it. Their drafts are still there if they claim it again.
+- A reviewer's findings are shown once the batch is accepted. A senior's are shown at once, and
+  replace the answers that they checked. They stay until another check of that contract, or an
+  accepted review that covers more amendments.
+- A contract counts as independently checked only if it was in the sample that accepted its batch.
+- A matter always has a partner. Its partners may give any lawyer any role in it.
+- The limits are 500 contracts in a batch, 5,000 batched by one request, 200 amendments to a
+  contract, 100 questions, 4 MB in a text, 2,000 bytes in a note and 500 in a title or a question.

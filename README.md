@@ -1,4 +1,122 @@
 # Contract review by sampling
 
-An HTTP service that batches contracts for legal reviewers, and uses a senior's check of a random
-sample to accept each batch or send it back.
+An HTTP service for reading a company's contracts before it's bought. A partner files the contracts
+and has them batched. A reviewer claims a batch, and answers a checklist for each contract with its
+amendments. The service then draws a random sample, which a senior answers again without seeing the
+reviewer's answers. Too many differences send the batch to another reviewer. Partners see the
+findings, and how much was independently checked.
+
+## Running it
+
+    stet build
+    ADMIN_NAME=admin ADMIN_PASSWORD='a long password' tmp/main
+
+It listens on 127.0.0.1:8080 and saves to data/, unless you set HOST, PORT or DATA. Everything,
+including the documents' text, is also held in memory. The admin sets lawyers' passwords, and so has
+to be someone whom the firm trusts with every matter.
+
+This takes one contract from filing to a finding:
+
+```sh
+call() { curl -s "127.0.0.1:8080$3" -X "$2" -H "Authorization: Bearer $1" ${4:+--json "$4"}; echo; }
+field() { sed "s/.*\"$1\":\"\([^\"]*\)\".*/\1/"; }
+log_in() { curl -s 127.0.0.1:8080/login -d "name=$1&password=a+long+password" | field token; }
+seat() {
+  id=$(call "$pat" POST /lawyers "{\"name\":\"$1\",\"password\":\"a long password\"}" | field id)
+  call "$pat" PUT "$matter/team/$id" "{\"role\":\"$2\"}"
+}
+
+pat=$(log_in admin)
+call "$pat" POST /matters '{"name":"Acme","checklist":[{"id":"control","text":"Change of control?"}]}'
+matter=/matters/$(call "$pat" GET /matters | field id)
+seat rae reviewer; rae=$(log_in rae)
+seat sam senior; sam=$(log_in sam)
+
+call "$pat" POST "$matter/documents" '{"reference":"lease","title":"Lease","text":"..."}'
+call "$pat" POST "$matter/documents" '{"reference":"rider","title":"Rider","text":"...","amends":"lease"}'
+batch=$matter/batches/$(call "$pat" POST "$matter/batches" '{"size":50}' | field id)
+
+answers='{"amendments_read":1,"answers":[{"question":"control","found":true,"note":"Clause 14"}]}'
+call "$rae" POST "$batch/claim"
+call "$rae" PUT "$batch/answers/lease" "$answers"
+call "$rae" POST "$batch/submit"
+call "$sam" GET "$batch/rounds"
+call "$sam" POST "$batch/checks/lease" "$answers"
+call "$pat" GET "$matter/findings"
+call "$pat" GET "$matter/coverage"
+```
+
+## Routes
+
+M stands for `/matters/:matter`, and B for `M/batches/:id`. Roles belong to a matter, and anyone
+outside its team gets 404. A list has `items` and `next`, and takes `?from=NEXT&limit=50`. An error
+has `error` and `message`. Send an `idempotency-key` header to make a write safe to retry.
+
+| Route | Who | What |
+|-|-|-|
+| `POST /login` | anyone | Takes `name` and `password`, and gives a bearer `token` |
+| `POST /logout`, `POST /password` | any lawyer | The second takes `old_password` and `new_password` |
+| `POST /lawyers` | admin | Takes `name`, `password` and perhaps `is_partner` |
+| `PATCH /lawyers/:id` | admin | Takes any of `password`, `is_partner` and `is_disabled` |
+| `GET /lawyers` | firm's partners | Lists the firm |
+| `POST /matters` | firm's partners | Opens a matter, with the caller as its partner |
+| `GET /matters`, `GET M`, `GET M/team` | team | The caller's matters, a checklist and a team |
+| `PUT`, `DELETE M/team/:lawyer` | partner | Sets `role` to `reviewer`, `senior` or `partner`, or removes them |
+| `GET M/team/:lawyer/record` | that lawyer, senior, partner | Their sampling level and record |
+| `POST M/documents` | partner | Files a contract, or with `amends`, an amendment |
+| `GET M/documents/:reference`, `GET M/contracts` | team | A text, and the contracts with their amendments |
+| `POST M/batches` | partner | Cuts the waiting contracts into batches of `size`. Repeat while `still_waiting` isn't 0 |
+| `GET M/batches`, `GET B` | team | `?status=` is `open`, `in_review`, `in_check` or `accepted` |
+| `POST B/claim` | reviewer | Takes an open batch |
+| `POST B/release` | its reviewer, partner | Gives it up before it's submitted |
+| `PUT`, `GET B/answers/:reference` | its reviewer | Their own answers for one contract |
+| `POST B/submit` | its reviewer | Fixes the answers and the plan, and draws the sample |
+| `GET B/rounds` | senior, partner, that round's reviewer | Each plan, sample and verdict |
+| `POST B/checks/:reference` | senior | Their answers for a sampled contract |
+| `GET B/checks/:reference` | senior, partner, that round's reviewer | Both sets of answers, once checked |
+| `GET M/findings` | partner | The clauses found, which `?question=` narrows |
+| `GET M/coverage` | partner | How much is accepted and independently checked |
+| `GET /healthz` | anyone | Whether it's up |
+
+## Sampling
+
+| Contracts in the batch | Reduced sample | Normal | Tightened | Errors allowed |
+|-|-|-|-|-|
+| 1 to 15 | 2 | 3 | 5 | 0 |
+| 16 to 25 | 3 | 5 | 8 | 0 |
+| 26 to 90 | 8 | 13 | 20 | 1 |
+| 91 to 150 | 13 | 20 | 32 | 2 |
+| 151 to 280 | 20 | 32 | 50 | 3 |
+| 281 to 500 | 32 | 50 | 80 | 5 |
+
+A batch that's smaller than its sample is checked in full. A reviewer starts at normal. Two returns
+within five batches tighten their sampling, until five in a row are accepted. Ten in a row reduce
+it, until the next return.
+
+## What's proved, and what isn't
+
+Proved, for every input to the modules that make these decisions:
+- A batch never loses a contract, and a contract never loses an amendment. A contract is accepted
+  only while its accepted answers give the number of amendments that it has.
+- A sample has the planned number of different contracts, all from its batch, and starts with no
+  checks, also after a return. Recording a check changes neither the plan nor the sample.
+- A batch is returned exactly at one error beyond the allowed count. It's accepted exactly when its
+  whole sample is checked without that, and then stays accepted.
+- A batch never goes back to a reviewer whom it was returned from, and any other can claim it.
+  Nobody who submitted a batch can check it.
+- Every plan samples at least 6% of the batch, and fails a sample that's a sixth wrong. A stricter
+  level never samples less or allows more. A return never eases a level, and an acceptance never
+  tightens one.
+- The count of independently checked contracts never exceeds those with a check of their accepted
+  answers and no amendment since, and its percentage is never rounded up.
+
+Checked at run time, on every change, which is refused if it fails: filed documents, checklists,
+submitted answers, plans, samples and checks never change; an amendment is listed with its contract;
+a contract is accepted only with its batch; only a senior saves a check; and only a matter's
+partners change its team.
+
+Only tested: that the routes give those modules the right facts and save the results, including
+whether a check is an error and whose record changes; that samples are evenly random; the numbers in
+the table, and when levels switch; which findings are shown; who can see what; and that races,
+crashes and a failing disk lose nothing that was acknowledged. test/largest.py takes the built
+server through 5,200 contracts, with the largest document, checklist and batch.
