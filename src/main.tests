@@ -101,7 +101,10 @@ test "each route keeps matters apart" {
   ])
 }
 
-test "no sequence of requests breaks a rule" (seed: request_search.Seed) {
+// A seed takes about a minute, most of it in setting up a new team every few requests.
+type SearchSeed = u8 where it < 12
+
+test "no sequence of requests breaks a rule" (seed: SearchSeed) {
   set_time_limit(8m)
   request_search.run(with_server, seed, set_up_team, requests: 300)
 }
