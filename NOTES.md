@@ -3,6 +3,9 @@
 ## Open questions
 SPEC.md is a short brief. These are the answers that the program takes for now.
 
+- **May a senior or a partner who has only read a returned batch's checks go on to review it?** Yes,
+  if a partner makes them a reviewer, since the service doesn't record who read what. Whoever made
+  one of those checks is refused.
 - **Which sampling numbers does the firm want?** SPEC.md gives none. The plans, and when they
   tighten or ease, are our own choice, modelled on acceptance sampling in industry.
 - **What's an error?** A sampled contract on which the senior, who answers the checklist without
@@ -38,7 +41,8 @@ SPEC.md is a short brief. These are the answers that the program takes for now.
 - A clause that's found needs a note. Notes aren't compared.
 - The plan comes from the reviewer's level at the moment that they submit.
 - Several seniors may share a sample. Each sampled contract is checked once, and a check is final.
-- The next reviewer of a returned batch starts from nothing, and sees no earlier answers or checks.
+- The next reviewer of a returned batch starts from nothing, and as a reviewer is shown no earlier
+  answers or checks. Nobody who checked the batch can claim it.
 - A reviewer may hold several batches. A claim doesn't expire, even if its reviewer leaves the team,
   so a partner releases it. Their drafts are still there if they claim it again.
 - A reviewer's findings are shown once the batch is accepted. A senior's are shown at once, and

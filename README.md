@@ -102,8 +102,8 @@ Proved, for every input to the modules that make these decisions:
   checks, also after a return. Recording a check changes neither the plan nor the sample.
 - A batch is returned exactly at one error beyond the allowed count. It's accepted exactly when its
   whole sample is checked without that, and then stays accepted.
-- A batch never goes back to a reviewer whom it was returned from, and any other can claim it.
-  Nobody who submitted a batch can check it.
+- A returned batch can't be claimed by anyone who submitted or checked it, and can by any other
+  reviewer. Nobody who submitted a batch can check it.
 - Every plan samples at least 6% of the batch, and fails a sample that's a sixth wrong. A stricter
   level never samples less or allows more. A return never eases a level, and an acceptance never
   tightens one.

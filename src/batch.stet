@@ -14,6 +14,7 @@ pub type Refusal =
   | not_in_review
   | not_holder
   | returned_from_you
+  | checked_by_you
   | not_in_check
   | own_work
   | not_sampled
@@ -67,6 +68,10 @@ pub fn Batch.was_returned_from(self, lawyer: Str) -> Bool {
   @returned.any(round => round.reviewer == lawyer)
 }
 
+fn Batch.was_checked_by(self, lawyer: Str) -> Bool {
+  @returned.any(round => round.checks.any(check => check.senior == lawyer))
+}
+
 // Every round so far, oldest first.
 pub fn Batch.rounds(self) -> List<Round> {
   match @stage {
@@ -75,12 +80,18 @@ pub fn Batch.rounds(self) -> List<Round> {
   }
 }
 
+// Whoever checked a returned round knows some of its answers, even if they're a reviewer now.
 pub fn Batch.claim_for(edit self, reviewer: Str) {
-  claim succeeds == (old @stage is :open and every past in @returned { past.reviewer != reviewer })
+  claim succeeds
+    == (old @stage is :open and every past in @returned {
+      past.reviewer != reviewer and every check in past.checks { check.senior != reviewer }
+    })
+
   claim if succeeds { @is_held_by(reviewer) } else { self == old self }
 
   if @stage is not :open { fail Refusal.not_open }
   if @was_returned_from(reviewer) { fail Refusal.returned_from_you }
+  if @was_checked_by(reviewer) { fail Refusal.checked_by_you }
   @stage = :in_review(reviewer)
 }
 

@@ -32,6 +32,7 @@ test "a returned batch goes to another reviewer, and neither of them may check i
   expect batch.check("sam", first[0], is_error: true) == :returned
   expect batch.check("sam", first[1]) fails :not_in_check
   expect batch.claim_for("rae") fails :returned_from_you
+  expect batch.claim_for("sam") fails :checked_by_you
 
   batch.claim_for("rob")
   expect batch.submit("rae", :normal, 2) fails :not_holder

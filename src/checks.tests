@@ -45,6 +45,27 @@ test "only a senior checks, and never their own work" {
   })
 }
 
+test "a senior who checked a returned batch can't review it, even after a change of role" {
+  with_server(() => {
+    deal = open_deal()
+    (batch, other) = (deal.new_batch(2), deal.new_batch(1, "other"))
+    sue = hire(log_in("admin"), "sue")
+    deal.seat(sue, "senior")
+    deal.rae.review(batch)
+    expect sue.check(batch, "c0").text_at("verdict") == "undecided"
+    expect deal.sam.check(batch, "c1", found: true).text_at("verdict") == "returned"
+
+    for senior in [deal.sam, sue] {
+      deal.seat(senior, "reviewer")
+      refusal = senior.client.post("{batch}/claim", "")
+      expect refusal.status() == 409 and refusal.text_at("error") == "checked_by_you"
+    }
+
+    deal.sam.review(other)
+    deal.rob.review(batch)
+  })
+}
+
 test "answers are compared only after the check, and the next reviewer never sees them" {
   with_server(() => {
     deal = open_deal()

@@ -11,6 +11,7 @@ pub fn to_error(refusal: Refusal) -> error.Error {
     :not_holder => error.conflict("you don't hold that batch", code: "not_holder")
     :returned_from_you =>
       error.conflict("it has to go to another reviewer", code: "returned_from_you")
+    :checked_by_you => error.conflict("you checked that batch", code: "checked_by_you")
     :not_in_check => error.conflict("that batch isn't being checked", code: "not_in_check")
     :own_work => error.forbidden("you reviewed that batch", code: "own_work")
     :not_sampled => error.conflict("that contract isn't in the sample", code: "not_sampled")
