@@ -110,7 +110,7 @@ Proved, for every input to the modules that make these decisions:
 - The count of independently checked contracts never exceeds those with a check of their accepted
   answers and no amendment since, and its percentage is never rounded up.
 
-Checked at run time, on every change, which is refused if it fails: filed documents, checklists,
+Proved for every route, and also checked on every change: filed documents, checklists,
 submitted answers, plans, samples and checks never change; an amendment is listed with its contract;
 a contract is accepted only with its batch; only a senior saves a check; and only a matter's
 partners change its team.

@@ -65,20 +65,76 @@ fn make(caller: SignedIn<Text>, request: Request, matter: Str, new: NewBatches) 
     }
 
     var batches = List<Summary>()
+    spec before = state
     for chunk in keys.chunks(new.size) {
-      id = tx.new_id()
-      for key in chunk {
-        _ = state.contracts.update(key, contract => contract.join_batch(id))
-      }
+      invariant only_adds_batches(before, state, seat.matter)
 
+      id = tx.new_id()
       batch = Batch(chunk.map(key => key.1))
+      add_batch(edit state, seat.matter, id, batch)
       batches.push(summary_of(id, batch))
-      state.batches.insert(seat.key(id), batch)
     }
 
     still_waiting = state.contracts.count_by(it => it.waiting_in, seat.matter)
     Created(Made { batches, still_waiting }).respond()
   })
+}
+
+fn add_batch(edit state: State, matter: Str, id: Str, batch: Batch) {
+  claim (old state).batches.row((matter, id)) is none and state.batches.row((matter, id)) == batch
+  claim state.batches.differs_only_at(old state.batches, (matter, id))
+  claim every key: (Text, Text) {
+    if key.0 == matter and batch.contracts.has(key.1) {
+      has_joined(old state, state, key, id)
+    } else {
+      state.contracts.row(key) == (old state).contracts.row(key)
+    }
+  }
+
+  for done, reference in batch.contracts {
+    invariant every key: (Text, Text) {
+      if key.0 == matter and batch.contracts[..done].has(key.1) {
+        has_joined(old state, state, key, id)
+      } else {
+        state.contracts.row(key) == (old state).contracts.row(key)
+      }
+    }
+
+    var contract = state.contract((matter, reference))
+    contract.join_batch(id)
+    state.contracts.put((matter, reference), contract)
+  }
+
+  state.batches.insert((matter, id), batch)
+}
+
+// The contract was waiting, and nothing but its place has changed.
+spec fn has_joined(before: State, after: State, key: (Text, Text), id: Str) -> Bool {
+  before.contracts.row(key) is some(was)
+    and after.contracts.row(key) is some(now)
+    and was.place is :waiting
+    and (now.place is :batched(joined) and joined == id)
+    and (now.amendments == was.amendments and now.review == was.review and now.check == was.check)
+}
+
+// The batches that have changed are new and open, and the contracts that have are in those.
+spec fn only_adds_batches(before: State, after: State, matter: Str) -> Bool {
+  (every key: (Text, Text) {
+    after.batches.row(key) == before.batches.row(key)
+      or (key.0 == matter
+        and before.batches.row(key) is none
+        and after.batches.row(key) is some(batch)
+        and (batch.stage is :open and batch.returned.is_empty())
+        and every reference in batch.contracts {
+          has_joined(before, after, (key.0, reference), key.1)
+        })
+  })
+    and every key: (Text, Text) {
+      after.contracts.row(key) == before.contracts.row(key)
+        or (key.0 == matter
+          and after.contracts.row(key)?.place is some(:batched(id))
+          and has_joined(before, after, key, id))
+    }
 }
 
 data Wanted is http.Query { status: Status?, from: Text = "", limit: PageSize = 50 }

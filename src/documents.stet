@@ -31,7 +31,7 @@ fn file(caller: SignedIn<Text>, request: Request, matter: Str, new: NewDocument)
   database.write(request, caller, (state, tx) => {
     seat = access.seat_for(state, matter, tx.user_id, :manage)
     key = seat.key(new.reference)
-    if state.documents.has(key) {
+    if state.documents.has(key) or state.contracts.has(key) {
       fail error.conflict("that reference is in use", code: "taken")
     }
 

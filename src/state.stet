@@ -114,16 +114,19 @@ pub State is saved_state.Stored {
       was is none or was?.checklist == now?.checklist
     })
 
-    tx.guard_rule("a matter's checklist never changes", is_checklist_fixed)
+    kept_checklists = tx.keeps_rule("a matter's checklist never changes", is_checklist_fixed)
+    proved require kept_checklists
 
     only_partners = seats.all_changes(before.seats, ((matter, _), _, _) => {
       not before.matters.has(matter) or before.seats.get((matter, tx.user_id)) is some(:partner)
     })
 
-    tx.guard_rule("only a matter's partners change its team", only_partners)
+    kept_teams = tx.keeps_rule("only a matter's partners change its team", only_partners)
+    proved require kept_teams
 
     are_documents_fixed = documents.all_old_rows(before.documents, _ => false)
-    tx.guard_rule("a filed document never changes", are_documents_fixed)
+    kept_documents = tx.keeps_rule("a filed document never changes", are_documents_fixed)
+    proved require kept_documents
 
     is_beside_contract = documents.all_changes(before.documents, ((matter, reference), _, now) => {
       now is some(document)
@@ -138,7 +141,11 @@ pub State is saved_state.Stored {
         and later.amendments.first_items(earlier.amendments.size) == earlier.amendments
     })
 
-    tx.guard_rule("an amendment stays beside its contract", is_beside_contract and keeps_amendments)
+    kept_amendments = tx.keeps_rule(
+      "an amendment stays beside its contract",
+      is_beside_contract and keeps_amendments,
+    )
+    proved require kept_amendments
 
     keeps_contracts = batches.all_changes(before.batches, ((matter, id), was, now) => {
       batch = now else return false
@@ -149,7 +156,9 @@ pub State is saved_state.Stored {
       })
     })
 
-    tx.guard_rule("a batch is made of waiting contracts, and keeps them", keeps_contracts)
+    kept_batches =
+      tx.keeps_rule("a batch is made of waiting contracts, and keeps them", keeps_contracts)
+    proved require kept_batches
 
     only_while_held = reviews.all_changes(before.reviews, ((matter, id, reviewer, _), _, _) => {
       reviewer == tx.user_id
@@ -157,14 +166,18 @@ pub State is saved_state.Stored {
         and batch.is_held_by(reviewer)
     })
 
-    tx.guard_rule("answers change only while their author holds the batch", only_while_held)
+    kept_answers =
+      tx.keeps_rule("answers change only while their author holds the batch", only_while_held)
+    proved require kept_answers
 
     are_samples_fixed = batches.all_changes(before.batches, (_, was, now) => {
       earlier = was else return true
       now is some(later) and keeps_rounds(earlier.rounds(), later.rounds())
     })
 
-    tx.guard_rule("a plan, its sample and its checks never change", are_samples_fixed)
+    kept_samples =
+      tx.keeps_rule("a plan, its sample and its checks never change", are_samples_fixed)
+    proved require kept_samples
 
     is_independent = checks.all_changes(before.checks, ((matter, _, reviewer, _), was, _) => {
       was is none
@@ -172,7 +185,9 @@ pub State is saved_state.Stored {
         and before.seats.get((matter, tx.user_id)) is some(:senior)
     })
 
-    tx.guard_rule("a check is made once, by a senior, of someone else's work", is_independent)
+    kept_independence =
+      tx.keeps_rule("a check is made once, by a senior, of someone else's work", is_independent)
+    proved require kept_independence
 
     is_earned = contracts.all_changes(before.contracts, ((matter, reference), _, now) => {
       contract = now else return true
@@ -185,7 +200,9 @@ pub State is saved_state.Stored {
           and after.is_answered((matter, work.batch, work.reviewer, reference)))
     })
 
-    tx.guard_rule("a contract is accepted only with its batch, and when read in full", is_earned)
+    kept_acceptance =
+      tx.keeps_rule("a contract is accepted only with its batch, and when read in full", is_earned)
+    proved require kept_acceptance
   }
 }
 
