@@ -4,7 +4,7 @@ import json { Json }
 import server/http { Request, Response, SignedIn }
 import server/verbs { Verbs }
 import ./access { Seat }
-import ./batch { Refusal }
+import ./batch { Batch, Refusal }
 import ./contract { Work }
 import ./reading { Answer, Reading }
 import ./refusals
@@ -96,12 +96,14 @@ fn record_check(
   verdict = batch.record(Check { contract: reference, senior: seat.lawyer, is_error })
   state.checks.insert(key, reading)
   work = Work { batch: id, reviewer, amendments_read: review.amendments_read }
-  _ = state.contracts.update(seat.key(reference), contract => contract.note_check(work))
+  var contract = state.contract(seat.key(reference))
+  contract.note_check(work)
+  state.contracts.put(seat.key(reference), contract)
   match verdict {
     :undecided => {}
     :accepted => {
       state.records.put(reviewer, state.record_of(reviewer).after_acceptance())
-      for each in batch.contracts { accept_contract(edit state, seat, id, reviewer, each) }
+      accept_contracts(edit state, seat.matter, id, reviewer, batch)
     }
     :returned => state.records.put(reviewer, state.record_of(reviewer).after_return())
   }
@@ -110,10 +112,52 @@ fn record_check(
   Outcome { is_error, verdict }
 }
 
-fn accept_contract(edit state: State, seat: Seat, id: Str, reviewer: Str, reference: Str) {
-  amendments_read = state.review(seat.work_key(id, reviewer, reference)).amendments_read
-  work = Work { batch: id, reviewer, amendments_read }
-  _ = state.contracts.update(seat.key(reference), contract => contract.accept(work))
+fn accept_contracts(edit state: State, matter: Str, id: Str, reviewer: Str, batch: Batch) {
+  claim every key: (Text, Text) {
+    if key.0 == matter and batch.contracts.has(key.1) {
+      has_accepted(old state, state, key, id, reviewer)
+    } else {
+      state.contracts.row(key) == (old state).contracts.row(key)
+    }
+  }
+
+  for done, reference in batch.contracts {
+    invariant every key: (Text, Text) {
+      if key.0 == matter and batch.contracts[..done].has(key.1) {
+        has_accepted(old state, state, key, id, reviewer)
+      } else {
+        state.contracts.row(key) == (old state).contracts.row(key)
+      }
+    }
+
+    amendments_read = state.review((matter, id, reviewer, reference)).amendments_read
+    var contract = state.contract((matter, reference))
+    contract.accept(Work { batch: id, reviewer, amendments_read })
+    state.contracts.put((matter, reference), contract)
+  }
+}
+
+// The contract has taken this reviewer's answers as its accepted ones.
+spec fn has_accepted(
+  before: State,
+  after: State,
+  key: (Text, Text),
+  id: Str,
+  reviewer: Str,
+) -> Bool {
+  before.contracts.row(key) is some(was)
+    and after.contracts.row(key) is some(now)
+    and now.review is some(work)
+    and (work.batch == id and work.reviewer == reviewer)
+    and before.reviews.row((key.0, work.batch, work.reviewer, key.1))?.amendments_read
+      == work.amendments_read
+    and now.amendments == was.amendments
+    and now.check
+      == if was.check is some(check) and check.amendments_read < work.amendments_read {
+        none
+      } else {
+        was.check
+      }
 }
 
 data Comparison is Json {

@@ -1,4 +1,6 @@
-// The stored data, and the rules that every change to it has to pass.
+// The stored data, and the rules that every change to it has to pass. rules.stet spells them out.
+part rules
+
 import json { Json }
 import server/saved_state { Tx }
 import server/store
@@ -105,114 +107,65 @@ pub const database = saved_state.Database<State>.new()
 pub State is saved_state.Stored {
   keeps_members = true
 
+  // Each rule is tested on every change, and proved for every route.
   fn rules(before: State, after: State, edit tx: Tx) {
     // A new table won't compile until it's listed here.
-    State { matters, seats, documents, contracts, batches, reviews, checks, records: _ } = after
+    State {
+      matters: _,
+      seats: _,
+      documents: _,
+      contracts: _,
+      batches: _,
+      reviews: _,
+      checks: _,
+      records: _,
+    } = after
 
-    // Otherwise a reviewer and a senior could be answering different questions.
-    is_checklist_fixed = matters.all_changes(before.matters, (_, was, now) => {
-      was is none or was?.checklist == now?.checklist
-    })
+    user = copy tx.user_id
 
-    kept_checklists = tx.keeps_rule("a matter's checklist never changes", is_checklist_fixed)
+    kept_checklists =
+      tx.keeps_rule("a matter's checklist never changes", keeps_checklists(before, after))
     proved require kept_checklists
 
-    only_partners = seats.all_changes(before.seats, ((matter, _), _, _) => {
-      not before.matters.has(matter) or before.seats.get((matter, tx.user_id)) is some(:partner)
-    })
-
-    kept_teams = tx.keeps_rule("only a matter's partners change its team", only_partners)
+    kept_teams = tx.keeps_rule(
+      "only a matter's partners change its team",
+      partners_change_teams(before, after, user),
+    )
     proved require kept_teams
 
-    are_documents_fixed = documents.all_old_rows(before.documents, _ => false)
-    kept_documents = tx.keeps_rule("a filed document never changes", are_documents_fixed)
+    kept_documents = tx.keeps_rule("a filed document never changes", keeps_documents(before, after))
     proved require kept_documents
 
-    is_beside_contract = documents.all_changes(before.documents, ((matter, reference), _, now) => {
-      now is some(document)
-        and contracts.get((matter, document.contract)) is some(contract)
-        and (document.contract == reference
-          or (contract.amendments.has(reference) and not contracts.has((matter, reference))))
-    })
-
-    keeps_amendments = contracts.all_changes(before.contracts, (_, was, now) => {
-      earlier = was else return true
-      now is some(later)
-        and later.amendments.first_items(earlier.amendments.size) == earlier.amendments
-    })
-
-    kept_amendments = tx.keeps_rule(
-      "an amendment stays beside its contract",
-      is_beside_contract and keeps_amendments,
-    )
+    kept_amendments =
+      tx.keeps_rule("an amendment stays beside its contract", keeps_amendments(before, after))
     proved require kept_amendments
 
-    keeps_contracts = batches.all_changes(before.batches, ((matter, id), was, now) => {
-      batch = now else return false
-      if was is some(earlier) { return batch.contracts == earlier.contracts }
-      batch.contracts.all(reference => {
-        before.contracts.get((matter, reference))?.place is some(:waiting)
-          and contracts.get((matter, reference))?.place == some(:batched(id))
-      })
-    })
-
-    kept_batches =
-      tx.keeps_rule("a batch is made of waiting contracts, and keeps them", keeps_contracts)
+    kept_batches = tx.keeps_rule(
+      "a batch is made of waiting contracts, and keeps them",
+      keeps_batches(before, after),
+    )
     proved require kept_batches
 
-    only_while_held = reviews.all_changes(before.reviews, ((matter, id, reviewer, _), _, _) => {
-      reviewer == tx.user_id
-        and before.batches.get((matter, id)) is some(batch)
-        and batch.is_held_by(reviewer)
-    })
-
-    kept_answers =
-      tx.keeps_rule("answers change only while their author holds the batch", only_while_held)
+    kept_answers = tx.keeps_rule(
+      "answers change only while their author holds the batch",
+      holders_change_answers(before, after, user),
+    )
     proved require kept_answers
 
-    are_samples_fixed = batches.all_changes(before.batches, (_, was, now) => {
-      earlier = was else return true
-      now is some(later) and keeps_rounds(earlier.rounds(), later.rounds())
-    })
-
     kept_samples =
-      tx.keeps_rule("a plan, its sample and its checks never change", are_samples_fixed)
+      tx.keeps_rule("a plan, its sample and its checks never change", keeps_samples(before, after))
     proved require kept_samples
 
-    is_independent = checks.all_changes(before.checks, ((matter, _, reviewer, _), was, _) => {
-      was is none
-        and reviewer != tx.user_id
-        and before.seats.get((matter, tx.user_id)) is some(:senior)
-    })
-
-    kept_independence =
-      tx.keeps_rule("a check is made once, by a senior, of someone else's work", is_independent)
+    kept_independence = tx.keeps_rule(
+      "a check is made once, by a senior, of someone else's work",
+      are_checks_independent(before, after, user),
+    )
     proved require kept_independence
 
-    is_earned = contracts.all_changes(before.contracts, ((matter, reference), _, now) => {
-      contract = now else return true
-      contract.place is not :accepted
-        or (contract.review is some(work)
-          and batches.read(
-            (matter, work.batch),
-            batch => batch.stage is :accepted(round) and round.reviewer == work.reviewer,
-          ) == true
-          and after.is_answered((matter, work.batch, work.reviewer, reference)))
-    })
-
-    kept_acceptance =
-      tx.keeps_rule("a contract is accepted only with its batch, and when read in full", is_earned)
+    kept_acceptance = tx.keeps_rule(
+      "a contract is accepted only with its batch, and when read in full",
+      is_acceptance_earned(before, after),
+    )
     proved require kept_acceptance
   }
-}
-
-// Rounds and checks may only be added at the end.
-fn keeps_rounds(earlier: [Round], later: [Round]) -> Bool {
-  for at, was in earlier {
-    now = later.get(at) else return false
-    if (now.reviewer, now.plan, now.sample) != (was.reviewer, was.plan, was.sample) { return false }
-    if now.checks.first_items(was.checks.size) != was.checks { return false }
-  }
-
-  true
 }
