@@ -58,7 +58,7 @@ fn list_rounds(caller: SignedIn<Text>, request: Request, matter: Str, id: Str) -
   })
 }
 
-data Outcome is Json { is_error: Bool, verdict: Verdict }
+pub data Outcome is Json { is_error: Bool, verdict: Verdict }
 
 // The senior answers the checklist without seeing the reviewer's answers.
 fn check_contract(
@@ -79,7 +79,7 @@ fn check_contract(
   })
 }
 
-fn record_check(
+pub fn record_check(
   edit state: State,
   seat: Seat,
   id: Str,

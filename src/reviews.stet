@@ -2,11 +2,12 @@
 import error
 import server/http { Request, Response, SignedIn }
 import server/verbs { Verbs }
-import ./access
+import ./access { Seat }
+import ./batch { Batch }
 import ./batches
 import ./reading { Reading }
 import ./refusals
-import ./state { database }
+import ./state { State, database }
 
 pub fn add_routes(edit router: http.Router<Text>) {
   // allow(mass-assignment): a Reading holds only what its author says.
@@ -49,25 +50,29 @@ fn show_own(
   })
 }
 
-// The sample doesn't exist until the answers are final, so a reviewer can't learn it in time to
-// use it.
 fn submit(caller: SignedIn<Text>, request: Request, matter: Str, id: Str) -> Response {
   database.write(request, caller, (state, tx) => {
     seat = access.seat_for(state, matter, tx.user_id, :review)
-    var batch = error.found(state.batches.get(seat.key(id)))
-    level = state.record_of(seat.lawyer).level
-    batch.submit(seat.lawyer, level, Random.bytes(8).load_le64(0)) catch e {
-      fail refusals.to_error(e)
-    }
-
-    missing = batch.contracts.count(
-      reference => not state.is_answered(seat.work_key(id, seat.lawyer, reference))
-    )
-    if missing > 0 {
-      fail error.conflict("contracts still to answer: {missing}", code: "unanswered")
-    }
-
-    state.batches.put(seat.key(id), batch)
-    http.json_of(200, batches.summary_of(id, batch))
+    http.json_of(200, batches.summary_of(id, submit_batch(edit state, seat, id)))
   })
+}
+
+// The sample doesn't exist until the answers are final, so a reviewer can't learn it in time to
+// use it.
+pub fn submit_batch(edit state: State, seat: Seat, id: Str) -> Batch {
+  var batch = error.found(state.batches.get(seat.key(id)))
+  level = state.record_of(seat.lawyer).level
+  batch.submit(seat.lawyer, level, Random.bytes(8).load_le64(0)) catch e {
+    fail refusals.to_error(e)
+  }
+
+  missing = batch.contracts.count(
+    reference => not state.is_answered(seat.work_key(id, seat.lawyer, reference))
+  )
+  if missing > 0 {
+    fail error.conflict("contracts still to answer: {missing}", code: "unanswered")
+  }
+
+  state.batches.put(seat.key(id), batch)
+  batch
 }

@@ -92,3 +92,62 @@ fn is_acceptance_earned(before: State, after: State) -> Bool {
         and after.is_answered((matter, work.batch, work.reviewer, reference)))
   })
 }
+
+fn are_rounds_planned(before: State, after: State, user: Str) -> Bool {
+  after.batches.all_changes(before.batches, ((matter, id), was, now) => {
+    batch = now else return true
+    added = batch.rounds().size - (was?.rounds().size else 0)
+    added <= 0
+      or (added == 1
+        and was?.is_held_by(user) == true
+        and batch.stage is :in_check(round)
+        and round.reviewer == user
+        and round.plan == sampling.plan_for(batch.contracts.size, before.record_of(user).level)
+        and round.checks.is_empty()
+        and batch.contracts.all(reference => after.is_answered((matter, id, user, reference))))
+  })
+}
+
+fn records_follow_verdicts(before: State, after: State) -> Bool {
+  has_each_verdict = after.batches.all_changes(before.batches, (_, was, now) => {
+    round = newly_decided(was, now) else return true
+    record = before.record_of(round.reviewer)
+    after.record_of(round.reviewer)
+      == if round.verdict() is :accepted {
+        record.after_acceptance()
+      } else {
+        record.after_return()
+      }
+  })
+
+  has_no_other_cause = after.records.all_changes(before.records, (reviewer, _, _) => {
+    not after.batches.all_changes(before.batches, (_, was, now) => {
+      newly_decided(was, now)?.reviewer != reviewer
+    })
+  })
+
+  // Two verdicts on one reviewer can't share one step of their record.
+  acceptances_add_up = after.records.total_change(before.records, record => record.accepted)
+    == after.batches.total_change(before.batches, acceptances)
+  returns_add_up = after.records.total_change(before.records, record => record.returned)
+    == after.batches.total_change(before.batches, batch => batch.returned.size)
+
+  has_each_verdict and has_no_other_cause and acceptances_add_up and returns_add_up
+}
+
+fn acceptances(batch: Batch) -> Int {
+  if batch.stage is :accepted(_) { 1 } else { 0 }
+}
+
+// The round that this change to a batch accepted, if there's one.
+fn newly_accepted(was: Batch?, now: Batch?) -> Round? {
+  if was?.stage is some(:accepted(_)) { return none }
+  if now?.stage is some(:accepted(round)) { round } else { none }
+}
+
+// The same, for a round that was accepted or returned.
+fn newly_decided(was: Batch?, now: Batch?) -> Round? {
+  batch = try now
+  if batch.returned.size > (was?.returned.size else 0) { return batch.returned.last() }
+  newly_accepted(was, now)
+}

@@ -66,6 +66,7 @@ pub Record is Json
 // Five accepted batches in a row end tightened sampling, and ten earn reduced sampling.
 pub fn Record.after_acceptance(self) -> Record {
   claim result.level.strictness <= @level.strictness
+  claim result.accepted == @accepted + 1 and result.returned == @returned
   claim if result.level != @level {
     result.streak >= if result.level is :reduced { 10 } else { 5 }
   }
@@ -83,6 +84,7 @@ pub fn Record.after_acceptance(self) -> Record {
 // Any return ends reduced sampling, and two within five batches tighten it.
 pub fn Record.after_return(self) -> Record {
   claim result.level.strictness >= @level.strictness
+  claim result.accepted == @accepted and result.returned == @returned + 1
   claim result.level is not :reduced and result.streak == 0
 
   is_second_in_five = @returned > 0 and @streak <= 3

@@ -94,10 +94,21 @@ pub fn State.check(self, key: WorkKey) -> Reading {
   @checks.get(key) else panic("a check is saved with its answers")
 }
 
-pub fn State.record_of(self, reviewer: Str) -> Record { @records.get(reviewer) else Record {} }
+pub fn State.record_of(self, reviewer: Str) -> Record {
+  // The rules and the routes both call this, so only this claim would notice a mistake in it.
+  claim result
+    == (@records.row(reviewer) else Record { level: :normal, streak: 0, accepted: 0, returned: 0 })
+
+  @records.get(reviewer) else Record {}
+}
 
 // Returns true if the reviewer's answers cover every amendment that the contract has now.
 pub fn State.is_answered(self, key: WorkKey) -> Bool {
+  claim result
+    == (@reviews.row(key) is some(reading)
+      and @contracts.row((key.0, key.3)) is some(contract)
+      and reading.amendments_read == contract.amendments.size)
+
   @reviews.read(key, reading => reading.amendments_read)
     == @contract((key.0, key.3)).amendments.size
 }
@@ -167,5 +178,17 @@ pub State is saved_state.Stored {
       is_acceptance_earned(before, after),
     )
     proved require kept_acceptance
+
+    kept_plans = tx.keeps_rule(
+      "a round begins with all its answers, at its reviewer's level",
+      are_rounds_planned(before, after, user),
+    )
+    proved require kept_plans
+
+    kept_records = tx.keeps_rule(
+      "a record changes once for each verdict on its reviewer",
+      records_follow_verdicts(before, after),
+    )
+    proved require kept_records
   }
 }

@@ -1,5 +1,9 @@
 // These tests break each rule in `State.rules` on purpose. The routes never do, so nothing else
 // would notice if a rule were weakened.
+import ./access
+import ./checks
+import ./reading { Answer }
+import ./reviews
 
 // Pat is the partner on matter m, and Rae is a reviewer. The lease has one amendment, and is in
 // batch b, which Rae holds.
@@ -131,4 +135,103 @@ test "a contract is accepted only with its batch, and when read in full" {
       _ = state.contracts.update(("m", "lease"), lease => lease.accept(work))
     })
   }
+}
+
+// The tests below make a fair change with the routes' own functions, and then spoil a part of it.
+
+const references: List<Text> = ["c0", "c1", "c2", "c3"]
+
+fn reading_of(found: Bool, amendments_read: Int = 0) -> Reading {
+  Reading { amendments_read, answers: [Answer { question: "control", found, note: "Clause 14" }] }
+}
+
+// Rae holds batch w, and has found nothing in its four contracts. Sam is the senior.
+fn answered_state() -> State {
+  var state = starting_state(), batch = Batch(references)
+  state.seats.put(("m", "rob"), :reviewer)
+  state.seats.put(("m", "sam"), :senior)
+  batch.claim_for("rae")
+  state.batches.put(("m", "w"), batch)
+  for reference in references {
+    var contract = Contract("Title")
+    contract.join_batch("w")
+    state.contracts.put(("m", reference), contract)
+    state.reviews.put(("m", "w", "rae", reference), reading_of(false))
+  }
+
+  state
+}
+
+fn State.submit(edit self) {
+  _ = reviews.submit_batch(edit self, access.seat_for(self, "m", "rae", :review), "w")
+}
+
+fn State.batch(self) -> Batch { @batches.get(("m", "w")) else panic("it's in the set-up") }
+fn State.sampled(self, at: Int) -> Text { @batch().rounds()[0].sample[at] }
+
+fn State.check_sampled(edit self, at: Int, found: Bool = false) {
+  (seat, reference) = (access.seat_for(self, "m", "sam", :spot_check), @sampled(at))
+  _ = checks.record_check(edit self, seat, "w", reference, reading_of(found))
+}
+
+// The sample has three contracts, and allows no error. Sam has passed the first `checked`.
+fn checked_state(checked: Int) -> State {
+  var state = answered_state()
+  state.submit()
+  for at in 0..checked { state.check_sampled(at) }
+  state
+}
+
+test "a round begins with all its answers, at its reviewer's level" {
+  rule = "a round begins with all its answers, at its reviewer's level"
+  var before = answered_state()
+  before.records.put("rae", Record { level: :tightened })
+  submit_at = each(sampling.Level.all)
+  var batch = before.batch()
+  batch.submit("rae", submit_at, 1)
+
+  expect broken_after(before, "rae", state => state.submit()) == ""
+  expect broken_after(before, "rob", state => state.submit()) == rule
+  expect broken_after(before, "rae", state => state.batches.put(("m", "w"), batch))
+    == if submit_at is :tightened { "" } else { rule }
+
+  before.reviews.remove(("m", "w", "rae", "c3"))
+  expect broken_after(before, "rae", state => state.batches.put(("m", "w"), batch)) == rule
+}
+
+test "a record changes once for each verdict on its reviewer" {
+  rule = "a record changes once for each verdict on its reviewer"
+  is_returned = each(false, true)
+  before = checked_state(2)
+  (accepted, returned) = (Record {}.after_acceptance(), Record {}.after_return())
+  (earned, unearned) = if is_returned { (returned, accepted) } else { (accepted, returned) }
+  twice = if is_returned { earned.after_return() } else { earned.after_acceptance() }
+
+  for (rae, rob, broken) in [
+    (earned, Record {}, ""),
+    (Record {}, Record {}, rule),
+    (unearned, Record {}, rule),
+    (twice, Record {}, rule),
+    (Record { ..earned, level: :reduced }, Record {}, rule),
+    (Record {}, earned, rule),
+    (earned, Record { level: :reduced }, rule),
+  ] {
+    expect broken == broken_after(before, "sam", state => {
+      state.check_sampled(2, found: is_returned)
+      state.records.put("rae", rae)
+      if rob != Record {} { state.records.put("rob", rob) }
+    })
+  }
+
+  expect broken_after(before, "sam", state => state.records.put("rae", earned)) == rule
+}
+
+test "two verdicts don't share one step of a record" {
+  var before = checked_state(2)
+  before.batches.put(("m", "twin"), before.batch())
+  is_returned = each(false, true)
+  expect broken_after(before, "sam", state => {
+    state.check_sampled(2, found: is_returned)
+    state.batches.put(("m", "twin"), state.batch())
+  }).contains("once for each verdict")
 }
