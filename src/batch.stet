@@ -72,6 +72,14 @@ fn Batch.was_checked_by(self, lawyer: Str) -> Bool {
   @returned.any(round => round.checks.any(check => check.senior == lawyer))
 }
 
+// Returns true if a senior has checked this reviewer's answers for the contract.
+pub fn Batch.has_check(self, reviewer: Str, contract: Str) -> Bool {
+  (@stage is :in_check(round) | :accepted(round)
+      and round.reviewer == reviewer
+      and round.has_checked(contract))
+    or @returned.any(past => past.reviewer == reviewer and past.has_checked(contract))
+}
+
 // Every round so far, oldest first.
 pub fn Batch.rounds(self) -> List<Round> {
   match @stage {

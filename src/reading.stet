@@ -15,6 +15,11 @@ pub Reading is Json
 
 // Returns true if this answers each question once, and nothing else.
 pub fn Reading.completes(self, checklist: [Question]) -> Bool {
+  claim result
+    == (@answers.size == checklist.size and every question in checklist {
+      any answer in @answers { answer.question == question.id }
+    })
+
   @answers.size == checklist.size
     and checklist.all(question => @answers.any(answer => answer.question == question.id))
 }
@@ -30,4 +35,19 @@ pub fn Reading.differs_from(self, other: Reading) -> Bool {
   @answers.any(mine => {
     other.answers.any(theirs => mine.question == theirs.question and mine.found != theirs.found)
   })
+}
+
+// A clause that the senior found and the reviewer didn't report is always an error.
+pub proof fn a_missed_clause_is_an_error(
+  check: Reading,
+  review: Reading,
+  checklist: [Question],
+  clause: Answer,
+) {
+  require review.completes(checklist)
+    and any question in checklist { question.id == clause.question }
+  require check.answers.has(clause) and clause.found
+  require not any answer in review.answers { answer.question == clause.question and answer.found }
+
+  claim check.differs_from(review)
 }

@@ -151,3 +151,46 @@ fn newly_decided(was: Batch?, now: Batch?) -> Round? {
   if batch.returned.size > (was?.returned.size else 0) { return batch.returned.last() }
   newly_accepted(was, now)
 }
+
+// A question that one side had left out could never show a difference.
+fn are_answers_complete(before: State, after: State) -> Bool {
+  after.reviews.all_changes(before.reviews, (key, _, now) => is_complete(after, key.0, now))
+    and after.checks.all_changes(before.checks, (key, _, now) => is_complete(after, key.0, now))
+}
+
+fn is_complete(state: State, matter: Str, answers: Reading?) -> Bool {
+  answers is some(reading)
+    and state.matters.get(matter) is some(found)
+    and reading.completes(found.checklist)
+}
+
+// A round's check and the senior's answers are saved together, and neither without the other.
+fn are_checks_saved(before: State, after: State, user: Str) -> Bool {
+  have_answers = after.batches.all_changes(before.batches, ((matter, id), was, now) => {
+    batch = now else return true
+    batch.rounds().all(round => round.checks.all(check => {
+      key: WorkKey = (matter, id, round.reviewer, check.contract)
+      was?.has_check(round.reviewer, check.contract) == true
+        or (check.senior == user
+          and not before.checks.has(key)
+          and agrees_with_answers(after, key, check))
+    }))
+  })
+
+  have_answers
+    and after.checks.all_changes(
+      before.checks,
+      (key, _, _) => is_in_round(after, key) and not is_in_round(before, key),
+    )
+}
+
+fn agrees_with_answers(state: State, key: WorkKey, check: Check) -> Bool {
+  state.checks.get(key) is some(by_senior)
+    and state.reviews.get(key) is some(by_reviewer)
+    and by_senior.amendments_read == by_reviewer.amendments_read
+    and check.is_error == by_senior.differs_from(by_reviewer)
+}
+
+fn is_in_round(state: State, key: WorkKey) -> Bool {
+  state.batches.read((key.0, key.1), batch => batch.has_check(key.2, key.3)) == true
+}

@@ -7,7 +7,7 @@ import server/store
 import ./batch { Batch }
 import ./contract { Contract }
 import ./reading { Reading }
-import ./round { Round }
+import ./round { Check, Round }
 import ./sampling { Record }
 
 pub type Title = Text where 1 <= it.size <= 500 and not it.is_blank()
@@ -190,5 +190,15 @@ pub State is saved_state.Stored {
       records_follow_verdicts(before, after),
     )
     proved require kept_records
+
+    kept_complete =
+      tx.keeps_rule("saved answers cover the whole checklist", are_answers_complete(before, after))
+    proved require kept_complete
+
+    kept_errors = tx.keeps_rule(
+      "a check is an error just when its saved answers differ",
+      are_checks_saved(before, after, user),
+    )
+    proved require kept_errors
   }
 }

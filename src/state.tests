@@ -77,7 +77,7 @@ test "a batch is made of waiting contracts, and keeps them" {
 
 test "answers change only while their author holds the batch" {
   rule = "answers change only while their author holds the batch"
-  reading = Reading { answers: [] }
+  reading = reading_of(false)
   expect broken_by("rae", state => state.reviews.put(("m", "b", "rae", "lease"), reading)) == ""
   expect broken_by("pat", state => state.reviews.put(("m", "b", "rae", "lease"), reading)) == rule
   expect broken_by("pat", state => state.reviews.put(("m", "b", "pat", "lease"), reading)) == rule
@@ -99,23 +99,20 @@ test "a plan, its sample and its checks never change" {
   rule = "a plan, its sample and its checks never change"
   var before = starting_state()
   before.batches.put(("m", "b"), submitted(:normal, 1, 1))
-  for (batch, broken) in [
-    (submitted(:normal, 1, 2), ""),
-    (submitted(:normal, 1, 0), rule),
-    (submitted(:normal, 2, 1), rule),
-    (submitted(:reduced, 1, 1), rule),
-  ] {
-    expect broken_after(before, "sam", state => state.batches.put(("m", "b"), batch)) == broken
+  for batch in [submitted(:normal, 1, 0), submitted(:normal, 2, 1), submitted(:reduced, 1, 1)] {
+    expect broken_after(before, "sam", state => state.batches.put(("m", "b"), batch)) == rule
   }
+
+  expect broken_after(checked_state(1), "sam", state => state.check_sampled(1)) == ""
 }
 
 test "a check is made once, by a senior, of someone else's work" {
   rule = "a check is made once, by a senior, of someone else's work"
-  reading = Reading { answers: [] }
+  reading = reading_of(false)
   var before = starting_state()
   before.seats.put(("m", "sam"), :senior)
   key: WorkKey = ("m", "b", "rae", "lease")
-  expect broken_after(before, "sam", state => state.checks.put(key, reading)) == ""
+  expect broken_after(checked_state(0), "sam", state => state.check_sampled(0)) == ""
   expect broken_after(before, "pat", state => state.checks.put(key, reading)) == rule
   expect broken_after(before, "sam", state => state.checks.put(("m", "b", "sam", "lease"), reading))
     == rule
@@ -234,4 +231,49 @@ test "two verdicts don't share one step of a record" {
     state.check_sampled(2, found: is_returned)
     state.batches.put(("m", "twin"), state.batch())
   }).contains("once for each verdict")
+}
+
+test "saved answers cover the whole checklist" {
+  rule = "saved answers cover the whole checklist"
+  key: WorkKey = ("m", "w", "rae", "c0")
+  other = Reading { answers: [Answer { question: "other", found: false }] }
+  for (reading, broken) in [
+    (reading_of(true), ""),
+    (Reading { answers: [] }, rule),
+    (other, rule),
+  ] {
+    expect broken_after(answered_state(), "rae", state => state.reviews.put(key, reading)) == broken
+  }
+
+  expect broken_after(answered_state(), "rae", state => state.reviews.remove(key)) == rule
+  expect rule == broken_after(checked_state(0), "sam", state => {
+    state.check_sampled(0)
+    state.checks.put(("m", "w", "rae", state.sampled(0)), other)
+  })
+}
+
+test "a check is an error just when its saved answers differ" {
+  rule = "a check is an error just when its saved answers differ"
+  found = each(false, true)
+  var before = checked_state(0)
+  key: WorkKey = ("m", "w", "rae", before.sampled(0))
+  cases: List<(Reading?, Str)> = [
+    (reading_of(found), ""),
+    (reading_of(not found), rule),
+    (reading_of(found, amendments_read: 1), rule),
+    (none, rule),
+  ]
+
+  for (saved, broken) in cases {
+    expect broken == broken_after(before, "sam", state => {
+      state.check_sampled(0, found)
+      if saved is some(reading) { state.checks.put(key, reading) } else { state.checks.remove(key) }
+    })
+  }
+
+  expect broken_after(before, "sam", state => state.checks.put(key, reading_of(found))) == rule
+
+  // Sue can't make a check in Sam's name.
+  before.seats.put(("m", "sue"), :senior)
+  expect broken_after(before, "sue", state => state.check_sampled(0, found)) == rule
 }
