@@ -86,6 +86,11 @@ pub fn record_check(
   reference: Str,
   reading: Reading,
 ) -> Outcome {
+  claim if succeeds and (old state).is_valid() { state.are_reviews_backed() }
+  claim if succeeds and (old state).is_valid() { state.are_checks_backed() }
+  claim if succeeds and (old state).is_valid() { state.are_contracts_held() }
+  claim if succeeds and (old state).is_valid() { state.are_samples_inside() }
+
   var batch = error.found(state.batches.get(seat.key(id)))
   reviewer = batch.round_to_check(seat.lawyer, reference).reviewer
   key = seat.work_key(id, reviewer, reference)

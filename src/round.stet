@@ -54,6 +54,8 @@ pub fn Round.draw(reviewer: Str, contracts: [Text], level: Level, seed: u64) -> 
 pub fn Round.errors(self) -> Int { @checks.count(check => check.is_error) }
 
 pub fn Round.has_checked(self, contract: Str) -> Bool {
+  claim result == any check in @checks { check.contract == contract }
+
   @checks.any(check => check.contract == contract)
 }
 

@@ -194,3 +194,30 @@ fn agrees_with_answers(state: State, key: WorkKey, check: Check) -> Bool {
 fn is_in_round(state: State, key: WorkKey) -> Bool {
   state.batches.read((key.0, key.1), batch => batch.has_check(key.2, key.3)) == true
 }
+
+fn are_contracts_backed(before: State, after: State) -> Bool {
+  after.contracts.all_changes(before.contracts, (key, _, now) => {
+    contract = now else return true
+    is_review_backed(after, key, contract) and is_check_backed(after, key, contract)
+  })
+}
+
+// The review is the one that its batch was accepted with. It's also the contract's check just when
+// the contract was checked in that round, which is what the coverage count goes by.
+fn is_review_backed(state: State, key: (Text, Text), contract: Contract) -> Bool {
+  work = contract.review else return true
+  state.reviews.read((key.0, work.batch, work.reviewer, key.1), reading => reading.amendments_read)
+      == work.amendments_read
+    and state.batches.read((key.0, work.batch), batch => {
+      batch.stage is :accepted(round)
+        and round.reviewer == work.reviewer
+        and round.has_checked(key.1) == (contract.check == work)
+    }) == true
+}
+
+fn is_check_backed(state: State, key: (Text, Text), contract: Contract) -> Bool {
+  work = contract.check else return true
+  work_key: WorkKey = (key.0, work.batch, work.reviewer, key.1)
+  state.checks.read(work_key, reading => reading.amendments_read) == work.amendments_read
+    and is_in_round(state, work_key)
+}

@@ -1,11 +1,11 @@
 // The stored data, and the rules that every change to it has to pass. rules.stet spells them out.
-part rules
+part rules, valid
 
 import json { Json }
 import server/saved_state { Tx }
 import server/store
 import ./batch { Batch }
-import ./contract { Contract }
+import ./contract { Contract, Work }
 import ./reading { Reading }
 import ./round { Check, Round }
 import ./sampling { Record }
@@ -200,5 +200,13 @@ pub State is saved_state.Stored {
       are_checks_saved(before, after, user),
     )
     proved require kept_errors
+
+    // The proofs of the last rules also need facts about rows that the change didn't read.
+    is_backed = are_contracts_backed(before, after)
+    tx.guard_rule("a contract's review and check are ones that its batch records", is_backed)
+
+    if not tx.skips_proof {
+      proved require if before.is_valid() { after.is_valid() and is_backed }
+    }
   }
 }

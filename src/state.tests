@@ -277,3 +277,40 @@ test "a check is an error just when its saved answers differ" {
   before.seats.put(("m", "sue"), :senior)
   expect broken_after(before, "sue", state => state.check_sampled(0, found)) == rule
 }
+
+// Replaces a contract in batch w with one that has this check and this accepted review.
+fn State.forge(edit self, reference: Str, check: Work?, review: Work?) {
+  var contract = Contract("Title")
+  contract.join_batch("w")
+  if check is some(work) { contract.note_check(work) }
+  if review is some(work) { contract.accept(work) }
+  @contracts.put(("m", reference), contract)
+}
+
+fn State.unsampled(self) -> Text {
+  sample = @batch().rounds()[0].sample
+  references.first_where(it => not sample.has(it)) else panic("one of the four is left out")
+}
+
+test "a contract's review and check are ones that its batch records" {
+  rule = "a contract's review and check are ones that its batch records"
+  work = Work { batch: "w", reviewer: "rae", amendments_read: 0 }
+  before = checked_state(2)
+  (sampled, unsampled) = (before.sampled(0), before.unsampled())
+  cases: List<(Text, Work?, Work?, Str)> = [
+    (sampled, work, work, ""),
+    (unsampled, none, work, ""),
+    (unsampled, work, work, rule),
+    (sampled, none, work, rule),
+    (unsampled, Work { ..work, reviewer: "rob" }, work, rule),
+    (sampled, Work { ..work, amendments_read: 1 }, none, rule),
+    (unsampled, none, Work { ..work, amendments_read: 1 }, rule),
+  ]
+
+  for (reference, check, review, broken) in cases {
+    expect broken == broken_after(before, "sam", state => {
+      state.check_sampled(2)
+      state.forge(reference, check, review)
+    })
+  }
+}

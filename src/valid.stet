@@ -1,0 +1,49 @@
+// What's true of all the saved rows together. A new server starts out this way, and `State.rules`
+// proves that every change keeps it so. Nothing here runs.
+part of state
+
+pub spec fn State.is_valid(self) -> Bool {
+  @are_reviews_backed() and @are_checks_backed() and @are_contracts_held() and @are_samples_inside()
+}
+
+pub spec fn State.are_reviews_backed(self) -> Bool {
+  every key: (Text, Text) {
+    if @contracts.row(key) is some(contract) { is_review_backed(self, key, contract) }
+  }
+}
+
+pub spec fn State.are_checks_backed(self) -> Bool {
+  every key: (Text, Text) {
+    if @contracts.row(key) is some(contract) { is_check_backed(self, key, contract) }
+  }
+}
+
+pub spec fn State.are_contracts_held(self) -> Bool {
+  every key: (Text, Text) {
+    if @batches.row(key) is some(batch) { @holds_contracts(key, batch) }
+  }
+}
+
+pub spec fn State.are_samples_inside(self) -> Bool {
+  every key: (Text, Text) {
+    if @batches.row(key) is some(batch) and batch.stage is :in_check(round) {
+      every reference in round.sample { batch.contracts.has(reference) }
+    }
+  }
+}
+
+pub proof fn new_state_is_valid() { claim State {}.is_valid() }
+
+// Until it's accepted, a batch has its contracts to itself, and they carry its round's checks.
+pub spec fn State.holds_contracts(self, key: (Text, Text), batch: Batch) -> Bool {
+  batch.stage is :accepted(_) or every reference in batch.contracts {
+    @contracts.row((key.0, reference)) is some(contract)
+      and (contract.place is :batched(id) and id == key.1)
+      and if batch.stage is :in_check(round) and round.has_checked(reference) {
+        contract.check is some(work)
+          and (work.batch == key.1 and work.reviewer == round.reviewer)
+          and @reviews.row((key.0, key.1, round.reviewer, reference))?.amendments_read
+            == work.amendments_read
+      }
+  }
+}
