@@ -2,6 +2,7 @@
 import json { Json }
 import ./batch { Batch }
 import ./contract { Contract }
+import ./state { State }
 
 // The percentage is of all the matter's contracts, and is rounded down.
 pub data ContractCounts is Json {
@@ -13,9 +14,52 @@ pub data ContractCounts is Json {
   percent_checked: Int,
 }
 
-pub fn count_contracts(contracts: [Contract]) -> ContractCounts {
+pub fn count_in_matter(state: State, matter: Str) -> ContractCounts {
+  claim result.total == contracts_in(state, matter).size
+  claim if state.is_valid() {
+    result.independently_checked == contracts_in(state, matter)
+      .count(((key, contract)) => was_in_accepting_sample(state, key, contract))
+  }
+
+  rows = contracts_in(state, matter)
+  prove if state.is_valid() {
+    every (key, contract) in rows {
+      contract.is_independently_checked() == was_in_accepting_sample(state, key, contract)
+    }
+  }
+
+  count_contracts(rows.map(row => row.1))
+}
+
+fn contracts_in(state: State, matter: Str) -> List<((Text, Text), Contract)> {
+  claim every (key, contract) in result { key.0 == matter and state.contracts.row(key) == contract }
+  claim every key: (Text, Text) {
+    if key.0 == matter and state.contracts.row(key) is not none { result.any(row => row.0 == key) }
+  }
+
+  claim every j in 0..result.size {
+    every i in 0..j { result[i].0 != result[j].0 }
+  }
+
+  state.contracts.all().under(matter).to_list()
+}
+
+// The contract is accepted, and was in the sample that accepted its batch. A senior's answers for
+// it are saved, and cover every amendment that it has now.
+spec fn was_in_accepting_sample(state: State, key: (Text, Text), contract: Contract) -> Bool {
+  contract.place is :accepted
+    and contract.review is some(work)
+    and state.batches.row((key.0, work.batch))?.stage is some(:accepted(round))
+    and round.sample.has(key.1)
+    and state.checks.row((key.0, work.batch, round.reviewer, key.1))?.amendments_read
+      == contract.amendments.size
+}
+
+fn count_contracts(contracts: [Contract]) -> ContractCounts {
   claim result.waiting + result.in_batches + result.accepted == contracts.size
   claim result.independently_checked <= result.accepted
+  claim result.total == contracts.size
+  claim result.accepted == contracts.count(contract => contract.place is :accepted)
 
   // A check of other answers than the accepted ones doesn't count, nor one that an amendment
   // followed.
@@ -25,7 +69,16 @@ pub fn count_contracts(contracts: [Contract]) -> ContractCounts {
       and work.amendments_read == contract.amendments.size
   })
 
+  claim result.independently_checked
+    == contracts.count(contract => contract.is_independently_checked())
+
+  // The percentage is rounded down, by less than one.
   claim result.percent_checked * contracts.size <= result.independently_checked * 100
+  claim if contracts.is_empty() {
+    result.percent_checked == 0
+  } else {
+    (result.percent_checked + 1) * contracts.size > result.independently_checked * 100
+  }
 
   checked = contracts.count(contract => contract.is_independently_checked())
   ContractCounts {

@@ -82,7 +82,6 @@ fn show_coverage(caller: SignedIn<Text>, request: Request, matter: Str) -> Cover
     seat = access.seat_for(state, matter, caller.id, :see_findings)
     var batches = BatchCounts {}
     for row in state.batches.all().under(seat.matter) { batches.add(row.value()) }
-    contracts = state.contracts.all().under(seat.matter).values()
-    Coverage { contracts: coverage.count_contracts(contracts), batches }
+    Coverage { contracts: coverage.count_in_matter(state, seat.matter), batches }
   })
 }
