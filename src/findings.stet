@@ -23,12 +23,20 @@ data Finding is Json { question: Text, note: Text, by: Source, is_outdated: Bool
 data Flagged is Json { reference: Text, title: Text, findings: List<Finding> }
 
 fn findings_in(reading: Reading, by: Source, contract: Contract) -> List<Finding> {
+  claim every finding: Finding {
+    result.has(finding) == (finding.by == by and reports(reading, contract, finding))
+  }
+
   is_outdated = reading.amendments_read < contract.amendments.size
   found = reading.answers.filter(answer => answer.found)
   found.map(answer => Finding { question: answer.question, note: answer.note, by, is_outdated })
 }
 
 fn findings_for(state: State, seat: Seat, reference: Str, contract: Contract) -> List<Finding> {
+  claim every finding: Finding {
+    result.has(finding) == stands(state, (seat.matter, reference), contract, finding)
+  }
+
   var findings = List<Finding>()
   if contract.check is some(work) {
     findings += findings_in(
@@ -49,6 +57,50 @@ fn findings_for(state: State, seat: Seat, reference: Str, contract: Contract) ->
   findings
 }
 
+// A contract's entry in the list, if it has any findings on `question`, or on any if that's none.
+fn flag(
+  state: State,
+  seat: Seat,
+  reference: Str,
+  contract: Contract,
+  question: Reference?,
+) -> Flagged? {
+  claim every finding: Finding {
+    (result is some(flagged) and flagged.findings.has(finding))
+      == (stands(state, (seat.matter, reference), contract, finding)
+        and (question is none or question == finding.question))
+  }
+
+  claim if result is some(flagged) {
+    flagged.reference == reference and not flagged.findings.is_empty()
+  }
+
+  var findings = findings_for(state, seat, reference, contract)
+  if question is some(id) { findings.retain(finding => finding.question == id) }
+  if findings.is_empty() { return none }
+  Flagged { reference, title: contract.title, findings }
+}
+
+// The finding is in the contract's latest check, or in accepted answers that no senior checked.
+spec fn stands(state: State, key: (Text, Text), contract: Contract, finding: Finding) -> Bool {
+  match finding.by {
+    :senior => contract.check is some(work)
+      and state.checks.row((key.0, work.batch, work.reviewer, key.1)) is some(reading)
+      and reports(reading, contract, finding)
+    :reviewer => contract.review is some(work)
+      and contract.check != work
+      and state.reviews.row((key.0, work.batch, work.reviewer, key.1)) is some(reading)
+      and reports(reading, contract, finding)
+  }
+}
+
+spec fn reports(reading: Reading, contract: Contract, finding: Finding) -> Bool {
+  finding.is_outdated == (reading.amendments_read < contract.amendments.size)
+    and any answer in reading.answers {
+      answer.found and answer.question == finding.question and answer.note == finding.note
+    }
+}
+
 data Wanted is http.Query { question: Reference?, from: Text = "", limit: PageSize = 50 }
 
 fn list(caller: SignedIn<Text>, request: Request, matter: Str, wanted: Wanted) -> Page<Flagged> {
@@ -65,10 +117,7 @@ fn list(caller: SignedIn<Text>, request: Request, matter: Str, wanted: Wanted) -
 
     rows = state.contracts.all().under(seat.matter)
     page = rows.page<Flagged>(wanted.from, wanted.limit, ((_, reference), contract) => {
-      var findings = findings_for(state, seat, reference, contract)
-      if wanted.question is some(id) { findings.retain(finding => finding.question == id) }
-      if findings.is_empty() { return none }
-      Flagged { reference, title: contract.title, findings }
+      flag(state, seat, reference, contract, wanted.question)
     })
 
     Page { items: page.items, next: page.next }
@@ -84,4 +133,27 @@ fn show_coverage(caller: SignedIn<Text>, request: Request, matter: Str) -> Cover
     for row in state.batches.all().under(seat.matter) { batches.add(row.value()) }
     Coverage { contracts: coverage.count_in_matter(state, seat.matter), batches }
   })
+}
+
+// An accepted contract that has no findings really is clean: someone answered for it with all of
+// its amendments, and found nothing. That's the senior if it was sampled, and otherwise the
+// reviewer.
+pub proof fn clean_means_nothing_found(
+  state: State,
+  seat: Seat,
+  key: (Text, Text),
+  contract: Contract,
+) {
+  require state.is_valid() and key.0 == seat.matter and state.contracts.row(key) == contract
+  require contract.place is :accepted and flag(state, seat, key.1, contract, none) is none
+
+  claim contract.review is some(work)
+    and state.batches.row((key.0, work.batch))?.stage is some(:accepted(round))
+    and (if round.sample.has(key.1) {
+      state.checks.row((key.0, work.batch, round.reviewer, key.1))
+    } else {
+      state.reviews.row((key.0, work.batch, round.reviewer, key.1))
+    }) is some(reading)
+    and reading.amendments_read == contract.amendments.size
+    and every answer in reading.answers { not answer.found }
 }

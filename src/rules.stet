@@ -221,3 +221,43 @@ fn is_check_backed(state: State, key: (Text, Text), contract: Contract) -> Bool 
   state.checks.read(work_key, reading => reading.amendments_read) == work.amendments_read
     and is_in_round(state, work_key)
 }
+
+// Partners are shown the findings of a contract's `check` and `review`.
+fn shows_new_findings(before: State, after: State) -> Bool {
+  shows_checks = after.checks.all_changes(
+    before.checks,
+    ((matter, id, reviewer, reference), _, _) => {
+      after.contracts.get((matter, reference))?.check is some(work)
+        and work.batch == id
+        and work.reviewer == reviewer
+    },
+  )
+
+  shows_checks and after.batches.all_changes(before.batches, ((matter, id), was, now) => {
+    round = newly_accepted(was, now) else return true
+    now is some(batch) and batch.contracts.all(reference => {
+      after.contracts.get((matter, reference))?.review is some(work)
+        and work.batch == id
+        and work.reviewer == round.reviewer
+    })
+  })
+}
+
+// A review gives way to a new check or a newly accepted review. A check gives way to a new check,
+// or to a newly accepted review of more amendments.
+fn keeps_findings(before: State, after: State) -> Bool {
+  after.contracts.all_changes(before.contracts, ((matter, reference), was, now) => {
+    earlier = was else return true
+    later = now else return false
+    is_newly_checked = later.check is some(check)
+      and not before.checks.has((matter, check.batch, check.reviewer, reference))
+    is_newly_accepted = later.review is some(review)
+      and before.batches.read((matter, review.batch), batch => batch.stage is :in_check(_)) == true
+    covers_more = (later.review?.amendments_read else 0) > (earlier.check?.amendments_read else 0)
+
+    is_newly_checked
+      or (is_newly_accepted
+        and (later.check == earlier.check or (later.check is none and covers_more)))
+      or (later.check == earlier.check and later.review == earlier.review)
+  })
+}

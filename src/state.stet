@@ -201,12 +201,24 @@ pub State is saved_state.Stored {
     )
     proved require kept_errors
 
-    // The proofs of the last rules also need facts about rows that the change didn't read.
+    // This one's proof also needs facts about rows that the change didn't read.
     is_backed = are_contracts_backed(before, after)
     tx.guard_rule("a contract's review and check are ones that its batch records", is_backed)
 
     if not tx.skips_proof {
       proved require if before.is_valid() { after.is_valid() and is_backed }
     }
+
+    kept_shown = tx.keeps_rule(
+      "a check or an acceptance puts its findings on show",
+      shows_new_findings(before, after),
+    )
+    proved require kept_shown
+
+    kept_findings = tx.keeps_rule(
+      "findings stay on show until later work replaces them",
+      keeps_findings(before, after),
+    )
+    proved require kept_findings
   }
 }

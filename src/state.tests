@@ -124,11 +124,12 @@ test "a check is made once, by a senior, of someone else's work" {
 test "a contract is accepted only with its batch, and when read in full" {
   rule = "a contract is accepted only with its batch, and when read in full"
   work = contract.Work { batch: "b", reviewer: "rae", amendments_read: 1 }
-  for (checked, amendments_read, broken) in [(3, 1, ""), (2, 1, rule), (3, 0, rule)] {
+  expect broken_after(checked_state(2), "sam", state => state.check_sampled(2)) == ""
+  for (checked, amendments_read) in [(2, 1), (3, 0)] {
     var before = starting_state()
     before.batches.put(("m", "b"), submitted(:normal, 1, checked))
     before.reviews.put(("m", "b", "rae", "lease"), Reading { amendments_read, answers: [] })
-    expect broken == broken_after(before, "sam", state => {
+    expect rule == broken_after(before, "sam", state => {
       _ = state.contracts.update(("m", "lease"), lease => lease.accept(work))
     })
   }
@@ -313,4 +314,34 @@ test "a contract's review and check are ones that its batch records" {
       state.forge(reference, check, review)
     })
   }
+}
+
+test "a check or an acceptance puts its findings on show" {
+  rule = "a check or an acceptance puts its findings on show"
+  expect rule == broken_after(checked_state(0), "sam", state => {
+    state.check_sampled(0, found: true)
+    state.forge(state.sampled(0), none, none)
+  })
+
+  expect rule == broken_after(checked_state(2), "sam", state => {
+    state.check_sampled(2)
+    state.forge(state.unsampled(), none, none)
+  })
+}
+
+test "findings stay on show until later work replaces them" {
+  rule = "findings stay on show until later work replaces them"
+  (in_check, accepted) = (checked_state(1), checked_state(3))
+  expect broken_after(in_check, "sam", state => state.forge(state.sampled(0), none, none)) == rule
+  expect broken_after(accepted, "sam", state => state.forge(state.unsampled(), none, none)) == rule
+}
+
+test "a senior's finding outlasts an accepted review of the same documents" {
+  var before = checked_state(2)
+  missed = before.unsampled()
+  before.forge(missed, Work { batch: "earlier", reviewer: "rob", amendments_read: 0 }, none)
+  expect broken_after(before, "sam", state => {
+    state.check_sampled(2)
+    state.forge(missed, none, Work { batch: "w", reviewer: "rae", amendments_read: 0 })
+  }) == "findings stay on show until later work replaces them"
 }
