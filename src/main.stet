@@ -16,8 +16,15 @@ import ./documents
 import ./findings
 import ./matters
 import ./reviews
+import ./round
 import ./state { database }
 import ./teams
+
+// A sample is only drawn as a batch is submitted, and once each time. Its seed is random bytes that
+// were asked for just then, so nobody can work it out beforehand.
+claim before round.Round.draw(_, _, _, seed) inside reviews.submit_batch {
+  not round.Round.draw called and last Random.bytes(8) returned bytes and seed == bytes.load_le64(0)
+}
 
 fn add_routes(edit router: http.Router<Text>) {
   accounts.add_routes(edit router)

@@ -1,5 +1,5 @@
 import server/scenarios
-import ./scenes { answers, open_deal, with_server }
+import ./scenes { Deal, answers, open_deal, with_server }
 
 with scenarios
 
@@ -89,5 +89,40 @@ test "submitting fixes the plan, the sample and the answers" {
     expect deal.rae.client.post("{batch}/submit", "").status() == 409
     expect deal.pat.client.post("{batch}/release", "").status() == 409
     expect deal.sam.client.get("{batch}/rounds").body == rounds.body
+  })
+}
+
+// Where the contracts of the latest sample come in their batch, in order.
+fn sampled_positions(deal: Deal, batch: Str) -> List<Int> {
+  (shown, sample) = (deal.pat.client.get(batch), deal.sample(batch))
+  positions = List.filled_by(shown.int_at("size"), at => at)
+  positions.filter(at => sample.has(shown.text_at("contracts.{at}.reference")))
+}
+
+// Three of six contracts are sampled, which can be done in 20 ways. Each limit is about four
+// standard deviations from what's expected.
+test "submissions draw even samples, and one after a return owes nothing to the last" {
+  set_time_limit(3m)
+  with_server(() => {
+    deal = open_deal()
+    batches = List.filled_by(80, n => deal.new_batch(6, "b{n}-"))
+    for batch in batches { deal.rae.review(batch) }
+    first = batches.map(batch => sampled_positions(deal, batch))
+    for batch in batches {
+      expect deal.sam.check(batch, deal.sample(batch)[0], found: true).text_at("verdict")
+        == "returned"
+      deal.rob.review(batch)
+    }
+
+    second = batches.map(batch => sampled_positions(deal, batch))
+    for samples in [first, second] {
+      expect Set.of(samples).size >= 17
+      for at in 0..6 { expect 22 <= samples.count(sample => sample.has(at)) <= 58 }
+    }
+
+    // 120 contracts are expected in both of their batch's samples. Drawing the same sample again
+    // would make it 240, and leaving the last one out would make it 0.
+    overlaps = List.filled_by(80, n => first[n].count(at => second[n].has(at)))
+    expect 96 <= overlaps.sum() <= 144
   })
 }
