@@ -154,9 +154,11 @@ fn list(caller: SignedIn<Text>, request: Request, matter: Str, wanted: Wanted) -
 
 // `is_answered` is about the caller's own answers, and is only sent to the batch's reviewer.
 data Entry is Json { reference: Text, title: Text, amendments: List<Text>, is_answered: Bool? }
-data Detail is Json { summary: format.Flat<Summary>, contracts: List<Entry> }
+pub data Detail is Json { summary: format.Flat<Summary>, contracts: List<Entry> }
 
-fn detail_of(state: State, seat: Seat, id: Str, batch: Batch) -> Detail {
+pub fn detail_for(state: State, viewer: Str, matter: Str, id: Str) -> Detail {
+  seat = access.seat_for(state, matter, viewer, :see_matter)
+  batch = error.found(state.batches.get(seat.key(id)))
   contracts = batch.contracts.map(reference => {
     contract = state.contract(seat.key(reference))
     is_answered = if batch.is_held_by(seat.lawyer) {
@@ -172,10 +174,7 @@ fn detail_of(state: State, seat: Seat, id: Str, batch: Batch) -> Detail {
 }
 
 fn show(caller: SignedIn<Text>, request: Request, matter: Str, id: Str) -> Detail {
-  database.read(request, state => {
-    seat = access.seat_for(state, matter, caller.id, :see_matter)
-    detail_of(state, seat, id, error.found(state.batches.get(seat.key(id))))
-  })
+  database.read(request, state => detail_for(state, caller.id, matter, id))
 }
 
 fn claim_batch(caller: SignedIn<Text>, request: Request, matter: Str, id: Str) -> Response {

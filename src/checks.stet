@@ -31,7 +31,7 @@ data RoundView is Json {
   sample: List<Sampled>,
 }
 
-data Rounds is Json { rounds: List<RoundView> }
+pub data Rounds is Json { rounds: List<RoundView> }
 
 fn view_of(state: State, seat: Seat, id: Str, round: Round) -> RoundView {
   sample = round.sample.map(reference => {
@@ -51,11 +51,13 @@ fn view_of(state: State, seat: Seat, id: Str, round: Round) -> RoundView {
 }
 
 fn list_rounds(caller: SignedIn<Text>, request: Request, matter: Str, id: Str) -> Rounds {
-  database.read(request, state => {
-    seat = access.seat_for(state, matter, caller.id, :see_matter)
-    batch = error.found(state.batches.get(seat.key(id)))
-    Rounds { rounds: seat.visible_rounds(batch).map(round => view_of(state, seat, id, round)) }
-  })
+  database.read(request, state => rounds_for(state, caller.id, matter, id))
+}
+
+pub fn rounds_for(state: State, viewer: Str, matter: Str, id: Str) -> Rounds {
+  seat = access.seat_for(state, matter, viewer, :see_matter)
+  batch = error.found(state.batches.get(seat.key(id)))
+  Rounds { rounds: seat.visible_rounds(batch).map(round => view_of(state, seat, id, round)) }
 }
 
 pub data Outcome is Json { is_error: Bool, verdict: Verdict }
@@ -173,9 +175,8 @@ data Comparison is Json {
   is_error: Bool,
 }
 
-data Comparisons is Json { checks: List<Comparison> }
+pub data Comparisons is Json { checks: List<Comparison> }
 
-// A reviewer's answers are shown only once they've been checked.
 fn compare(
   caller: SignedIn<Text>,
   request: Request,
@@ -183,23 +184,34 @@ fn compare(
   id: Str,
   reference: Str,
 ) -> Comparisons {
-  database.read(request, state => {
-    seat = access.seat_for(state, matter, caller.id, :see_matter)
-    batch = error.found(state.batches.get(seat.key(id)))
-    if not batch.contracts.has(reference) { fail error.not_found() }
+  database.read(request, state => comparisons_for(state, caller.id, matter, id, reference))
+}
 
-    checks = seat.visible_rounds(batch).filter_map(round => {
-      check = try round.checks.first_where(each => each.contract == reference)
-      key = seat.work_key(id, round.reviewer, reference)
-      Comparison {
-        reviewer: round.reviewer,
-        reviewer_answers: state.review(key).answers,
-        senior: check.senior,
-        senior_answers: state.check(key).answers,
-        is_error: check.is_error,
-      }
-    })
+// A reviewer's answers are shown only once they've been checked.
+pub fn comparisons_for(
+  state: State,
+  viewer: Str,
+  matter: Str,
+  id: Str,
+  reference: Str,
+) -> Comparisons {
+  seat = access.seat_for(state, matter, viewer, :see_matter)
+  batch = error.found(state.batches.get(seat.key(id)))
+  if not batch.contracts.has(reference) { fail error.not_found() }
 
-    Comparisons { checks }
+  rounds = seat.visible_rounds(batch).filter(round => round.has_checked(reference))
+  checks = rounds.map(round => {
+    check =
+      round.checks.first_where(each => each.contract == reference) else panic("it has been checked")
+    key = seat.work_key(id, round.reviewer, reference)
+    Comparison {
+      reviewer: round.reviewer,
+      reviewer_answers: state.review(key).answers,
+      senior: check.senior,
+      senior_answers: state.check(key).answers,
+      is_error: check.is_error,
+    }
   })
+
+  Comparisons { checks }
 }

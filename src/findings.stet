@@ -20,7 +20,7 @@ type Source = reviewer | senior
 // `is_outdated` says that the contract has been amended since.
 data Finding is Json { question: Text, note: Text, by: Source, is_outdated: Bool }
 
-data Flagged is Json { reference: Text, title: Text, findings: List<Finding> }
+pub data Flagged is Json { reference: Text, title: Text, findings: List<Finding> }
 
 fn findings_in(reading: Reading, by: Source, contract: Contract) -> List<Finding> {
   claim every finding: Finding {
@@ -101,27 +101,29 @@ spec fn reports(reading: Reading, contract: Contract, finding: Finding) -> Bool 
     }
 }
 
-data Wanted is http.Query { question: Reference?, from: Text = "", limit: PageSize = 50 }
+pub data Wanted is http.Query { question: Reference?, from: Text = "", limit: PageSize = 50 }
 
 fn list(caller: SignedIn<Text>, request: Request, matter: Str, wanted: Wanted) -> Page<Flagged> {
-  database.read(request, state => {
-    seat = access.seat_for(state, matter, caller.id, :see_findings)
+  database.read(request, state => page_for(state, caller.id, matter, wanted))
+}
 
-    // A misspelled question would otherwise look like a clean result.
-    if wanted.question is some(id) {
-      error.check(
-        state.matter(seat.matter).checklist.any(question => question.id == id),
-        "the checklist has no such question",
-      )
-    }
+pub fn page_for(state: State, viewer: Str, matter: Str, wanted: Wanted) -> Page<Flagged> {
+  seat = access.seat_for(state, matter, viewer, :see_findings)
 
-    rows = state.contracts.all().under(seat.matter)
-    page = rows.page<Flagged>(wanted.from, wanted.limit, ((_, reference), contract) => {
-      flag(state, seat, reference, contract, wanted.question)
-    })
+  // A misspelled question would otherwise look like a clean result.
+  if wanted.question is some(id) {
+    error.check(
+      state.matter(seat.matter).checklist.any(question => question.id == id),
+      "the checklist has no such question",
+    )
+  }
 
-    Page { items: page.items, next: page.next }
+  rows = state.contracts.all().under(seat.matter)
+  page = rows.page<Flagged>(wanted.from, wanted.limit, ((_, reference), contract) => {
+    flag(state, seat, reference, contract, wanted.question)
   })
+
+  Page { items: page.items, next: page.next }
 }
 
 data Coverage is Json { contracts: ContractCounts, batches: BatchCounts }

@@ -15,6 +15,7 @@ import ./checks
 import ./documents
 import ./findings
 import ./matters
+import ./privacy
 import ./reviews
 import ./round
 import ./state { database }

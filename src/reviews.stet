@@ -44,10 +44,12 @@ fn show_own(
   id: Str,
   reference: Str,
 ) -> Reading {
-  database.read(request, state => {
-    seat = access.seat_for(state, matter, caller.id, :review)
-    error.found(state.reviews.get(seat.work_key(id, seat.lawyer, reference)))
-  })
+  database.read(request, state => own_answers_for(state, caller.id, matter, id, reference))
+}
+
+pub fn own_answers_for(state: State, viewer: Str, matter: Str, id: Str, reference: Str) -> Reading {
+  seat = access.seat_for(state, matter, viewer, :review)
+  error.found(state.reviews.get(seat.work_key(id, seat.lawyer, reference)))
 }
 
 fn submit(caller: SignedIn<Text>, request: Request, matter: Str, id: Str) -> Response {
