@@ -261,3 +261,46 @@ fn keeps_findings(before: State, after: State) -> Bool {
       or (later.check == earlier.check and later.review == earlier.review)
   })
 }
+
+// The seats and the checks have rules of their own.
+fn roles_allow_changes(before: State, after: State, user: Str) -> Bool {
+  after.matters.all_changes(
+    before.matters,
+    (matter, was, _) => was is none or before.seats.get((matter, user)) is some(:partner),
+  )
+    and after.documents.all_changes(
+      before.documents,
+      (key, _, _) => before.seats.get((key.0, user)) is some(:partner),
+    )
+    and after.contracts.all_changes(
+      before.contracts,
+      (key, _, _) => before.seats.get((key.0, user)) is some(:partner | :senior),
+    )
+    and after.batches.all_changes(
+      before.batches,
+      (key, was, _) => before.seats.get((key.0, user)) is some(role)
+        and (was is not none or role is :partner),
+    )
+    and after.reviews.all_changes(
+      before.reviews,
+      (key, _, _) => before.seats.get((key.0, user)) is some(:reviewer),
+    )
+}
+
+fn keeps_a_partner(before: State, after: State) -> Bool {
+  after.matters.all_changes(before.matters, (matter, _, _) => after.has_partner(matter))
+    and after.seats.all_changes(before.seats, (key, _, _) => after.has_partner(key.0))
+}
+
+fn are_claimants_new(before: State, after: State, user: Str) -> Bool {
+  after.batches.all_changes(before.batches, ((matter, _), was, now) => {
+    batch = now else return true
+    :in_review(reviewer) = batch.stage else return true
+    was?.stage is some(:open)
+      and reviewer == user
+      and before.seats.get((matter, user)) is some(:reviewer)
+      and batch.returned.all(
+        past => past.reviewer != user and past.checks.all(check => check.senior != user)
+      )
+  })
+}

@@ -102,6 +102,12 @@ pub fn State.record_of(self, reviewer: Str) -> Record {
   @records.get(reviewer) else Record {}
 }
 
+pub fn State.has_partner(self, matter: Str) -> Bool {
+  claim result == any key: (Text, Text) { key.0 == matter and @seats.row(key) is some(:partner) }
+
+  @seats.all().under(matter).values().has(:partner)
+}
+
 // Returns true if the reviewer's answers cover every amendment that the contract has now.
 pub fn State.is_answered(self, key: WorkKey) -> Bool {
   claim result
@@ -220,5 +226,20 @@ pub State is saved_state.Stored {
       keeps_findings(before, after),
     )
     proved require kept_findings
+
+    kept_roles = tx.keeps_rule(
+      "only a matter's team changes it, each in their role",
+      roles_allow_changes(before, after, user),
+    )
+    proved require kept_roles
+
+    kept_partner = tx.keeps_rule("a matter always has a partner", keeps_a_partner(before, after))
+    proved require kept_partner
+
+    kept_claims = tx.keeps_rule(
+      "a batch goes only to a reviewer who is new to it",
+      are_claimants_new(before, after, user),
+    )
+    proved require kept_claims
   }
 }

@@ -345,3 +345,66 @@ test "a senior's finding outlasts an accepted review of the same documents" {
     state.forge(missed, none, Work { batch: "w", reviewer: "rae", amendments_read: 0 })
   }) == "findings stay on show until later work replaces them"
 }
+
+test "only a matter's team changes it, each in their role" {
+  rule = "only a matter's team changes it, each in their role"
+  lawyer = each("pat", "sam", "rob", "eve")
+  for_partners = if lawyer == "pat" { "" } else { rule }
+  var before = answered_state()
+  before.seats.put(("elsewhere", "eve"), :partner)
+  before.contracts.put(("m", "loan"), Contract("Loan"))
+  before.documents.put(("m", "loan"), document_of("loan"))
+
+  expect for_partners == broken_after(before, lawyer, state => {
+    _ = state.matters.update("m", matter => { matter.name = "Other" })
+  })
+
+  expect for_partners == broken_after(before, lawyer, state => {
+    state.documents.put(("m", "c0"), document_of("c0"))
+  })
+
+  expect for_partners == broken_after(before, lawyer, state => {
+    _ = state.contracts.update(("m", "loan"), loan => loan.join_batch("new"))
+    state.batches.put(("m", "new"), Batch(["loan"]))
+  })
+
+  expect broken_after(before, lawyer, state => state.contracts.put(("m", "new"), Contract("New")))
+    == if lawyer == "pat" or lawyer == "sam" { "" } else { rule }
+  expect broken_after(before, lawyer, state => state.batches.put(("m", "w"), Batch(references)))
+    == if lawyer == "eve" { rule } else { "" }
+
+  // Rae still holds the batch, but has left the team.
+  before.seats.remove(("m", "rae"))
+  expect rule == broken_after(before, "rae", state => {
+    state.reviews.put(("m", "w", "rae", "c0"), reading_of(true))
+  })
+}
+
+test "a matter always has a partner" {
+  rule = "a matter always has a partner"
+  expect broken_by("pat", state => state.seats.remove(("m", "pat"))) == rule
+  expect broken_by("pat", state => state.seats.put(("m", "pat"), :senior)) == rule
+  expect broken_by("pat", state => state.matters.put("new", state.matter("m"))) == rule
+  expect "" == broken_by("pat", state => {
+    state.seats.put(("m", "rae"), :partner)
+    state.seats.remove(("m", "pat"))
+  })
+}
+
+test "a batch goes only to a reviewer who is new to it" {
+  rule = "a batch goes only to a reviewer who is new to it"
+  var before = checked_state(0)
+  before.check_sampled(0, found: true)
+  for (user, holder, broken) in [("rob", "rob", ""), ("pat", "pat", rule), ("pat", "rob", rule)] {
+    expect broken == broken_after(before, user, state => {
+      _ = state.batches.update(("m", "w"), batch => batch.claim_for(holder))
+    })
+  }
+
+  expect rule == broken_after(answered_state(), "rob", state => {
+    _ = state.batches.update(("m", "w"), batch => {
+      batch.release()
+      batch.claim_for("rob")
+    })
+  })
+}

@@ -68,7 +68,7 @@ fn remove(caller: SignedIn<Text>, request: Request, matter: Str, lawyer: Str) ->
 }
 
 fn check_has_partner(state: State, seat: Seat) {
-  if not state.seats.all().under(seat.matter).values().has(:partner) {
+  if not state.has_partner(seat.matter) {
     fail error.conflict("a matter needs a partner", code: "last_partner")
   }
 }
