@@ -56,17 +56,18 @@ test "an amendment that races with the last check never leaves its contract acce
 fn set_up_team(name: Str) -> Customer {
   deal = open_deal(name)
   done = deal.new_batch(1, "{name}-done")
-  deal.rae.review(done)
+  remark = " as {name} reads it"
+  deal.rae.review(done, remark: remark)
   _ = deal.sam.check(done, "{name}-done0", found: true)
-  deal.rob.review(done, found: ["{name}-done0"])
+  deal.rob.review(done, found: ["{name}-done0"], remark: remark)
   _ = deal.sam.check(done, "{name}-done0", found: true)
-  deal.rae.review(deal.new_batch(2, "{name}-check"))
+  deal.rae.review(deal.new_batch(2, "{name}-check"), remark: remark)
 
   held = deal.new_batch(1, "{name}-held")
   _ = deal.file("{name}-rider", amends: "{name}-held0")
   _ = deal.rae.client.post("{held}/claim", "")
   for found in [false, true] {
-    body = answers(found, amendments: 1).replace(`"note":""`, "\"note\":\"{name} has none\"")
+    body = answers(found, amendments: 1, remark: remark)
     expect deal.rae.client.put("{held}/answers/{name}-held0", body).status() == 204
   }
 
@@ -109,7 +110,7 @@ test "no sequence of requests breaks a rule" (seed: SearchSeed) {
   request_search.run(with_server, seed, set_up_team, requests: 300)
 }
 
-// The access test can't tell whose answers or record it's shown, so this asks directly.
+// The access test can't tell whose record it's shown, so these two ask directly.
 test "a reviewer who has left the team can't read their answers or record there" {
   with_server(() => {
     deal = open_deal()
@@ -119,5 +120,14 @@ test "a reviewer who has left the team can't read their answers or record there"
     for path in paths { expect deal.rae.client.get(path).status() == 200 }
     _ = deal.pat.client.delete("{deal.path}/team/{deal.rae.id}")
     for path in paths { expect deal.rae.client.get(path).status() == 404 }
+  })
+}
+
+test "a partner can't read the record of another matter's reviewer" {
+  with_server(() => {
+    (deal, other) = (open_deal(), open_deal("other"))
+    for matter in [deal.path, other.path] {
+      expect other.pat.client.get("{matter}/team/{deal.rae.id}/record").status() == 404
+    }
   })
 }

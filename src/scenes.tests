@@ -75,20 +75,26 @@ pub fn Deal.new_batch(self, size: Int, prefix: Str = "c") -> Text {
   @batch_waiting()
 }
 
-// Answers to the checklist. `found` is whether there's a change of control clause.
-pub fn answers(found: Bool = false, amendments: Int = 0) -> Text {
-  control = Answer { question: "control", found, note: if found { "Clause 14" } else { "" } }
-  exclusive = Answer { question: "exclusive", found: false }
+// Answers to the checklist. `found` is whether there's a change of control clause, and `remark` is
+// added to both notes.
+pub fn answers(found: Bool = false, amendments: Int = 0, remark: Str = "") -> Text {
+  control = Answer {
+    question: "control",
+    found,
+    note: if found { "Clause 14{remark}" } else { remark },
+  }
+
+  exclusive = Answer { question: "exclusive", found: false, note: remark }
   json.encode(Reading { amendments_read: amendments, answers: [control, exclusive] })
 }
 
 // Claims and submits a batch, finding a clause in the contracts that are listed in `found`.
-pub fn Lawyer.review(self, batch: Str, found: [Str] = []) {
+pub fn Lawyer.review(self, batch: Str, found: [Str] = [], remark: Str = "") {
   expect @client.post("{batch}/claim", "").status() == 200
   shown = @client.get(batch)
   for at in 0..shown.int_at("size") {
     reference = shown.text_at("contracts.{at}.reference")
-    body = answers(found.has(reference), shown.int_at("contracts.{at}.amendments.size"))
+    body = answers(found.has(reference), shown.int_at("contracts.{at}.amendments.size"), remark)
     expect @client.put("{batch}/answers/{reference}", body).status() == 204
   }
 
