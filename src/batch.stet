@@ -61,6 +61,8 @@ pub fn Batch.new(take contracts: List<Text>) -> Batch {
 }
 
 pub fn Batch.is_held_by(self, lawyer: Str) -> Bool {
+  claim result == (@stage == :in_review(lawyer))
+
   @stage is :in_review(reviewer) and reviewer == lawyer
 }
 
@@ -74,6 +76,10 @@ fn Batch.was_checked_by(self, lawyer: Str) -> Bool {
 
 // Returns true if a senior has checked this reviewer's answers for the contract.
 pub fn Batch.has_check(self, reviewer: Str, contract: Str) -> Bool {
+  claim result == any round in @rounds() {
+    round.reviewer == reviewer and any check in round.checks { check.contract == contract }
+  }
+
   (@stage is :in_check(round) | :accepted(round)
       and round.reviewer == reviewer
       and round.has_checked(contract))
@@ -82,6 +88,13 @@ pub fn Batch.has_check(self, reviewer: Str, contract: Str) -> Bool {
 
 // Every round so far, oldest first.
 pub fn Batch.rounds(self) -> List<Round> {
+  claim result.first_items(@returned.size) == @returned
+  claim if @stage is :in_check(round) | :accepted(round) {
+    result.size == @returned.size + 1 and result.last() == round
+  } else {
+    result.size == @returned.size
+  }
+
   match @stage {
     :in_check(round) | :accepted(round) => @returned + [round]
     :open | :in_review(_) => @returned

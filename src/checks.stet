@@ -88,6 +88,7 @@ pub fn record_check(
   reference: Str,
   reading: Reading,
 ) -> Outcome {
+  // This change does the most, so the proof in `State.rules` takes `is_valid` a part at a time.
   claim if succeeds and (old state).is_valid() { state.are_reviews_backed() }
   claim if succeeds and (old state).is_valid() { state.are_checks_backed() }
   claim if succeeds and (old state).is_valid() { state.are_contracts_held() }
