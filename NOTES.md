@@ -6,6 +6,8 @@ SPEC.md is a short brief. These are the answers that the program takes for now.
 - **May a senior or a partner who has only read a returned batch's checks go on to review it?** Yes,
   if a partner makes them a reviewer, since the service doesn't record who read what. Whoever made
   one of those checks is refused.
+- **Should a senior's "not found" hide a clause that a reviewer found?** It does. If the senior is
+  the one who's wrong, the clause is missing from the findings, and shows only in that check.
 - **Which sampling numbers does the firm want?** SPEC.md gives none. The plans, and when they
   tighten or ease, are our own choice, modelled on acceptance sampling in industry.
 - **What's an error?** A sampled contract on which the senior, who answers the checklist without
@@ -46,8 +48,8 @@ SPEC.md is a short brief. These are the answers that the program takes for now.
 - A reviewer may hold several batches. A claim doesn't expire, even if its reviewer leaves the team,
   so a partner releases it. Their drafts are still there if they claim it again.
 - A reviewer's findings are shown once the batch is accepted. A senior's are shown at once, and
-  replace the answers that they checked. They stay until another check of that contract, or an
-  accepted review that covers more amendments.
+  replace the answers that they checked, and any earlier ones for that contract. They stay until
+  another check of that contract, or an accepted review that covers more amendments.
 - A contract counts as independently checked only if it was in the sample that accepted its batch.
 - A matter always has a partner. Its partners may give any lawyer any role in it.
 - The limits are 500 contracts in a batch, 5,000 batched by one request, 200 amendments to a

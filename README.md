@@ -95,28 +95,66 @@ it, until the next return.
 
 ## What's proved, and what isn't
 
-Proved, for every input to the modules that make these decisions:
-- A batch never loses a contract, and a contract never loses an amendment. A contract is accepted
-  only while its accepted answers give the number of amendments that it has.
+**Proved of saved data, for every route,** including any that's added later. Each is also checked on
+every change, which is refused if it fails.
+- Filed documents, checklists, submitted answers, plans, samples and checks never change. An
+  amendment stays listed with its contract, and a batch keeps its contracts.
+- Only a matter's team changes it. Only its partners change the team, file documents and make
+  batches, and it always has a partner.
+- A batch is claimed only by a reviewer who never submitted or checked it. Only they can answer for
+  it, and they can submit it only when every contract is answered with all its amendments.
+- A round's plan is the one for its reviewer's level as they submit.
+- A check is made once, by a senior who isn't that round's reviewer. It's an error just when the two
+  saved sets of answers differ, and both cover the whole checklist.
+- A reviewer's record takes one step for each verdict on their work, and changes in no other way.
+- A contract is accepted only with its batch, and when all its amendments were read.
+- A check's findings go on show at once, and a review's when its batch is accepted. Only a later
+  check or acceptance of that contract takes them off, and an acceptance takes off a senior's only
+  if it covers more amendments.
+
+**Proved of the decisions,** for every input:
 - A sample has the planned number of different contracts, all from its batch, and starts with no
-  checks, also after a return. Recording a check changes neither the plan nor the sample.
+  checks. It's drawn only as a batch is submitted, also after a return, and its seed is random bytes
+  that were asked for just then.
 - A batch is returned exactly at one error beyond the allowed count. It's accepted exactly when its
-  whole sample is checked without that, and then stays accepted.
-- A returned batch can't be claimed by anyone who submitted or checked it, and can by any other
-  reviewer. Nobody who submitted a batch can check it.
+  whole sample is checked without that, and then stays accepted. A clause that the senior found and
+  the reviewer missed is always an error.
+- An open batch takes a claim from anyone who never submitted or checked it, and never takes a check
+  from anyone who submitted it.
 - Every plan samples at least 6% of the batch, and fails a sample that's a sixth wrong. A stricter
   level never samples less or allows more. A return never eases a level, and an acceptance never
   tightens one.
-- The count of independently checked contracts never exceeds those with a check of their accepted
-  answers and no amendment since, and its percentage is never rounded up.
 
-Proved for every route, and also checked on every change: filed documents, checklists,
-submitted answers, plans, samples and checks never change; an amendment is listed with its contract;
-a contract is accepted only with its batch; only a senior saves a check; and only a matter's
-partners change its team.
+**Proved of what people are told:**
+- A contract's findings are exactly the clauses in its standing check, and in its accepted review
+  unless a senior checked that. If an accepted contract has none, it was answered with all its
+  amendments and nothing was found, by the senior if it was sampled and otherwise by the reviewer.
+- The count of independently checked contracts is exactly those that are accepted, and were in the
+  sample that accepted their batch. Its percentage is rounded down.
+- A senior's check is blind. What a reviewer answered makes no difference to anyone else's reply or
+  refusal, except for the matter's partners, and its seniors once those answers are checked. What a
+  senior answered makes none to a reviewer whose work it didn't check.
 
-Only tested: that the routes give those modules the right facts and save the results, including
-whether a check is an error and whose record changes; that samples are evenly random; the numbers in
-the table, and when levels switch; which findings are shown; who can see what; and that races,
-crashes and a failing disk lose nothing that was acknowledged. test/largest.py takes the built
-server through 5,200 contracts, with the largest document, checklist and batch.
+**Where the proofs stop:**
+- They take the store, sign-in and the system's random bytes on trust, and say nothing of a request
+  that panics. A server that refused every request would keep the rules about saved data too.
+- The coverage count and the promise about a contract with no findings rely on src/valid.stet.
+  That's proved of a new server and of every change, but data from an earlier version isn't checked
+  for it.
+- The proofs of what people are told end at the functions that build the replies, and for findings
+  at each contract's entry. Passing those the real caller, cutting the list into pages and writing
+  JSON are only tested.
+- Blindness covers that matter's five GET routes that read answers, and a lawyer's present role. It
+  doesn't cover timing, or what they saw in an earlier role.
+
+**Only tested:**
+- That fair requests are accepted, and save what was sent. A plain model follows random deals, and
+  compares the findings, page by page, the counts and the records after each step.
+- That samples are even, and independent of a returned one, through the routes.
+- The numbers in the table, when levels switch, and the counts of batches, checks and errors.
+- Who can read everything else. Every GET route has to give the same reply on two servers that
+  differ only in a secret, and an access test keeps matters apart. That test can't recognize a
+  record, or vary the answers in a PUT, so scenes cover those.
+- That races, crashes and a failing disk lose nothing that was acknowledged.
+- The largest sizes. test/largest.py takes the built server through 5,200 contracts, with the
+  largest document, checklist and batch.
