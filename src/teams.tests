@@ -34,3 +34,20 @@ test "only a matter's partners change its team, and the last one can't leave" {
     expect pat.client.delete("{deal.path}/team/{pat.id}").status() == 204
   })
 }
+
+test "a partner can't leave a matter to one whose account is disabled" {
+  with_server(() => {
+    (deal, admin) = (open_deal(), log_in("admin"))
+    (pat, sam) = (deal.pat, deal.sam)
+    deal.seat(sam, "partner")
+    expect admin.patch("/lawyers/{sam.id}", `{"is_disabled":true}`).status() == 200
+
+    seat = "{deal.path}/team/{pat.id}"
+    for refusal in [pat.client.put(seat, `{"role":"senior"}`), pat.client.delete(seat)] {
+      expect refusal.status() == 409 and refusal.text_at("error") == "last_partner"
+    }
+
+    expect admin.patch("/lawyers/{sam.id}", `{"is_disabled":false}`).status() == 200
+    expect pat.client.delete(seat).status() == 204
+  })
+}
