@@ -292,6 +292,13 @@ fn keeps_a_partner(before: State, after: State) -> Bool {
     and after.seats.all_changes(before.seats, (key, _, _) => after.has_partner(key.0))
 }
 
+// This doesn't stop the admin from disabling a matter's last partner, who may have left the firm.
+fn leaves_enabled_partner(before: State, after: State, accounts: Members) -> Bool {
+  after.seats.all_changes(before.seats, (key, was, _) => {
+    was is not some(:partner) or after.has_enabled_partner(key.0, accounts)
+  })
+}
+
 fn are_claimants_new(before: State, after: State, user: Str) -> Bool {
   after.batches.all_changes(before.batches, ((matter, _), was, now) => {
     batch = now else return true

@@ -2,6 +2,7 @@
 part rules, valid
 
 import json { Json }
+import server/members { Members }
 import server/saved_state { Tx }
 import server/store
 import ./batch { Batch }
@@ -106,6 +107,18 @@ pub fn State.has_partner(self, matter: Str) -> Bool {
   claim result == any key: (Text, Text) { key.0 == matter and @seats.row(key) is some(:partner) }
 
   @seats.all().under(matter).values().has(:partner)
+}
+
+// A lawyer whose account is disabled keeps their seats, but can't use them.
+pub fn State.has_enabled_partner(self, matter: Str, accounts: Members) -> Bool {
+  claim result == any key: (Text, Text) {
+    key.0 == matter and @seats.row(key) is some(:partner) and accounts.get(key.1)?.disabled != true
+  }
+
+  @seats.all()
+    .under(matter)
+    .to_list()
+    .any(((key, role)) => role is :partner and accounts.get(key.1)?.disabled != true)
 }
 
 // Returns true if the reviewer's answers cover every amendment that the contract has now.
@@ -235,6 +248,12 @@ pub State is saved_state.Stored {
 
     kept_partner = tx.keeps_rule("a matter always has a partner", keeps_a_partner(before, after))
     proved require kept_partner
+
+    kept_successor = tx.keeps_rule(
+      "a partner who steps down leaves one who can sign in",
+      leaves_enabled_partner(before, after, tx.members),
+    )
+    proved require kept_successor
 
     kept_claims = tx.keeps_rule(
       "a batch goes only to a reviewer who is new to it",

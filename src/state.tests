@@ -391,6 +391,24 @@ test "a matter always has a partner" {
   })
 }
 
+test "a partner who steps down leaves one who can sign in" {
+  (is_disabled, is_leaving) = (each(false, true), each(false, true))
+  var before = starting_state(), tx = saved_state.fake_tx("pat", Moment.epoch())
+  pam = members.add_account(edit tx, "pam", members.no_password(), database).id
+  if is_disabled {
+    members.disable(edit tx, pam, members.allowed_by_app(), database)
+  }
+
+  before.seats.put(("m", pam), :partner)
+  before.seats.put(("other", "rae"), :partner)
+
+  var after = copy before
+  if is_leaving { after.seats.remove(("m", "pat")) } else { after.seats.put(("m", "pat"), :senior) }
+  saved_state.run_rules(before, after, edit tx)
+  expect (tx.broken_rule?.text() else "")
+    == if is_disabled { "a partner who steps down leaves one who can sign in" } else { "" }
+}
+
 test "a batch goes only to a reviewer who is new to it" {
   rule = "a batch goes only to a reviewer who is new to it"
   var before = checked_state(0)
