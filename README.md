@@ -100,7 +100,7 @@ every change, which is refused if it fails.
 - Filed documents, checklists, submitted answers, plans, samples and checks never change. An
   amendment stays listed with its contract, and a batch keeps its contracts.
 - Only a matter's team changes it. Only its partners change the team, file documents and make
-  batches, and it always has a partner.
+  batches. It always has a partner, and one who steps down leaves another who isn't disabled.
 - A batch is claimed only by a reviewer who never submitted or checked it. Only they can answer for
   it, and they can submit it only when every contract is answered with all its amendments.
 - A round's plan is the one for its reviewer's level as they submit.

@@ -2,6 +2,7 @@
 import error
 import json { Json }
 import server/http { Request, Response, SignedIn }
+import server/members { Members }
 import server/verbs { Verbs }
 import ./access { Seat }
 import ./paging { Page, Wanted }
@@ -51,7 +52,7 @@ fn set_role(
     }
 
     state.seats.put(seat.key(lawyer), new.role)
-    check_has_partner(state, seat)
+    check_has_partner(state, seat, tx.members)
     http.json_of(200, SeatView { id: lawyer, name, role: new.role })
   })
 }
@@ -61,15 +62,15 @@ fn remove(caller: SignedIn<Text>, request: Request, matter: Str, lawyer: Str) ->
     seat = access.seat_for(state, matter, tx.user_id, :manage)
     if not state.seats.has(seat.key(lawyer)) { fail error.not_found() }
     state.seats.remove(seat.key(lawyer))
-    check_has_partner(state, seat)
+    check_has_partner(state, seat, tx.members)
     tx.withhold_stored_responses(lawyer)
     http.empty(204)
   })
 }
 
-fn check_has_partner(state: State, seat: Seat) {
-  if not state.has_partner(seat.matter) {
-    fail error.conflict("a matter needs a partner", code: "last_partner")
+fn check_has_partner(state: State, seat: Seat, accounts: Members) {
+  if not state.has_enabled_partner(seat.matter, accounts) {
+    fail error.conflict("a matter needs a partner who can sign in", code: "last_partner")
   }
 }
 
