@@ -1,53 +1,16 @@
 #!/usr/bin/env python3
 """Takes the built server through a deal with the largest sizes that it allows, and a kill."""
-import http.client
-import json
-import os
-import subprocess
-import time
 from concurrent.futures import ThreadPoolExecutor
+
+from client import call, hire, log_in, start
 
 CONTRACTS = 5_200
 QUESTIONS = [f"q{n}".ljust(64, "x") for n in range(100)]
 
 
-def start():
-    env = {**os.environ, "ADMIN_NAME": "admin", "ADMIN_PASSWORD": "admin password"}
-    with open("server.log", "a") as log:
-        process = subprocess.Popen([env["PROGRAM"]], env=env, stdout=subprocess.PIPE, stderr=log)
-    assert process.stdout.readline(), "the server didn't start"
-    return process
-
-
-def call(token, method, path, body=None):
-    headers = {"content-type": "application/json"}
-    if token:
-        headers["authorization"] = f"Bearer {token}"
-    connection = http.client.HTTPConnection("127.0.0.1", int(os.environ["PORT"]), timeout=60)
-    began = time.monotonic()
-    connection.request(method, path, None if body is None else json.dumps(body), headers)
-    response = connection.getresponse()
-    text = response.read()
-    connection.close()
-    assert response.status < 300, (method, path, response.status, text[:300])
-    if (took := time.monotonic() - began) > 0.25:
-        print(f"{method} {path} took {took:.2f} s")
-    return json.loads(text) if text else None
-
-
 def in_parallel(function, items):
     with ThreadPoolExecutor(8) as pool:
         return list(pool.map(function, items))
-
-
-def log_in(name):
-    return call(None, "POST", "/login", {"name": name, "password": f"{name} password"})["token"]
-
-
-def hire(admin, matter, name, role):
-    added = call(admin, "POST", "/lawyers", {"name": name, "password": f"{name} password"})
-    call(admin, "PUT", f"{matter}/team/{added['id']}", {"role": role})
-    return log_in(name)
 
 
 def file(partner, matter, reference, text, **more):
