@@ -53,5 +53,7 @@ SPEC.md is a short brief. These are the answers that the program takes for now.
 - A contract counts as independently checked only if it was in the sample that accepted its batch.
 - A matter always has a partner, and one can't step down or leave unless another can sign in. Its
   partners may give any lawyer any role in it.
+- When memory is full, new work gets 507, but a role can still be changed or taken away. That uses
+  a small reserve, which sign-ins and the admin's writes share.
 - The limits are 500 contracts in a batch, 5,000 batched by one request, 200 amendments to a
   contract, 100 questions, 4 MB in a text, 2,000 bytes in a note and 500 in a title or a question.

@@ -156,5 +156,6 @@ every change, which is refused if it fails.
   differ only in a secret, and an access test keeps matters apart. That test can't recognize a
   record, or vary the answers in a PUT, so scenes cover those.
 - That races, crashes and a failing disk lose nothing that was acknowledged.
+- That rights can be taken away when memory is full, which test/full.py tries on the built server.
 - The largest sizes. test/largest.py takes the built server through 5,200 contracts, with the
   largest document, checklist and batch.

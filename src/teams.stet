@@ -3,6 +3,7 @@ import error
 import json { Json }
 import server/http { Request, Response, SignedIn }
 import server/members { Members }
+import server/saved_state { Tx }
 import server/verbs { Verbs }
 import ./access { Seat }
 import ./paging { Page, Wanted }
@@ -48,7 +49,7 @@ fn set_role(
     seat = access.seat_for(state, matter, tx.user_id, :manage)
     name = error.found(tx.members.get(lawyer)).name
     if state.seats.get(seat.key(lawyer)) is some(role) and role != new.role {
-      tx.withhold_stored_responses(lawyer)
+      end_role(edit tx, lawyer)
     }
 
     state.seats.put(seat.key(lawyer), new.role)
@@ -63,9 +64,15 @@ fn remove(caller: SignedIn<Text>, request: Request, matter: Str, lawyer: Str) ->
     if not state.seats.has(seat.key(lawyer)) { fail error.not_found() }
     state.seats.remove(seat.key(lawyer))
     check_has_partner(state, seat, tx.members)
-    tx.withhold_stored_responses(lawyer)
+    end_role(edit tx, lawyer)
     http.empty(204)
   })
+}
+
+// Taking a role away has to work when memory is full, and to cover repeats of earlier requests.
+fn end_role(edit tx: Tx, lawyer: Str) {
+  tx.allow_when_full()
+  tx.withhold_stored_responses(lawyer)
 }
 
 fn check_has_partner(state: State, seat: Seat, accounts: Members) {
