@@ -6,6 +6,7 @@ from client import call, hire, log_in, start
 
 CONTRACTS = 5_200
 QUESTIONS = [f"q{n}".ljust(64, "x") for n in range(100)]
+ESCAPED = "\x01"  # This takes six bytes in JSON, which is the most that one byte can.
 
 
 def in_parallel(function, items):
@@ -19,7 +20,8 @@ def file(partner, matter, reference, text, **more):
 
 
 def answers(entry):
-    found = [{"question": id, "found": True, "note": "n" * 2_000} for id in QUESTIONS]
+    letter = ESCAPED if entry["amendments"] else "n"
+    found = [{"question": id, "found": True, "note": letter * 2_000} for id in QUESTIONS]
     return {"amendments_read": len(entry["amendments"]), "answers": found}
 
 
@@ -35,14 +37,15 @@ def count_findings(partner, matter):
 server = start()
 try:
     pat = log_in("admin")
-    checklist = [{"id": id, "text": "?" * 500} for id in QUESTIONS]
+    checklist = [{"id": id, "text": ESCAPED * 500} for id in QUESTIONS]
     matter = "/matters/" + call(pat, "POST", "/matters", {"name": "Acme", "checklist": checklist})["id"]
     rae, sam = hire(pat, matter, "rae", "reviewer"), hire(pat, matter, "sam", "senior")
 
     longest = "é" * 2_000_000  # This is 4 MB, and three times that once it's escaped.
     file(pat, matter, "a", longest)
+    file(pat, matter, "escaped", ESCAPED * 4_000_000, title=ESCAPED * 500)
     in_parallel(lambda n: file(pat, matter, f"a{n}".ljust(64, "x"), "More.", amends="a"), range(200))
-    in_parallel(lambda n: file(pat, matter, f"c{n}".ljust(64, "x"), "c" * 10_000), range(1, CONTRACTS))
+    in_parallel(lambda n: file(pat, matter, f"c{n}".ljust(64, "x"), "c" * 10_000), range(2, CONTRACTS))
 
     made = call(pat, "POST", f"{matter}/batches", {"size": 500})
     assert (len(made["batches"]), made["still_waiting"]) == (10, 200)
@@ -59,6 +62,7 @@ try:
     server = start()
     assert call(sam, "GET", f"{batch}/rounds") == rounds
     assert call(sam, "GET", f"{matter}/documents/a")["text"] == longest
+    assert call(sam, "GET", f"{matter}/documents/escaped")["text"] == ESCAPED * 4_000_000
 
     sample = rounds["rounds"][0]["sample"]
     outcomes = in_parallel(lambda e: call(sam, "POST", f"{batch}/checks/{e['reference']}", answers(e)), sample)
