@@ -9,8 +9,8 @@ import ./paging { Page, Wanted }
 import ./state { Document, DocumentText, Reference, Title, database }
 
 pub fn add_routes(edit router: http.Router<Text>) {
-  // JSON's escapes can make a text three times as long.
-  router.with(http.Options { max_body: 13_000_000, cpu: 2s }, group => {
+  // JSON's escapes can make a text of 4 MB six times as long.
+  router.with(http.Options { max_body: 24_100_000, cpu: 2s }, group => {
     group.write("POST /matters/:matter/documents", file)
   })
 
