@@ -1,5 +1,5 @@
 import server/scenarios
-import ./scenes { hire, log_in, open_deal, with_server }
+import ./scenes { answers, hire, log_in, open_deal, with_server }
 
 with scenarios
 
@@ -49,5 +49,26 @@ test "a partner can't leave a matter to one whose account is disabled" {
 
     expect admin.patch("/lawyers/{sam.id}", `{"is_disabled":false}`).status() == 200
     expect pat.client.delete(seat).status() == 204
+  })
+}
+
+test "a lawyer who has lost a role isn't sent an earlier reply again" {
+  is_removed = each(false, true)
+  with_server(() => {
+    deal = open_deal()
+    batch = deal.new_batch(1)
+    deal.rae.review(batch)
+    (sam, path) = (deal.sam.client.with_header("idempotency-key", "k"), "{batch}/checks/c0")
+    for _ in 0..2 {
+      expect sam.post(path, answers()).text_at("verdict") == "accepted"
+    }
+
+    if is_removed {
+      expect deal.pat.client.delete("{deal.path}/team/{deal.sam.id}").status() == 204
+    } else {
+      deal.seat(deal.sam, "reviewer")
+    }
+
+    expect sam.post(path, answers()).text_at("error") == "already_done"
   })
 }
