@@ -131,9 +131,10 @@ every change, which is refused if it fails.
   amendments and nothing was found, by the senior if it was sampled and otherwise by the reviewer.
 - The count of independently checked contracts is exactly those that are accepted, and were in the
   sample that accepted their batch. Its percentage is rounded down.
-- A senior's check is blind. What a reviewer answered makes no difference to anyone else's reply or
-  refusal, except for the matter's partners, and its seniors once those answers are checked. What a
-  senior answered makes none to a reviewer whose work it didn't check.
+- A senior's check is blind. A reviewer's saved answers make no difference to what anyone else can
+  read, except for the matter's partners, and its seniors once those answers are checked. A senior's
+  make none to a reviewer whose work they didn't check.
+- A reviewer is shown the plan, the sample and the errors of their own round only.
 
 **Where the proofs stop:**
 - They take the store, sign-in and the system's random bytes on trust, and say nothing of a request
@@ -145,7 +146,8 @@ every change, which is refused if it fails.
   at each contract's entry. Passing those the real caller, cutting the list into pages and writing
   JSON are only tested.
 - Blindness covers that matter's five GET routes that read answers, and a lawyer's present role. It
-  doesn't cover timing, or what they saw in an earlier role.
+  doesn't cover timing, what they saw in an earlier role, or what a verdict gives away: the whole
+  team sees that a batch was returned. That a refused check gives nothing away is only tested.
 
 **Only tested:**
 - That fair requests are accepted, and save what was sent. A plain model follows random deals, and

@@ -55,6 +55,11 @@ fn list_rounds(caller: SignedIn<Text>, request: Request, matter: Str, id: Str) -
 }
 
 pub fn rounds_for(state: State, viewer: Str, matter: Str, id: Str) -> Rounds {
+  // The next reviewer isn't told which contracts were sampled before, or which of them were wrong.
+  claim if succeeds and state.seats.row((matter, viewer)) is not some(:senior | :partner) {
+    every shown in result.rounds { shown.reviewer == viewer }
+  }
+
   seat = access.seat_for(state, matter, viewer, :see_matter)
   batch = error.found(state.batches.get(seat.key(id)))
   Rounds { rounds: seat.visible_rounds(batch).map(round => view_of(state, seat, id, round)) }
