@@ -3,11 +3,25 @@
 ## Open questions
 SPEC.md is a short brief. These are the answers that the program takes for now.
 
+- **Should a senior's "not found" hide a clause that someone else found?** It does, whether that was
+  the reviewer or an earlier senior. If a batch is returned for a missed clause, and the next
+  reviewer and senior both miss it too, no error is counted. The contract then looks clean and
+  independently checked, and the clause shows only in the batch's checks. The alternative is to keep
+  it in the findings, marked as disputed.
+- **How is an admin shut out?** They can't be. Starting with a new ADMIN_NAME adds a second admin,
+  but neither can disable the other or set their password. So one who leaves has to hand their
+  password over, or they can still sign in as any lawyer. The alternative is to let admins disable
+  each other, which a thief could do too.
+- **Who takes over a matter whose last partner is disabled?** Nobody, until the admin enables that
+  account and sets its password, so that someone can use it to add a partner. The alternative is a
+  route for the admin to appoint one.
 - **May a senior or a partner who has only read a returned batch's checks go on to review it?** Yes,
   if a partner makes them a reviewer, since the service doesn't record who read what. Whoever made
-  one of those checks is refused.
-- **Should a senior's "not found" hide a clause that a reviewer found?** It does. If the senior is
-  the one who's wrong, the clause is missing from the findings, and shows only in that check.
+  one of those checks is refused. The alternative is to record roles, and refuse anyone who could
+  have read them.
+- **What if an amendment is filed without `amends`?** It's a contract of its own for good, and is
+  reviewed without the one that it amends. It can be filed again under a new reference, but the
+  stray copy still counts. The alternative is to let a partner withdraw one that isn't batched yet.
 - **Which sampling numbers does the firm want?** SPEC.md gives none. The plans, and when they
   tighten or ease, are our own choice, modelled on acceptance sampling in industry.
 - **What's an error?** A sampled contract on which the senior, who answers the checklist without
@@ -16,7 +30,9 @@ SPEC.md is a short brief. These are the answers that the program takes for now.
   partner adds another reviewer. It never goes back to any of them.
 - **May a fresh sample overlap the last one?** Yes. It's drawn anew from the whole batch, since
   leaving out the last sample would tell the next reviewer which contracts are safe to skim.
-- **Is a reviewer's record kept for each matter?** No, it follows them across the firm.
+- **Is a reviewer's record kept for each matter?** No, it follows them across the firm. So any of
+  the firm's partners can read it by adding them to a matter, and ten accepted batches of one
+  contract each, in any matter, ease their sampling in all of them.
 
 ## Rules that must always hold
 1. A contract and its amendments always travel together. No contract counts as accepted while it
@@ -28,7 +44,7 @@ SPEC.md is a short brief. These are the answers that the program takes for now.
 4. A returned batch goes to another reviewer, and gets a fresh sample.
 5. Nobody checks their own work, and partners are never told that more was checked than really was.
 6. A returned batch never eases a reviewer's sampling, and an accepted one never tightens it.
-7. Only a matter's team can see or change it.
+7. Only a matter's team can see or change it. Its verdicts also count in its reviewers' records.
 
 ## Other rules
 - A document can't be changed or withdrawn once it's filed, and nor can a checklist. A reference is

@@ -154,6 +154,7 @@ every change, which is refused if it fails.
   compares the findings, page by page, the counts and the records after each step.
 - That samples are even, and independent of a returned one, through the routes.
 - The numbers in the table, when levels switch, and the counts of batches, checks and errors.
+- Who may open a matter, manage accounts or release a batch.
 - Who can read everything else. Every GET route has to give the same reply on two servers that
   differ only in a secret, and an access test keeps matters apart. That test can't recognize a
   record, or vary the answers in a PUT, so scenes cover those.
