@@ -23,7 +23,7 @@ pub fn add_routes(edit router: http.Router<Text>) {
 // `amendments` has the ones that the reviewer read, which are the ones to check against.
 data Sampled is Json { reference: Text, amendments: List<Text>, senior: Text?, is_error: Bool? }
 
-data RoundView is Json {
+pub data RoundView is Json {
   reviewer: Text,
   plan: Plan,
   errors: Int,
@@ -55,11 +55,6 @@ fn list_rounds(caller: SignedIn<Text>, request: Request, matter: Str, id: Str) -
 }
 
 pub fn rounds_for(state: State, viewer: Str, matter: Str, id: Str) -> Rounds {
-  // The next reviewer isn't told which contracts were sampled before, or which of them were wrong.
-  claim if succeeds and state.seats.row((matter, viewer)) is not some(:senior | :partner) {
-    every shown in result.rounds { shown.reviewer == viewer }
-  }
-
   seat = access.seat_for(state, matter, viewer, :see_matter)
   batch = error.found(state.batches.get(seat.key(id)))
   Rounds { rounds: seat.visible_rounds(batch).map(round => view_of(state, seat, id, round)) }

@@ -88,3 +88,12 @@ pub fn a_check_is_hidden(
   prove identical(before, after) by { cases get }
   proof_only(identical(before, after))
 }
+
+// The next reviewer isn't told which contracts were sampled before, or which of them were wrong.
+pub fn other_rounds_are_hidden(state: State, viewer: Str, matter: Str, id: Str) -> Rounds {
+  claim if succeeds and state.seats.row((matter, viewer)) is not some(:senior | :partner) {
+    every shown in result.rounds { shown.reviewer == viewer }
+  }
+
+  checks.rounds_for(state, viewer, matter, id)
+}
