@@ -114,8 +114,9 @@ pub fn Lawyer.check(
   reference: Str,
   found: Bool = false,
   amendments: Int = 0,
+  remark: Str = "",
 ) -> Reply {
-  @client.post("{batch}/checks/{reference}", answers(found, amendments))
+  @client.post("{batch}/checks/{reference}", answers(found, amendments, remark))
 }
 
 // Has the senior find nothing in the whole sample.
