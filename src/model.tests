@@ -1,32 +1,78 @@
 // Takes the server and a plain model through the same random deal, and compares what a partner is
 // told after each step. The model keeps each contract's whole history, and follows NOTES.md.
+import json
 import random { Rng }
 import server/scenarios { kill, start }
+import ./reading { Answer, Reading }
 import ./scenes { Deal, Lawyer, hire, log_in, open_deal, with_server }
 
 with scenarios
 
-// A senior's check, or an accepted review. `round` numbers the submission that it belongs to.
-data Event { is_check: Bool, round: Int, found: Bool, amendments: Int }
+const questions: List<Text> = ["control", "exclusive"]
+
+type Kind = checked_review | check | accepted_review
+
+// Answers that have come to count. `round` numbers the submission that they belong to, and `found`
+// has the questions whose clauses they found.
+data Event { kind: Kind, round: Int, found: List<Text>, amendments: Int }
+
+fn Event.by(self) -> Str {
+  if @kind is :check { "senior" } else { "reviewer" }
+}
+
+fn Event.note(self) -> Text { "{@by()} in round {@round}" }
+
+fn Event.body(self) -> Text {
+  answers = questions.map(question => {
+    Answer { question, found: @found.has(question), note: @note() }
+  })
+
+  json.encode(Reading { amendments_read: @amendments, answers })
+}
+
+data Shown {
+  reference: Text,
+  question: Text,
+  by: Text,
+  note: Text,
+  is_outdated: Bool,
+  is_disputed: Bool,
+}
 
 data ModelContract { amendments: Int = 0, is_batched: Bool = false, history: List<Event> = [] }
 
 fn ModelContract.is_accepted(self) -> Bool {
-  not @is_batched and @history.any(event => not event.is_check and event.amendments == @amendments)
+  not @is_batched
+    and @history.any(event => event.kind is :accepted_review and event.amendments == @amendments)
 }
 
 fn ModelContract.is_checked(self) -> Bool {
   review = @history.last() else return false
-  @is_accepted() and @history.any(event => event.is_check and event.round == review.round)
+  @is_accepted() and @history.any(event => event.kind is :check and event.round == review.round)
 }
 
-fn ModelContract.is_standing(self, at: Int) -> Bool {
-  (event, later) = (@history[at], @history[at + 1..])
-  if event.is_check {
-    not later.any(next => next.is_check or next.amendments > event.amendments)
-  } else {
-    later.is_empty() and not @history.any(other => other.is_check and other.round == event.round)
-  }
+fn ModelContract.most_covered(self) -> Int { @history.map(event => event.amendments).max() else 0 }
+
+fn ModelContract.findings(self, reference: Str, question: Str) -> List<Shown> {
+  counted = @history.filter(event => event.amendments == @most_covered())
+  checks = counted.filter(event => event.kind is :check)
+  finders = counted.filter(event => event.found.has(question))
+
+  var listed = List<Event>()
+  if finders.last_where(event => event.kind is :check) is some(check) { listed.push(check) }
+  listed += finders.filter(event => {
+    event.kind is :accepted_review and not checks.any(check => check.round == event.round)
+  })
+
+  if listed.is_empty() and finders.last() is some(review) { listed.push(review) }
+  listed.map(event => Shown {
+    reference,
+    question,
+    by: event.by(),
+    note: event.note(),
+    is_outdated: event.amendments < @amendments,
+    is_disputed: checks.any(check => not check.found.has(question)),
+  })
 }
 
 // `reviews` has the reviewer's answers, and `unchecked` has what's left of the sample.
@@ -91,19 +137,22 @@ fn Model.review(edit self, at: Int, edit rng: Rng) {
   }
 
   @rounds += 1
+  client = @reviewers[reviewer].client
+  expect client.post("{batch.path}/claim", "").status() == 200
   var reviews = Map<Text, Event>()
   for reference in batch.contracts {
-    amendments = @contracts[reference].amendments
-    reviews[reference] = Event {
-      is_check: false,
-      round: @rounds,
-      found: rng.below(2) == 0,
-      amendments,
+    var found = List<Text>()
+    for question in questions {
+      if rng.below(2) == 0 { found.push(question) }
     }
+
+    amendments = @contracts[reference].amendments
+    review = Event { kind: :checked_review, round: @rounds, found, amendments }
+    expect client.put("{batch.path}/answers/{reference}", review.body()).status() == 204
+    reviews[reference] = review
   }
 
-  found = batch.contracts.filter(reference => reviews[reference].found)
-  @reviewers[reviewer].review(batch.path, found: found.map(it => it[..]))
+  expect client.post("{batch.path}/submit", "").text_at("status") == "in_check"
   errors_left = if batch.contracts.size > 25 { 1 } else { 0 }
   @batches[at].round = ModelRound {
     reviewer,
@@ -113,16 +162,22 @@ fn Model.review(edit self, at: Int, edit rng: Rng) {
   }
 }
 
-fn Model.check(edit self, at: Int, is_error: Bool) {
+fn Model.check(edit self, at: Int, edit rng: Rng) {
   var batch = @batches.remove(at)
   var round = batch.round.take() else panic("it's being checked")
   reference = round.unchecked.pop() else panic("a finished sample has a verdict")
   review = round.reviews[reference]
-  check = Event { ..review, is_check: true, found: review.found != is_error }
-  outcome = @deal.sam.check(batch.path, reference, check.found, check.amendments)
+  var found = List<Text>()
+  for question in questions {
+    differs = rng.below(12) == 0
+    if review.found.has(question) != differs { found.push(question) }
+  }
+
+  (check, is_error) = (Event { ..review, kind: :check, found }, found != review.found)
+  outcome = @deal.sam.client.post("{batch.path}/checks/{reference}", check.body())
   expect outcome.json_at("is_error") == "{is_error}"
 
-  @contracts[reference].history.push(check)
+  @contracts[reference].history += [review, check]
   @checks += 1
   @errors += Int(is_error)
   round.errors_left -= Int(is_error)
@@ -135,7 +190,7 @@ fn Model.check(edit self, at: Int, is_error: Bool) {
     expect outcome.text_at("verdict") == "accepted"
     @records[round.reviewer].push('A')
     for accepted, event in round.reviews {
-      @contracts[accepted].history.push(event)
+      @contracts[accepted].history.push(Event { ..event, kind: :accepted_review })
       @contracts[accepted].is_batched = false
     }
   } else {
@@ -155,46 +210,54 @@ fn Model.step(edit self, edit rng: Rng) {
     }
     else => if not @batches.is_empty() {
       at = rng.below(@batches.size)
-      if @batches[at].round is none { @review(at, edit rng) } else { @check(at, rng.below(7) == 0) }
+      if @batches[at].round is none { @review(at, edit rng) } else { @check(at, edit rng) }
     }
   }
-}
-
-fn Model.findings(self) -> List<Text> {
-  var lines = List<Text>()
-  for reference, contract in @contracts {
-    for at, event in contract.history {
-      if not event.found or not contract.is_standing(at) { continue }
-      by = if event.is_check { "senior" } else { "reviewer" }
-      lines.push("{reference} {by} {event.amendments < contract.amendments}")
-    }
-  }
-
-  lines
 }
 
 // Reads all the pages, which are short so that there are several.
-fn shown_findings(deal: Deal) -> List<Text> {
-  var lines = List<Text>(), from = ""
+fn shown_findings(deal: Deal, question: Str = "") -> List<Shown> {
+  var shown = List<Shown>(), from = ""
   loop {
-    page = deal.pat.client.get("{deal.path}/findings?limit=4&from={from}")
-    for at in 0..page.int_at("items.size") {
-      for n in 0..page.int_at("items.{at}.findings.size") {
-        (reference, finding) = (page.text_at("items.{at}.reference"), "items.{at}.findings.{n}")
-        lines.push(
-          "{reference} {page.text_at("{finding}.by")} {page.json_at("{finding}.is_outdated")}"
-        )
+    reply = deal.pat.client.get("{deal.path}/findings?limit=4&from={from}&question={question}")
+    page = json.parse(reply.body)
+    for item in page.at("items").items() {
+      for finding in item.at("findings").items() {
+        shown.push(Shown {
+          reference: item.at("reference").text(),
+          question: finding.at("question").text(),
+          by: finding.at("by").text(),
+          note: finding.at("note").text(),
+          is_outdated: finding.at("is_outdated").bool(),
+          is_disputed: finding.at("is_disputed").opt_bool() == true,
+        })
       }
     }
 
-    if page.json_at("next") == "null" { return lines }
-    from = page.text_at("next")
+    from = page.at("next").opt_text() else return shown
   }
 }
 
-fn Model.compare(self) {
-  expect shown_findings(@deal) == @findings()
+// This doesn't go by the model's findings, so it holds whichever answers are chosen to be listed.
+fn Model.expect_no_clause_lost(self, earlier: Model, was_shown: [Shown], shown: [Shown]) {
+  lost = was_shown.filter(was => {
+    @contracts[was.reference].most_covered() == earlier.contracts[was.reference].most_covered()
+      and not shown.any(now => now.reference == was.reference and now.question == was.question)
+  })
 
+  expect lost == []
+}
+
+fn Model.compare_findings(self, shown: [Shown]) {
+  expect shown.map(it => (it.reference, it.by != "senior")).is_sorted()
+  for question in questions {
+    expected = @contracts.keys().flat_map(it => @contracts[it].findings(it, question))
+    expect shown.filter(it => it.question == question) == expected
+    expect shown_findings(@deal, question) == expected
+  }
+}
+
+fn Model.compare_counts(self) {
   coverage = @deal.pat.client.get("{@deal.path}/coverage")
   verdicts = @records.join("")
   for (path, count) in [
@@ -232,9 +295,14 @@ test "the server agrees with a plain model of a deal" (seed: Seed) {
 
     // A batch of 26 allows an error, and a small one has its contracts sampled again and again.
     model.file(if seed % 4 == 3 { 26 } else { 4 })
+    var shown = List<Shown>()
     for _ in 0..150 {
+      (earlier, was_shown) = (model, shown)
       model.step(edit rng)
-      model.compare()
+      shown = shown_findings(deal)
+      model.expect_no_clause_lost(earlier, was_shown, shown)
+      model.compare_findings(shown)
+      model.compare_counts()
     }
   })
 }
