@@ -3,11 +3,6 @@
 ## Open questions
 SPEC.md is a short brief. These are the answers that the program takes for now.
 
-- **Should a senior's "not found" hide a clause that someone else found?** It does, whether that was
-  the reviewer or an earlier senior. If a batch is returned for a missed clause, and the next
-  reviewer and senior both miss it too, no error is counted. The contract then looks clean and
-  independently checked, and the clause shows only in the batch's checks. The alternative is to keep
-  it in the findings, marked as disputed.
 - **How is an admin shut out?** They can't be. Starting with a new ADMIN_NAME adds a second admin,
   but neither can disable the other or set their password. So one who leaves has to hand their
   password over, or they can still sign in as any lawyer. The alternative is to let admins disable
@@ -45,6 +40,10 @@ SPEC.md is a short brief. These are the answers that the program takes for now.
 5. Nobody checks their own work, and partners are never told that more was checked than really was.
 6. A returned batch never eases a reviewer's sampling, and an accepted one never tightens it.
 7. Only a matter's team can see or change it. Its verdicts also count in its reviewers' records.
+8. Once a clause is in the findings, nothing takes its question off that contract's findings but
+   checked or accepted answers that cover more amendments.
+9. Checks are blind, and a reviewer's answers show in the findings only once they're checked or
+   accepted.
 
 ## Other rules
 - A document can't be changed or withdrawn once it's filed, and nor can a checklist. A reference is
@@ -63,9 +62,6 @@ SPEC.md is a short brief. These are the answers that the program takes for now.
   answers or checks. Nobody who checked the batch can claim it.
 - A reviewer may hold several batches. A claim doesn't expire, even if its reviewer leaves the team,
   so a partner releases it. Their drafts are still there if they claim it again.
-- A reviewer's findings are shown once the batch is accepted. A senior's are shown at once, and
-  replace the answers that they checked, and any earlier ones for that contract. They stay until
-  another check of that contract, or an accepted review that covers more amendments.
 - A contract counts as independently checked only if it was in the sample that accepted its batch.
 - A matter always has a partner, and one can't step down or leave unless another can sign in. Its
   partners may give any lawyer any role in it.

@@ -93,6 +93,20 @@ A batch that's smaller than its sample is checked in full. A reviewer starts at 
 within five batches tighten their sampling, until five in a row are accepted. Ten in a row reduce
 it, until the next return.
 
+## Findings
+
+The answers that count for a contract are each senior's check of it, the reviewer's answers that
+were so checked, even in a returned round, and its accepted answers. Of those, only the ones that
+cover the most amendments count, since an amendment can remove a clause. For each question, the
+findings list:
+- the answer of the latest senior who found the clause;
+- the accepted reviewer's, if they found it and no senior checked those answers;
+- if there's neither, that of the latest reviewer who found it.
+
+Seniors' entries come first. A finding has `question`, `note`, `by` (`senior` or `reviewer`) and two
+flags. `is_disputed` says that a senior's check that counts didn't find the clause, and
+`is_outdated` that the contract has been amended since.
+
 ## What's proved, and what isn't
 
 **Proved of saved data, for every route,** including any that's added later. Each is also checked on
@@ -108,9 +122,8 @@ every change, which is refused if it fails.
   saved sets of answers differ, and both cover the whole checklist.
 - A reviewer's record takes one step for each verdict on their work, and changes in no other way.
 - A contract is accepted only with its batch, and when all its amendments were read.
-- A check's findings go on show at once, and a review's when its batch is accepted. Only a later
-  check or acceptance of that contract takes them off, and an acceptance takes off a senior's only
-  if it covers more amendments.
+- A contract records its check at once, and its review when its batch is accepted. Only a later
+  check or acceptance replaces those.
 
 **Proved of the decisions,** for every input:
 - A sample has the planned number of different contracts, all from its batch, and starts with no
@@ -126,9 +139,10 @@ every change, which is refused if it fails.
   tightens one.
 
 **Proved of what people are told:**
-- A contract's findings are exactly the clauses in its standing check, and in its accepted review
-  unless a senior checked that. If an accepted contract has none, it was answered with all its
-  amendments and nothing was found, by the senior if it was sampled and otherwise by the reviewer.
+- Given the answers that count, a contract's findings and their flags are exactly as described
+  above. Gathering those answers is only tested. If an accepted contract has no findings, it was
+  answered with all its amendments and nothing was found, by the senior if it was sampled and
+  otherwise by the reviewer.
 - The count of independently checked contracts is exactly those that are accepted, and were in the
   sample that accepted their batch. Its percentage is rounded down.
 - A senior's check is blind. A reviewer's saved answers make no difference to what anyone else can

@@ -46,7 +46,7 @@ pub fn Contract.join_batch(edit self, batch: Str) {
   @place = :batched(batch)
 }
 
-// The senior's answers take the place of any earlier ones.
+// Any accepted review is from an earlier batch, and so covers fewer amendments.
 pub fn Contract.note_check(edit self, take work: Work) {
   require @place is :batched(_)
 
@@ -75,7 +75,10 @@ pub fn Contract.accept(edit self, work: Work) {
 // Returns true if it's accepted, and a senior checked the very answers that were accepted.
 pub fn Contract.is_independently_checked(self) -> Bool { @place is :accepted and @check == @review }
 
-// The accepted answers, unless a senior has given their own in place of them.
+// No checked or accepted answers cover more amendments than these.
+pub fn Contract.latest_work(self) -> Work? { @check else @review }
+
+// The accepted answers, unless a senior checked them.
 pub fn Contract.unchecked_review(self) -> Work? {
   if @review == @check { none } else { @review }
 }

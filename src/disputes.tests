@@ -19,7 +19,7 @@ fn findings(deal: Deal, question: Str = "") -> List<Text> {
     for finding in item.at("findings").items() {
       (note, by) = (finding.at("note").text(), finding.at("by").text())
       var line = "{item.at("reference").text()}: {note} by {by}"
-      if finding.at("is_disputed").opt_bool() == true { line += ", disputed" }
+      if finding.at("is_disputed").bool() { line += ", disputed" }
       if finding.at("is_outdated").bool() { line += ", outdated" }
       lines.push(line)
     }

@@ -5,56 +5,45 @@ import server/http { Request, SignedIn }
 import server/verbs { Verbs }
 import ./access { Seat }
 import ./contract { Contract }
+import ./counted { Counted, Finding }
 import ./coverage { BatchCounts, ContractCounts }
 import ./paging { Page, PageSize }
-import ./reading { Reading }
-import ./state { Reference, State, database }
+import ./state { Reference, State, WorkKey, database }
 
 pub fn add_routes(edit router: http.Router<Text>) {
   router.read("GET /matters/:matter/findings", list)
   router.read("GET /matters/:matter/coverage", show_coverage)
 }
 
-type Source = reviewer | senior
-
-// `is_outdated` says that the contract has been amended since.
-data Finding is Json { question: Text, note: Text, by: Source, is_outdated: Bool }
-
 pub data Flagged is Json { reference: Text, title: Text, findings: List<Finding> }
 
-fn findings_in(reading: Reading, by: Source, contract: Contract) -> List<Finding> {
-  claim every finding: Finding {
-    result.has(finding) == (finding.by == by and reports(reading, contract, finding))
+// The keys of the checks that count, oldest first. A contract only joins another batch after an
+// amendment, so they're all in the batch of its latest one.
+fn counted_checks(state: State, key: (Text, Text), contract: Contract) -> List<WorkKey> {
+  claim if state.is_valid()
+      and state.contracts.row(key) == contract
+      and contract.check is some(work) {
+    result.has((key.0, work.batch, work.reviewer, key.1))
   }
 
-  is_outdated = reading.amendments_read < contract.amendments.size
-  found = reading.answers.filter(answer => answer.found)
-  found.map(answer => Finding { question: answer.question, note: answer.note, by, is_outdated })
+  latest = contract.check else return []
+  keys = state.batches.read((key.0, latest.batch), batch => {
+    batch.rounds().map<WorkKey>(round => (key.0, latest.batch, round.reviewer, key.1))
+  }) else panic("batches are never removed")
+
+  keys.filter(it => state.checks.read(it, check => check.amendments_read) == latest.amendments_read)
 }
 
-fn findings_for(state: State, seat: Seat, reference: Str, contract: Contract) -> List<Finding> {
-  claim every finding: Finding {
-    result.has(finding) == stands(state, (seat.matter, reference), contract, finding)
+fn counted_for(state: State, key: (Text, Text), contract: Contract) -> Counted {
+  keys = counted_checks(state, key, contract)
+  Counted {
+    checks: keys.map(it => state.check(it)),
+    checked: keys.map(it => state.review(it)),
+    unchecked: contract.unchecked_review()
+      .map(work => state.review((key.0, work.batch, work.reviewer, key.1))),
+    is_outdated: contract.latest_work() is some(work)
+      and work.amendments_read < contract.amendments.size,
   }
-
-  var findings = List<Finding>()
-  if contract.check is some(work) {
-    findings += findings_in(
-      state.check(seat.work_key(work.batch, work.reviewer, reference)),
-      :senior,
-      contract,
-    )
-  }
-
-  if contract.unchecked_review() is some(work) {
-    findings += findings_in(
-      state.review(seat.work_key(work.batch, work.reviewer, reference)),
-      :reviewer,
-      contract,
-    )
-  }
-
-  findings
 }
 
 // A contract's entry in the list, if it has any findings on `question`, or on any if that's none.
@@ -67,38 +56,24 @@ fn flag(
 ) -> Flagged? {
   claim every finding: Finding {
     (result is some(flagged) and flagged.findings.has(finding))
-      == (stands(state, (seat.matter, reference), contract, finding)
+      == (counted_for(state, (seat.matter, reference), contract).lists(finding)
         and (question is none or question == finding.question))
+  }
+
+  claim every id: Text {
+    (result is some(flagged) and flagged.findings.any(finding => finding.question == id))
+      == (counted_for(state, (seat.matter, reference), contract).has_found(id)
+        and (question is none or question == id))
   }
 
   claim if result is some(flagged) {
     flagged.reference == reference and not flagged.findings.is_empty()
   }
 
-  var findings = findings_for(state, seat, reference, contract)
+  var findings = counted_for(state, seat.key(reference), contract).findings()
   if question is some(id) { findings.retain(finding => finding.question == id) }
   if findings.is_empty() { return none }
   Flagged { reference, title: contract.title, findings }
-}
-
-// The finding is in the contract's latest check, or in accepted answers that no senior checked.
-spec fn stands(state: State, key: (Text, Text), contract: Contract, finding: Finding) -> Bool {
-  match finding.by {
-    :senior => contract.check is some(work)
-      and state.checks.row((key.0, work.batch, work.reviewer, key.1)) is some(reading)
-      and reports(reading, contract, finding)
-    :reviewer => contract.review is some(work)
-      and contract.check != work
-      and state.reviews.row((key.0, work.batch, work.reviewer, key.1)) is some(reading)
-      and reports(reading, contract, finding)
-  }
-}
-
-spec fn reports(reading: Reading, contract: Contract, finding: Finding) -> Bool {
-  finding.is_outdated == (reading.amendments_read < contract.amendments.size)
-    and any answer in reading.answers {
-      answer.found and answer.question == finding.question and answer.note == finding.note
-    }
 }
 
 pub data Wanted is http.Query { question: Reference?, from: Text = "", limit: PageSize = 50 }
@@ -158,4 +133,13 @@ pub proof fn clean_means_nothing_found(
     }) is some(reading)
     and reading.amendments_read == contract.amendments.size
     and every answer in reading.answers { not answer.found }
+
+  counted = counted_for(state, key, contract)
+  prove every check in counted.checks {
+    every answer in check.answers { not check.says(answer.question, found: true) }
+  }
+
+  prove if counted.unchecked is some(review) {
+    every answer in review.answers { not review.says(answer.question, found: true) }
+  }
 }

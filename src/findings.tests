@@ -34,19 +34,6 @@ test "partners see a reviewer's findings once the batch is accepted" {
   })
 }
 
-test "a senior's answers overrule the reviewer's in an accepted batch" {
-  with_server(() => {
-    deal = open_deal()
-    batch = deal.new_batch(26)
-    all = List.filled_by(26, n => "c{n}")
-    deal.rae.review(batch, found: all.map(c => c[..]))
-    sample = deal.sample(batch)
-    for at, reference in sample { _ = deal.sam.check(batch, reference, found: at > 0) }
-    expect findings(deal).size == 25
-      and not findings(deal).any(it => it.starts_with("{sample[0]} "))
-  })
-}
-
 test "what a senior found isn't lost when the next reviewer misses it too" {
   with_server(() => {
     deal = open_deal()

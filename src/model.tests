@@ -229,7 +229,7 @@ fn shown_findings(deal: Deal, question: Str = "") -> List<Shown> {
           by: finding.at("by").text(),
           note: finding.at("note").text(),
           is_outdated: finding.at("is_outdated").bool(),
-          is_disputed: finding.at("is_disputed").opt_bool() == true,
+          is_disputed: finding.at("is_disputed").bool(),
         })
       }
     }

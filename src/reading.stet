@@ -24,6 +24,12 @@ pub fn Reading.completes(self, checklist: [Question]) -> Bool {
     and checklist.all(question => @answers.any(answer => answer.question == question.id))
 }
 
+pub fn Reading.says(self, question: Str, found: Bool) -> Bool {
+  claim result == any answer in @answers { answer.question == question and answer.found == found }
+
+  @answers.any(answer => answer.found == found and answer.question == question)
+}
+
 // Notes are in each lawyer's own words, so only what they found is compared.
 pub fn Reading.differs_from(self, other: Reading) -> Bool {
   claim result == any mine in @answers {

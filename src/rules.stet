@@ -222,7 +222,7 @@ fn is_check_backed(state: State, key: (Text, Text), contract: Contract) -> Bool 
     and is_in_round(state, work_key)
 }
 
-// Partners are shown the findings of a contract's `check` and `review`.
+// The findings are worked out from a contract's `check` and `review`.
 fn shows_new_findings(before: State, after: State) -> Bool {
   shows_checks = after.checks.all_changes(
     before.checks,

@@ -1,0 +1,118 @@
+// The answers that count for one contract, and the findings that they add up to.
+import json { Json }
+import ./reading { Answer, Reading }
+
+pub type Source = reviewer | senior
+
+// `is_outdated` says that the contract has been amended since, and `is_disputed` that a senior
+// didn't find the clause in the same documents.
+pub data Finding is Json {
+  question: Text,
+  note: Text,
+  by: Source,
+  is_outdated: Bool,
+  is_disputed: Bool,
+}
+
+// They all cover the same documents. `checks` has the seniors' answers, oldest first, and `checked`
+// has the reviewers' answers that those checked. `unchecked` has the accepted answers, if no senior
+// checked them.
+pub data Counted {
+  checks: List<Reading>,
+  checked: List<Reading>,
+  unchecked: Reading?,
+  is_outdated: Bool,
+}
+
+pub fn Counted.findings(self) -> List<Finding> {
+  claim every finding: Finding { result.has(finding) == @lists(finding) }
+
+  // Whoever found a clause, and whoever missed it, its question is listed.
+  claim every question: Text {
+    result.any(finding => finding.question == question) == @has_found(question)
+  }
+
+  var findings = @findings_of(latest_finds(@checks), :senior)
+  if @unchecked is some(review) { findings += @findings_of(review.answers, :reviewer) }
+  overruled = latest_finds(@checked).filter(answer => not @is_upheld(answer.question))
+  findings + @findings_of(overruled, :reviewer)
+}
+
+pub spec fn Counted.lists(self, finding: Finding) -> Bool {
+  (question, note) = (finding.question, finding.note)
+  finding.is_outdated == @is_outdated
+    and finding.is_disputed == (any check in @checks { check.says(question, found: false) })
+    and match finding.by {
+      :senior => is_latest_find(@checks, question, note)
+      :reviewer => (@unchecked is some(review) and reports(review.answers, question, note))
+        or (is_latest_find(@checked, question, note) and not @is_upheld(question))
+    }
+}
+
+pub spec fn Counted.has_found(self, question: Str) -> Bool {
+  (any check in @checks { check.says(question, found: true) })
+    or (any review in @checked { review.says(question, found: true) })
+    or (@unchecked is some(accepted) and accepted.says(question, found: true))
+}
+
+fn Counted.is_upheld(self, question: Str) -> Bool {
+  claim result
+    == ((any check in @checks { check.says(question, found: true) })
+      or (@unchecked is some(review) and review.says(question, found: true)))
+
+  @checks.any(check => check.says(question, found: true))
+    or @unchecked?.says(question, found: true) == true
+}
+
+fn Counted.findings_of(self, answers: [Answer], by: Source) -> List<Finding> {
+  claim every finding: Finding {
+    result.has(finding)
+      == (reports(answers, finding.question, finding.note)
+        and (finding.by == by and finding.is_outdated == @is_outdated)
+        and finding.is_disputed
+          == any check in @checks { check.says(finding.question, found: false) })
+  }
+
+  answers.filter(answer => answer.found).map(answer => Finding {
+    question: answer.question,
+    note: answer.note,
+    by,
+    is_outdated: @is_outdated,
+    is_disputed: @checks.any(check => check.says(answer.question, found: false)),
+  })
+}
+
+// For each clause that was found, the answer in the last of the readings to find it.
+fn latest_finds(readings: [Reading]) -> List<Answer> {
+  claim every question: Text, note: Text {
+    reports(result, question, note) == is_latest_find(readings, question, note)
+  }
+
+  claim every question: Text {
+    result.any(answer => answer.found and answer.question == question)
+      == any reading in readings { reading.says(question, found: true) }
+  }
+
+  var finds = List<Answer>()
+  for at, reading in reverse readings {
+    later = readings[at + 1..]
+    finds += reading.answers.filter(answer => {
+      answer.found and not later.any(next => next.says(answer.question, found: true))
+    })
+  }
+
+  finds
+}
+
+spec fn is_latest_find(readings: [Reading], question: Str, note: Str) -> Bool {
+  any at in 0..readings.size {
+    reports(readings[at].answers, question, note)
+      and every later in at + 1..readings.size { not readings[later].says(question, found: true) }
+  }
+}
+
+spec fn reports(answers: [Answer], question: Str, note: Str) -> Bool {
+  any answer in answers {
+    answer.found and answer.question == question and answer.note == note
+  }
+}
