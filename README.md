@@ -139,10 +139,11 @@ every change, which is refused if it fails.
   tightens one.
 
 **Proved of what people are told:**
-- Given the answers that count, a contract's findings and their flags are exactly as described
-  above. Gathering those answers is only tested. If an accepted contract has no findings, it was
-  answered with all its amendments and nothing was found, by the senior if it was sampled and
-  otherwise by the reviewer.
+- A contract's findings come from all the saved answers that count and from no others, so a
+  reviewer's show only once they're checked or accepted. The entries and both flags are as described
+  above, except that their order, and which of two rounds is the later, are only tested.
+- If an accepted contract has no findings, it was answered with all its amendments and nothing was
+  found, by the senior if it was sampled and otherwise by the reviewer.
 - The count of independently checked contracts is exactly those that are accepted, and were in the
   sample that accepted their batch. Its percentage is rounded down.
 - A senior's check is blind. A reviewer's saved answers make no difference to what anyone else can
@@ -153,9 +154,9 @@ every change, which is refused if it fails.
 **Where the proofs stop:**
 - They take the store, sign-in and the system's random bytes on trust, and say nothing of a request
   that panics. A server that refused every request would keep the rules about saved data too.
-- The coverage count and the promise about a contract with no findings rely on src/valid.stet.
-  That's proved of a new server and of every change, but data from an earlier version isn't checked
-  for it.
+- The coverage count and the promises about findings rely on src/valid.stet and src/order.stet.
+  Those are proved of a new server and of every change, but data from an earlier version isn't
+  checked for them.
 - The proofs of what people are told end at the functions that build the replies, and for findings
   at each contract's entry. Passing those the real caller, cutting the list into pages and writing
   JSON are only tested.

@@ -10,7 +10,7 @@ import ./reading { Answer, Reading }
 import ./refusals
 import ./round { Check, Round, Verdict }
 import ./sampling { Plan }
-import ./state { State, database }
+import ./state { State, a_check_keeps_order, adds_check, database }
 
 pub fn add_routes(edit router: http.Router<Text>) {
   router.read("GET /matters/:matter/batches/:id/rounds", list_rounds)
@@ -89,10 +89,12 @@ pub fn record_check(
   reading: Reading,
 ) -> Outcome {
   // This change does the most, so the proof in `State.rules` takes `is_valid` a part at a time.
-  claim if succeeds and (old state).is_valid() { state.are_reviews_backed() }
-  claim if succeeds and (old state).is_valid() { state.are_checks_backed() }
-  claim if succeeds and (old state).is_valid() { state.are_contracts_held() }
-  claim if succeeds and (old state).is_valid() { state.are_samples_inside() }
+  claim if succeeds and (old state).matches_batches() { state.are_reviews_backed() }
+  claim if succeeds and (old state).matches_batches() { state.are_checks_backed() }
+  claim if succeeds and (old state).matches_batches() { state.are_contracts_held() }
+  claim if succeeds and (old state).matches_batches() { state.are_samples_inside() }
+  claim if succeeds and (old state).are_checks_recorded() { state.are_checks_recorded() }
+  claim if succeeds and (old state).is_valid() { state.is_in_order() }
 
   var batch = error.found(state.batches.get(seat.key(id)))
   reviewer = batch.round_to_check(seat.lawyer, reference).reviewer
@@ -117,6 +119,8 @@ pub fn record_check(
   }
 
   state.batches.put(seat.key(id), batch)
+  prove if (old state).are_samples_inside() { adds_check(old state, state, key) }
+  proof if (old state).is_valid() { a_check_keeps_order(old state, state, key) }
   Outcome { is_error, verdict }
 }
 
@@ -160,6 +164,11 @@ spec fn has_accepted(
     and before.reviews.row((key.0, work.batch, work.reviewer, key.1))?.amendments_read
       == work.amendments_read
     and now.amendments == was.amendments
+    and (if work.amendments_read == was.amendments.size {
+      now.place is :accepted
+    } else {
+      now.place is :waiting
+    })
     and now.check
       == if was.check is some(check) and check.amendments_read < work.amendments_read {
         none

@@ -1,4 +1,6 @@
 // The routes that tell partners what has been found, and how much was checked.
+part promises
+
 import error
 import json { Json }
 import server/http { Request, SignedIn }
@@ -9,6 +11,7 @@ import ./counted { Counted, Finding }
 import ./coverage { BatchCounts, ContractCounts }
 import ./paging { Page, PageSize }
 import ./state { Reference, State, WorkKey, database }
+import ./reading { Reading }
 
 pub fn add_routes(edit router: http.Router<Text>) {
   router.read("GET /matters/:matter/findings", list)
@@ -20,10 +23,12 @@ pub data Flagged is Json { reference: Text, title: Text, findings: List<Finding>
 // The keys of the checks that count, oldest first. A contract only joins another batch after an
 // amendment, so they're all in the batch of its latest one.
 fn counted_checks(state: State, key: (Text, Text), contract: Contract) -> List<WorkKey> {
-  claim if state.is_valid()
-      and state.contracts.row(key) == contract
-      and contract.check is some(work) {
-    result.has((key.0, work.batch, work.reviewer, key.1))
+  claim if is_saved(state, key, contract) {
+    every work: WorkKey {
+      result.has(work) == (counts(state, key, work) and state.checks.row(work) is not none)
+    }
+  } by {
+    latest_work_counts(state, key, contract)
   }
 
   latest = contract.check else return []
@@ -35,6 +40,53 @@ fn counted_checks(state: State, key: (Text, Text), contract: Contract) -> List<W
 }
 
 fn counted_for(state: State, key: (Text, Text), contract: Contract) -> Counted {
+  claim if is_saved(state, key, contract) {
+    every reading: Reading {
+      result.checks.has(reading) == any work: WorkKey {
+        counts(state, key, work) and state.checks.row(work) == reading
+      }
+    }
+  }
+
+  claim if is_saved(state, key, contract) {
+    every reading: Reading {
+      result.checked.has(reading) == any work: WorkKey {
+        counts(state, key, work)
+          and state.checks.row(work) is not none
+          and state.reviews.row(work) == reading
+      }
+    }
+  }
+
+  claim if is_saved(state, key, contract) {
+    every reading: Reading {
+      (result.unchecked == reading) == any work: WorkKey {
+        counts(state, key, work)
+          and state.checks.row(work) is none
+          and state.reviews.row(work) == reading
+      }
+    }
+  } by {
+    latest_work_counts(state, key, contract)
+  }
+
+  claim if is_saved(state, key, contract) {
+    every work: WorkKey {
+      if counts(state, key, work) {
+        result.is_outdated == (covered(state, work) < contract.amendments.size)
+      }
+    }
+  } by {
+    latest_work_counts(state, key, contract)
+  }
+
+  prove if is_saved(state, key, contract) and contract.unchecked_review() is some(review) {
+    work: WorkKey = (key.0, review.batch, review.reviewer, key.1)
+    counts(state, key, work) and state.checks.row(work) is none
+  } by {
+    latest_work_counts(state, key, contract)
+  }
+
   keys = counted_checks(state, key, contract)
   Counted {
     checks: keys.map(it => state.check(it)),

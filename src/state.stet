@@ -1,5 +1,5 @@
 // The stored data, and the rules that every change to it has to pass. rules.stet spells them out.
-part rules, valid
+part order, rules, valid
 
 import json { Json }
 import server/members { Members }
@@ -225,7 +225,8 @@ pub State is saved_state.Stored {
     tx.guard_rule("a contract's review and check are ones that its batch records", is_backed)
 
     if not tx.skips_proof {
-      proved require if before.is_valid() { after.is_valid() and is_backed }
+      proved require if before.matches_batches() { after.matches_batches() and is_backed }
+      proved require if before.is_valid() { after.is_in_order() }
     }
 
     kept_shown = tx.keeps_rule(

@@ -2,7 +2,9 @@
 // proves that every change keeps it so. Nothing here runs.
 part of state
 
-pub spec fn State.is_valid(self) -> Bool {
+pub spec fn State.is_valid(self) -> Bool { @matches_batches() and @is_in_order() }
+
+pub spec fn State.matches_batches(self) -> Bool {
   @are_reviews_backed() and @are_checks_backed() and @are_contracts_held() and @are_samples_inside()
 }
 
