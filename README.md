@@ -142,6 +142,8 @@ every change, which is refused if it fails.
 - A contract's findings come from all the saved answers that count and from no others, so a
   reviewer's show only once they're checked or accepted. The entries and both flags are as described
   above, except that their order, and which of two rounds is the later, are only tested.
+- Once a clause is in a contract's findings, no route takes its question off them, until checked or
+  accepted answers cover more amendments.
 - If an accepted contract has no findings, it was answered with all its amendments and nothing was
   found, by the senior if it was sampled and otherwise by the reviewer.
 - The count of independently checked contracts is exactly those that are accepted, and were in the

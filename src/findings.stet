@@ -80,6 +80,12 @@ fn counted_for(state: State, key: (Text, Text), contract: Contract) -> Counted {
     latest_work_counts(state, key, contract)
   }
 
+  claim if is_saved(state, key, contract) {
+    every question: Text {
+      result.has_found(question) == was_found(state, key, question)
+    }
+  }
+
   prove if is_saved(state, key, contract) and contract.unchecked_review() is some(review) {
     work: WorkKey = (key.0, review.batch, review.reviewer, key.1)
     counts(state, key, work) and state.checks.row(work) is none
@@ -116,6 +122,13 @@ fn flag(
     (result is some(flagged) and flagged.findings.any(finding => finding.question == id))
       == (counted_for(state, (seat.matter, reference), contract).has_found(id)
         and (question is none or question == id))
+  }
+
+  claim if is_saved(state, (seat.matter, reference), contract) {
+    every id: Text {
+      (result is some(flagged) and flagged.findings.any(finding => finding.question == id))
+        == (was_found(state, (seat.matter, reference), id) and (question is none or question == id))
+    }
   }
 
   claim if result is some(flagged) {
@@ -162,36 +175,4 @@ fn show_coverage(caller: SignedIn<Text>, request: Request, matter: Str) -> Cover
     for row in state.batches.all().under(seat.matter) { batches.add(row.value()) }
     Coverage { contracts: coverage.count_in_matter(state, seat.matter), batches }
   })
-}
-
-// An accepted contract that has no findings really is clean: someone answered for it with all of
-// its amendments, and found nothing. That's the senior if it was sampled, and otherwise the
-// reviewer.
-pub proof fn clean_means_nothing_found(
-  state: State,
-  seat: Seat,
-  key: (Text, Text),
-  contract: Contract,
-) {
-  require state.is_valid() and key.0 == seat.matter and state.contracts.row(key) == contract
-  require contract.place is :accepted and flag(state, seat, key.1, contract, none) is none
-
-  claim contract.review is some(work)
-    and state.batches.row((key.0, work.batch))?.stage is some(:accepted(round))
-    and (if round.sample.has(key.1) {
-      state.checks.row((key.0, work.batch, round.reviewer, key.1))
-    } else {
-      state.reviews.row((key.0, work.batch, round.reviewer, key.1))
-    }) is some(reading)
-    and reading.amendments_read == contract.amendments.size
-    and every answer in reading.answers { not answer.found }
-
-  counted = counted_for(state, key, contract)
-  prove every check in counted.checks {
-    every answer in check.answers { not check.says(answer.question, found: true) }
-  }
-
-  prove if counted.unchecked is some(review) {
-    every answer in review.answers { not review.says(answer.question, found: true) }
-  }
 }

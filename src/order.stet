@@ -19,6 +19,17 @@ pub spec fn State.is_checked_or_accepted(self, key: WorkKey) -> Bool {
       and batch.contracts.has(key.3))
 }
 
+// Answers that were checked or accepted still are, and they and their checks are as they were.
+pub spec fn State.keeps_work_of(self, earlier: State) -> Bool {
+  every key: WorkKey {
+    if earlier.is_checked_or_accepted(key) {
+      @is_checked_or_accepted(key)
+        and @reviews.row(key) == earlier.reviews.row(key)
+        and (earlier.checks.row(key) is none or @checks.row(key) == earlier.checks.row(key))
+    }
+  }
+}
+
 pub spec fn State.are_checks_recorded(self) -> Bool {
   every key: WorkKey {
     if @checks.row(key) is some(check) {

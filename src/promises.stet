@@ -16,6 +16,15 @@ spec fn covered(state: State, work: WorkKey) -> Int {
   state.reviews.row(work)?.amendments_read else 0
 }
 
+// A reviewer or a senior found the clause, in answers that count.
+spec fn was_found(state: State, key: (Text, Text), question: Str) -> Bool {
+  any work: WorkKey {
+    counts(state, key, work)
+      and ((state.reviews.row(work) is some(review) and review.says(question, found: true))
+        or (state.checks.row(work) is some(check) and check.says(question, found: true)))
+  }
+}
+
 spec fn is_saved(state: State, key: (Text, Text), contract: Contract) -> Bool {
   state.is_valid() and state.contracts.row(key) == contract
 }
@@ -31,5 +40,80 @@ proof fn latest_work_counts(state: State, key: (Text, Text), contract: Contract)
   prove if contract.latest_work() is some(latest) {
     is_on_record(state, key, (key.0, latest.batch, latest.reviewer, key.1))
       and covered(state, (key.0, latest.batch, latest.reviewer, key.1)) == latest.amendments_read
+  }
+}
+
+// Once a clause is in a contract's findings, its question stays there through any number of
+// changes, until checked or accepted answers cover more amendments than any did before.
+pub proof fn a_found_clause_stays(
+  before: State,
+  after: State,
+  seat: Seat,
+  key: (Text, Text),
+  was: Contract,
+  now: Contract,
+  question: Text,
+) {
+  require key.0 == seat.matter and is_saved(before, key, was) and is_saved(after, key, now)
+  require after.keeps_work_of(before)
+  require flag(before, seat, key.1, was, none) is some(shown)
+    and shown.findings.any(finding => finding.question == question)
+
+  claim if flag(after, seat, key.1, now, none) returns entry {
+    (entry is some(still) and still.findings.any(finding => finding.question == question))
+      or covers_more(before, after, key)
+  }
+
+  prove every work: WorkKey {
+    if counts(before, key, work) { counts(after, key, work) or covers_more(before, after, key) }
+  }
+
+  prove was_found(before, key, question)
+  prove was_found(after, key, question) or covers_more(before, after, key)
+}
+
+spec fn covers_more(before: State, after: State, key: (Text, Text)) -> Bool {
+  any newer: WorkKey {
+    is_on_record(after, key, newer) and every older: WorkKey {
+      if is_on_record(before, key, older) { covered(before, older) < covered(after, newer) }
+    }
+  }
+}
+
+// `State.rules` proves `keeps_work_of` for one change, and this carries it over a run of them.
+pub proof fn work_is_kept_over_changes(first: State, second: State, third: State) {
+  require second.keeps_work_of(first) and third.keeps_work_of(second)
+  claim third.keeps_work_of(first)
+}
+
+// An accepted contract that has no findings really is clean: someone answered for it with all of
+// its amendments, and found nothing. That's the senior if it was sampled, and otherwise the
+// reviewer.
+pub proof fn clean_means_nothing_found(
+  state: State,
+  seat: Seat,
+  key: (Text, Text),
+  contract: Contract,
+) {
+  require state.is_valid() and key.0 == seat.matter and state.contracts.row(key) == contract
+  require contract.place is :accepted and flag(state, seat, key.1, contract, none) is none
+
+  claim contract.review is some(work)
+    and state.batches.row((key.0, work.batch))?.stage is some(:accepted(round))
+    and (if round.sample.has(key.1) {
+      state.checks.row((key.0, work.batch, round.reviewer, key.1))
+    } else {
+      state.reviews.row((key.0, work.batch, round.reviewer, key.1))
+    }) is some(reading)
+    and reading.amendments_read == contract.amendments.size
+    and every answer in reading.answers { not answer.found }
+
+  counted = counted_for(state, key, contract)
+  prove every check in counted.checks {
+    every answer in check.answers { not check.says(answer.question, found: true) }
+  }
+
+  prove if counted.unchecked is some(review) {
+    every answer in review.answers { not review.says(answer.question, found: true) }
   }
 }

@@ -227,6 +227,7 @@ pub State is saved_state.Stored {
     if not tx.skips_proof {
       proved require if before.matches_batches() { after.matches_batches() and is_backed }
       proved require if before.is_valid() { after.is_in_order() }
+      proved require if before.is_valid() { after.keeps_work_of(before) }
     }
 
     kept_shown = tx.keeps_rule(
