@@ -1,4 +1,5 @@
-import server/scenarios { anonymous, start }
+import random { Rng }
+import server/scenarios { TestClient, anonymous, as_user, start }
 import ./scenes { Lawyer, hire, new_matter, with_server }
 
 with scenarios
@@ -98,5 +99,91 @@ test "a later admin makes an earlier one an ordinary partner" {
     expect opened.status() == 201
     expect ada.client.post("/lawyers", `{"name":"eve","password":"eve password"}`).status() == 403
     expect bea.client.get("/matters/{opened.text_at("id")}").status() == 404
+  })
+}
+
+type Standing = lawyer | partner | admin
+data Account { name: Text, password: Text, standing: Standing, is_disabled: Bool = false }
+
+// A plain model of the firm's accounts, in the order that they were added.
+data Firm { accounts: List<Account> }
+
+fn Account.client(self) -> TestClient {
+  login = json.object().put("name", @name).put("password", @password).finish()
+  as_user(@name).with_login(anonymous().post("/login", login))
+}
+
+fn Firm.listed(self) -> List<LawyerView> {
+  newest = @accounts.last_where(it => it.standing is :admin) else panic("nobody outranks them")
+  json.decode<Page<LawyerView>>(newest.client().get("/lawyers").body).items
+}
+
+fn Firm.restart(edit self, name: Str, password: Str) {
+  start(["ADMIN_NAME={name}", "ADMIN_PASSWORD={password}"])
+  if not @accounts.any(it => it.name == name) {
+    @accounts.push(Account { name, password, standing: :admin })
+  }
+}
+
+fn Firm.try_change(edit self, by: Int, of: Int, changes: Changes) {
+  (caller, id) = (@accounts[by], @listed()[of].id)
+  if caller.is_disabled { return }
+
+  is_allowed = caller.standing is :admin and (@accounts[of].standing is not :admin or of < by)
+  reply = caller.client().patch("/lawyers/{id}", json.encode(changes))
+  expect reply.status() == if is_allowed { 200 } else { 403 }
+  if not is_allowed { return }
+
+  edit changed = @accounts[of]
+  changed.password = changes.password else changed.password
+  changed.is_disabled = changes.is_disabled else changed.is_disabled
+  if changes.is_partner is some(is_partner) {
+    changed.standing = if is_partner { :partner } else { :lawyer }
+  }
+}
+
+fn Firm.compare(self) {
+  expect @listed().map(it => (it.name, it.is_partner, it.is_disabled))
+    == @accounts.map(it => (it.name, it.standing is not :lawyer, it.is_disabled))
+  for it in @accounts {
+    expect login_status(it.name, it.password) == if it.is_disabled { 403 } else { 200 }
+  }
+}
+
+// Sets at least one of the three fields.
+fn draw_changes(edit rng: Rng, password: Text) -> Changes {
+  fields = rng.below(5)
+  Changes {
+    password: if fields is 0 | 4 { some(password) } else { none },
+    is_partner: if fields is 1 | 4 { some(rng.below(2) == 0) } else { none },
+    is_disabled: if fields is 2 | 3 | 4 { some(rng.below(2) == 0) } else { none },
+  }
+}
+
+type Seed = u8 where it < 16
+
+test "an admin can change just lawyers and earlier admins, whatever came before" (seed: Seed) {
+  set_time_limit(3m)
+  with_server(() => {
+    _ = hire(scenes.log_in("admin"), "pat", is_partner: true)
+    var rng = random.new(seed)
+    var firm = Firm {
+      accounts: [
+        Account { name: "admin", password: "admin password", standing: :admin },
+        Account { name: "pat", password: "pat password", standing: :partner },
+      ],
+    }
+
+    names = ["admin", "pat", "ada", "bea", "cal", "dot"]
+    for step in 0..60 {
+      (count, password) = (firm.accounts.size, "password of step {step}")
+      if rng.below(5) == 0 {
+        firm.restart(names[rng.below(names.size)], password)
+      } else {
+        firm.try_change(rng.below(count), rng.below(count), draw_changes(edit rng, password))
+      }
+
+      firm.compare()
+    }
   })
 }
