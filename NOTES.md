@@ -3,10 +3,8 @@
 ## Open questions
 SPEC.md is a short brief. These are the answers that the program takes for now.
 
-- **How is an admin shut out?** They can't be. Starting with a new ADMIN_NAME adds a second admin,
-  but neither can disable the other or set their password. So one who leaves has to hand their
-  password over, or they can still sign in as any lawyer. The alternative is to let admins disable
-  each other, which a thief could do too.
+- **May an earlier admin change the account of a later one who's no longer an admin?** Yes. Once its
+  `is_partner` has been set, it's an ordinary account, which any admin manages.
 - **Who takes over a matter whose last partner is disabled?** Nobody, until the admin enables that
   account and sets its password, so that someone can use it to add a partner. The alternative is a
   route for the admin to appoint one.
@@ -44,6 +42,7 @@ SPEC.md is a short brief. These are the answers that the program takes for now.
    checked or accepted answers that cover more amendments.
 9. Checks are blind, and a reviewer's answers show in the findings only once they're checked or
    accepted.
+10. No admin can change the account of an admin who was added later.
 
 ## Other rules
 - A document can't be changed or withdrawn once it's filed, and nor can a checklist. A reference is
@@ -65,6 +64,8 @@ SPEC.md is a short brief. These are the answers that the program takes for now.
 - A contract counts as independently checked only if it was in the sample that accepted its batch.
 - A matter always has a partner, and one can't step down or leave unless another can sign in. Its
   partners may give any lawyer any role in it.
+- Admins who were added before admins could be replaced are equals. None can change another's
+  account, and any new admin can change them all.
 - When memory is full, new work gets 507, but a role can still be changed or taken away. That uses
   a small reserve, which sign-ins and the admin's writes share.
 - The limits are 500 contracts in a batch, 5,000 batched by one request, 200 amendments to a

@@ -46,6 +46,19 @@ call "$pat" GET "$matter/findings"
 call "$pat" GET "$matter/coverage"
 ```
 
+### Replacing an admin
+
+1. Restart with an ADMIN_NAME that no account has, and its ADMIN_PASSWORD. A name that's been used
+   changes nothing, not even its password.
+2. Sign in as the new admin, and find the old one's id in `GET /lawyers`.
+3. Send `PATCH /lawyers/:id` with `{"is_disabled":true}`, which also ends their sessions. If they're
+   staying at the firm, set `is_partner` instead, either way, to make theirs an ordinary account.
+4. The old admin may know any password that they set. So set new ones for those lawyers, and disable
+   any account that you don't recognize.
+
+An admin can change the account of any admin who was added earlier. Changing a later admin's, or
+their own by that route, gets 403.
+
 ## Routes
 
 M stands for `/matters/:matter`, and B for `M/batches/:id`. Roles belong to a matter, and anyone
@@ -134,6 +147,7 @@ every change, which is refused if it fails.
   the reviewer missed is always an error.
 - An open batch takes a claim from anyone who never submitted or checked it, and never takes a check
   from anyone who submitted it.
+- A new admin's rank is above that of every account there is.
 - Every plan samples at least 6% of the batch, and fails a sample that's a sixth wrong. A stricter
   level never samples less or allows more. A return never eases a level, and an acceptance never
   tightens one.
@@ -171,7 +185,9 @@ every change, which is refused if it fails.
   compares the findings, page by page, the counts and the records after each step.
 - That samples are even, and independent of a returned one, through the routes.
 - The numbers in the table, when levels switch, and the counts of batches, checks and errors.
-- Who may open a matter, manage accounts or release a batch.
+- Who may open a matter, manage accounts or release a batch. That includes which admin can change
+  which, since the sign-in library compares their ranks. A plain model follows random restarts and
+  changes to accounts.
 - Who can read everything else. Every GET route has to give the same reply on two servers that
   differ only in a secret, and an access test keeps matters apart. That test can't recognize a
   record, or vary the answers in a PUT, so scenes cover those.

@@ -8,3 +8,5 @@ limits src/main.stet
   may edit ($DATA or data) including $MORE_DATA
   // Every change has to be proved to keep the rules about saved data.
   nobody may use saved_state.Tx.skip_proof
+  // This would get round the check that an admin outranks the account that they change.
+  nobody may use members.allowed_by_app

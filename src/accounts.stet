@@ -8,12 +8,26 @@ import server/verbs { Verbs }
 import ./paging { Page, Wanted }
 import ./state { database }
 
-// Ranks in the firm, above an ordinary lawyer's 0. A partner may open matters, and the admin also
-// manages accounts. Neither rank lets anyone into a matter.
+// Ranks in the firm, above an ordinary lawyer's 0. A partner may open matters, and an admin, who
+// has `admin_rank` or more, also manages the accounts of lower rank. No rank lets anyone into a
+// matter.
 pub const partner_rank = 1
 pub const admin_rank = 2
 
 pub type FirmPartner = verbs.HasRole<Text, partner_rank>
+
+// Adds the admin that the settings name, unless that name has been used.
+pub fn add_admin() {
+  rank = rank_for_new_admin(database.members().list().items)
+  members.add_admin_from_env("ADMIN_NAME", "ADMIN_PASSWORD", database, role: rank)
+}
+
+fn rank_for_new_admin(firm: [members.Member]) -> Int {
+  claim result >= admin_rank and every member in firm { member.role < result }
+
+  highest = firm.map(member => member.role).max() else return admin_rank
+  max(highest + 1, admin_rank)
+}
 
 pub fn add_routes(edit router: http.Router<Text>) {
   router.write("POST /logout", log_out)

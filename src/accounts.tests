@@ -1,4 +1,5 @@
 import random { Rng }
+import tasks
 import server/scenarios { TestClient, anonymous, as_user, start }
 import ./scenes { Lawyer, hire, new_matter, with_server }
 
@@ -99,6 +100,27 @@ test "a later admin makes an earlier one an ordinary partner" {
     expect opened.status() == 201
     expect ada.client.post("/lawyers", `{"name":"eve","password":"eve password"}`).status() == 403
     expect bea.client.get("/matters/{opened.text_at("id")}").status() == 404
+  })
+}
+
+test "an admin who is being shut out changes nothing afterward" {
+  body = each(`{"is_disabled":true}`, `{"is_partner":true}`, `{"password":"ada chose this"}`)
+  with_server(() => {
+    admin = admin_named("admin")
+    pat = hire(admin.client, "pat", is_partner: true)
+    restart_as("ada")
+    ada = admin_named("ada")
+
+    // Ada shuts the old admin out and then resets Pat's password, while the admin tries to set it.
+    _ = simulate(only: [], () => tasks.map_index(2, at => {
+      if at == 0 { return admin.change(pat, `{"password":"a stolen account"}`) }
+      expect ada.change(admin, body) == 200
+      ada.change(pat, `{"password":"a fresh start"}`)
+    }))
+
+    expect admin.change(pat, `{"password":"a stolen account"}`)
+      == if body.contains("is_partner") { 403 } else { 401 }
+    expect login_status("pat", "a fresh start") == 200
   })
 }
 
