@@ -193,5 +193,7 @@ every change, which is refused if it fails.
   record, or vary the answers in a PUT, so scenes cover those.
 - That races, crashes and a failing disk lose nothing that was acknowledged.
 - That rights can be taken away when memory is full, which test/full.py tries on the built server.
+- That data from an earlier version shows its disputed clauses, and that a new admin can shut out
+  its admins, which test/upgrade.py tries.
 - The largest sizes. test/largest.py takes the built server through 5,200 contracts, with the
   largest document, checklist and batch.
