@@ -41,5 +41,13 @@ try:
         fill(pat, matter)
         call(caller, method, f"{parent}/{ids[name]}", body, key=name if has_key else None)
         assert send(tokens[name], "GET", f"{matter}/findings")[0] == refusal, name
+
+    fill(pat, matter)
+    server.terminate()
+    server.wait()
+    server = start(STET_MEMORY="200M", ADMIN_NAME="ada", ADMIN_PASSWORD="ada password")
+    fill(pat, matter)
+    call(log_in("ada"), "PATCH", f"/lawyers/{ids['admin']}", {"is_disabled": True})
+    assert send(admin, "GET", "/lawyers")[0] == 401
 finally:
     server.kill()

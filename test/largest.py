@@ -1,5 +1,6 @@
 #!/usr/bin/env python3
 """Takes the built server through a deal with the largest sizes that it allows, and a kill."""
+from collections import Counter
 from concurrent.futures import ThreadPoolExecutor
 
 from client import call, hire, log_in, start
@@ -19,19 +20,28 @@ def file(partner, matter, reference, text, **more):
     call(partner, "POST", f"{matter}/documents", document)
 
 
-def answers(entry):
+def answers(entry, is_found=True):
     letter = ESCAPED if entry["amendments"] else "n"
-    found = [{"question": id, "found": True, "note": letter * 2_000} for id in QUESTIONS]
+    found = [{"question": id, "found": is_found, "note": letter * 2_000} for id in QUESTIONS]
     return {"amendments_read": len(entry["amendments"]), "answers": found}
 
 
 def count_findings(partner, matter):
-    count, cursor = 0, ""
+    """Counts them by whether they're disputed."""
+    counts, cursor = Counter(), ""
     while cursor is not None:
         page = call(partner, "GET", f"{matter}/findings?limit=200&from={cursor}")
-        count += sum(len(item["findings"]) for item in page["items"])
+        counts.update(finding["is_disputed"] for item in page["items"] for finding in item["findings"])
         cursor = page["next"]
-    return count
+    return counts
+
+
+def review(reviewer, batch):
+    call(reviewer, "POST", f"{batch}/claim")
+    entries = call(reviewer, "GET", batch)["contracts"]
+    assert len(entries[0]["amendments"]) == 200
+    in_parallel(lambda e: call(reviewer, "PUT", f"{batch}/answers/{e['reference']}", answers(e)), entries)
+    call(reviewer, "POST", f"{batch}/submit")
 
 
 server = start()
@@ -50,11 +60,11 @@ try:
     made = call(pat, "POST", f"{matter}/batches", {"size": 500})
     assert (len(made["batches"]), made["still_waiting"]) == (10, 200)
     batch = f"{matter}/batches/{made['batches'][0]['id']}"
-    call(rae, "POST", f"{batch}/claim")
-    entries = call(rae, "GET", batch)["contracts"]
-    assert len(entries[0]["amendments"]) == 200
-    in_parallel(lambda e: call(rae, "PUT", f"{batch}/answers/{e['reference']}", answers(e)), entries)
-    call(rae, "POST", f"{batch}/submit")
+    review(hire(pat, matter, "rob", "reviewer"), batch)
+    for entry in call(sam, "GET", f"{batch}/rounds")["rounds"][0]["sample"][:6]:
+        call(sam, "POST", f"{batch}/checks/{entry['reference']}", answers(entry, is_found=False))
+
+    review(rae, batch)
     rounds = call(sam, "GET", f"{batch}/rounds")
 
     server.kill()
@@ -64,10 +74,10 @@ try:
     assert call(sam, "GET", f"{matter}/documents/a")["text"] == longest
     assert call(sam, "GET", f"{matter}/documents/escaped")["text"] == ESCAPED * 4_000_000
 
-    sample = rounds["rounds"][0]["sample"]
+    sample = rounds["rounds"][1]["sample"]
     outcomes = in_parallel(lambda e: call(sam, "POST", f"{batch}/checks/{e['reference']}", answers(e)), sample)
     assert sorted(outcome["verdict"] for outcome in outcomes) == ["accepted"] + ["undecided"] * 49
-    assert count_findings(pat, matter) == 500 * 100
+    assert count_findings(pat, matter) == {True: 6 * 100, False: 494 * 100}
     counts = call(pat, "GET", f"{matter}/coverage")["contracts"]
     assert (counts["total"], counts["accepted"], counts["independently_checked"]) == (CONTRACTS, 500, 50)
 
