@@ -59,6 +59,15 @@ call "$pat" GET "$matter/coverage"
 An admin can change the account of any admin who was added earlier. Changing a later admin's, or
 their own by that route, gets 403.
 
+### Recovering a matter whose last partner is disabled
+
+1. As an admin, send `PATCH /lawyers/:id` for that partner with `"is_disabled":false` and a new
+   `password`. Send both at once, so that the old password never works. If it's a former admin's
+   account, set `is_partner` too, or it comes back as an admin's.
+2. Sign in to that account, and send `PUT /matters/:matter/team/:lawyer` with `{"role":"partner"}`
+   for the lawyer who's taking over. `GET /matters` lists any other matters that may need this.
+3. As the admin, disable the account again. The new partner can then take it off the team.
+
 ## Routes
 
 M stands for `/matters/:matter`, and B for `M/batches/:id`. Roles belong to a matter, and anyone

@@ -1,4 +1,4 @@
-import server/scenarios
+import server/scenarios { anonymous, as_user }
 import ./scenes { answers, hire, log_in, open_deal, with_server }
 
 with scenarios
@@ -49,6 +49,25 @@ test "a partner can't leave a matter to one whose account is disabled" {
 
     expect admin.patch("/lawyers/{sam.id}", `{"is_disabled":false}`).status() == 200
     expect pat.client.delete(seat).status() == 204
+  })
+}
+
+test "README.md's steps recover a matter whose last partner is disabled" {
+  with_server(() => {
+    (deal, admin) = (open_deal(), log_in("admin"))
+    (pam, account) = (hire(admin, "pam"), "/lawyers/{deal.pat.id}")
+    expect admin.patch(account, `{"is_disabled":true}`).status() == 200
+
+    expect admin.patch(account, `{"is_disabled":false,"password":"just for today"}`).status() == 200
+    expect deal.pat.client.get(deal.path).status() == 401
+    login = anonymous().post("/login", `{"name":"pat","password":"just for today"}`)
+    stand_in = as_user("stand-in").with_login(login)
+    expect stand_in.put("{deal.path}/team/{pam.id}", `{"role":"partner"}`).status() == 200
+    expect admin.patch(account, `{"is_disabled":true}`).status() == 200
+
+    expect stand_in.get(deal.path).status() == 401
+    expect pam.client.get("{deal.path}/findings").status() == 200
+    expect pam.client.delete("{deal.path}/team/{deal.pat.id}").status() == 204
   })
 }
 
