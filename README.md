@@ -164,7 +164,7 @@ every change, which is refused if it fails.
 **Proved of what people are told:**
 - A contract's findings come from all the saved answers that count and from no others, so a
   reviewer's show only once they're checked or accepted. The entries and both flags are as described
-  above, except that their order, and which of two rounds is the later, are only tested.
+  above. Their order, that none is repeated, and which round is the later are only tested.
 - Once a clause is in a contract's findings, no route takes its question off them, until checked or
   accepted answers cover more amendments.
 - If an accepted contract has no findings, it was answered with all its amendments and nothing was

@@ -55,6 +55,7 @@ pub spec fn Counted.has_found(self, question: Str) -> Bool {
     or (@unchecked is some(accepted) and accepted.says(question, found: true))
 }
 
+// A senior found the clause, or it's in accepted answers that no senior checked.
 fn Counted.is_upheld(self, question: Str) -> Bool {
   claim result
     == ((any check in @checks { check.says(question, found: true) })

@@ -16,13 +16,13 @@ pub data ContractCounts is Json {
 
 pub fn count_in_matter(state: State, matter: Str) -> ContractCounts {
   claim result.total == contracts_in(state, matter).size
-  claim if state.is_valid() {
+  claim if state.matches_batches() {
     result.independently_checked == contracts_in(state, matter)
       .count(((key, contract)) => was_in_accepting_sample(state, key, contract))
   }
 
   rows = contracts_in(state, matter)
-  prove if state.is_valid() {
+  prove if state.matches_batches() {
     every (key, contract) in rows {
       contract.is_independently_checked() == was_in_accepting_sample(state, key, contract)
     }

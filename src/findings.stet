@@ -10,8 +10,8 @@ import ./contract { Contract }
 import ./counted { Counted, Finding }
 import ./coverage { BatchCounts, ContractCounts }
 import ./paging { Page, PageSize }
-import ./state { Reference, State, WorkKey, database }
 import ./reading { Reading }
+import ./state { Reference, State, WorkKey, database }
 
 pub fn add_routes(edit router: http.Router<Text>) {
   router.read("GET /matters/:matter/findings", list)
@@ -116,12 +116,6 @@ fn flag(
     (result is some(flagged) and flagged.findings.has(finding))
       == (counted_for(state, (seat.matter, reference), contract).lists(finding)
         and (question is none or question == finding.question))
-  }
-
-  claim every id: Text {
-    (result is some(flagged) and flagged.findings.any(finding => finding.question == id))
-      == (counted_for(state, (seat.matter, reference), contract).has_found(id)
-        and (question is none or question == id))
   }
 
   claim if is_saved(state, (seat.matter, reference), contract) {

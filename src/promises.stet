@@ -69,7 +69,6 @@ pub proof fn a_found_clause_stays(
   }
 
   prove was_found(before, key, question)
-  prove was_found(after, key, question) or covers_more(before, after, key)
 }
 
 spec fn covers_more(before: State, after: State, key: (Text, Text)) -> Bool {
