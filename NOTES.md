@@ -1,9 +1,7 @@
 # Notes
 
 ## Open questions
-- **May an earlier admin change the account of a later one who's no longer an admin?** Yes. Once its
-  `is_partner` has been set, it's an ordinary account, which any admin manages. The alternative
-  is to remember that it was an admin's, and keep the earlier ones out of it for good.
+None.
 
 ## Rules that must always hold
 1. A contract and its amendments always travel together. No contract counts as accepted while it
@@ -12,7 +10,8 @@
    answers that are being checked.
 3. One error beyond the allowed count returns the batch. A batch is accepted only when its whole
    sample has been checked within that count.
-4. A returned batch goes to another reviewer, and gets a fresh sample.
+4. A returned batch goes to another reviewer, and gets a fresh sample. Screening is the only
+   exception.
 5. Nobody checks their own work, and partners are never told that more was checked than really was.
 6. A returned batch never eases a reviewer's sampling, and an accepted one never tightens it.
 7. Only a matter's team can see or change it. Its verdicts also count in its reviewers' records.
@@ -21,6 +20,11 @@
 9. Checks are blind, and a reviewer's answers show in the findings only once they're checked or
    accepted.
 10. No admin can change the account of an admin who was added later.
+11. Screening starts only if no reviewer could take the batch, and ends only when seniors who never
+    submitted it have checked every contract.
+12. Screening is blind, and changes no plan, sample, verdict or record.
+13. A ruling is never lost, never stands past an amendment, and never takes a finding off the full
+    list.
 
 ## Other rules
 - A document can't be changed or withdrawn once it's filed, and nor can a checklist. A reference is
@@ -32,8 +36,8 @@
 - Answers say how many of the contract's amendments were read. If one is filed during a review, that
   contract has to be answered again before the batch is submitted.
 - If one is filed during the check, the senior checks against the documents that the reviewer read.
-  When the batch is accepted, that contract waits for another batch, as does one that's amended
-  after acceptance. Its findings stay on show meanwhile, marked `is_outdated`.
+  When the batch is accepted or screened, that contract waits for another batch, as does one that's
+  amended afterward. Its findings stay on show meanwhile, marked `is_outdated`.
 - An error is a sampled contract on which the senior differs from the reviewer on at least one
   question. It counts once.
 - A clause that's found needs a note. Notes aren't compared.
@@ -47,17 +51,25 @@
   answers or checks. Nobody who checked the batch can claim it. A senior or a partner who only read
   its checks can, once they're made a reviewer.
 - A batch that every reviewer on the matter has had returned stays open until a partner adds another
-  reviewer.
+  reviewer or has it screened.
+- A batch that's in screening or screened has no `reviewer` in its summary. Its last round's `sample`
+  stays as it was at the return, so a check that's made in screening shows only in `screening`.
 - A reviewer may hold several batches. A claim doesn't expire, even if its reviewer leaves the team,
   so a partner releases it. Their drafts are still there if they claim it again.
-- A contract counts as independently checked only if it was in the sample that accepted its batch.
+- A contract counts as independently checked only if it was in the sample that accepted its batch,
+  or its batch was screened.
+- A disputed clause needs a ruling even while its contract isn't accepted, and so can't be given one.
+- An empty `?ruling=` narrows nothing, like an empty `?question=` or `?status=`.
 - A matter always has a partner, and one can't step down or leave unless another can sign in. Its
   partners may give any lawyer any role in it.
 - An admin may disable a matter's last partner. Nobody takes it over until that account is used to
   add another, as README.md describes.
 - Admins who were added before admins could be replaced are equals. None can change another's
   account, and any new admin can change them all.
+- Once a former admin's `is_partner` has been set, theirs is an ordinary account, which any admin may
+  manage, even an earlier one.
 - When memory is full, new work gets 507, but a role can still be changed or taken away. That uses
   a small reserve, which sign-ins and the admin's writes share.
 - The limits are 500 contracts in a batch, 5,000 batched by one request, 200 amendments to a
-  contract, 100 questions, 4 MB in a text, 2,000 bytes in a note and 500 in a title or a question.
+  contract, 100 questions, 4 MB in a text, 2,000 bytes in a note or a reason, and 500 in a title or
+  a question.
