@@ -2,12 +2,21 @@
 //
 //     open -> in_review -> in_check -> accepted
 //
-// A release or a return makes it open again.
+// A release or a return makes it open again. If no reviewer can take it after a return, seniors can
+// check all of it instead:
+//
+//     open -> in_screening -> screened
 import server/store
 import ./round { Check, Round, Verdict }
 import ./sampling { Level, max_batch_size }
 
-pub type Stage = open | in_review(reviewer: Text) | in_check(Round) | accepted(Round)
+pub type Stage =
+  | open
+  | in_review(reviewer: Text)
+  | in_check(Round)
+  | accepted(Round)
+  | in_screening
+  | screened
 
 pub type Refusal =
   | not_open
@@ -19,12 +28,16 @@ pub type Refusal =
   | own_work
   | not_sampled
   | already_checked
+  | not_returned
+  | can_be_claimed
 
 // `contracts` has their references, and `returned` has the rounds that failed, oldest first.
+// `screening` has the checks of the last round's answers that were made after its return.
 pub type Batch {
   pub readonly contracts: List<Text>,
   pub readonly stage: Stage = :open,
   pub readonly returned: List<Round> = [],
+  pub readonly screening: List<Check> = [],
 }
   claim 1 <= @contracts.size <= max_batch_size
   // allow(slow-guard): a batch has at most 500 contracts.
@@ -41,11 +54,21 @@ pub type Batch {
   claim if @stage is :in_check(round) | :accepted(round) {
     every past in @returned { past.reviewer != round.reviewer }
   }
-  // No step takes a contract out, forgets a return or undoes an acceptance.
+  claim if @stage is :in_screening | :screened {
+    @returned.last() is some(round) and @stage == screening_stage(@contracts, round, @screening)
+  } else {
+    @screening.is_empty()
+  }
+  // No step takes a contract out, forgets a return, or undoes an acceptance or a screening.
   claim every method { @contracts == old @contracts }
   claim every method { @returned.first_items(old @returned.size) == old @returned }
   claim every method {
-    if old @stage is :accepted(_) { self == old self }
+    if old @stage is :accepted(_) | :screened { self == old self }
+  }
+  claim every method {
+    if old @stage is :in_screening {
+      @stage is :in_screening | :screened and @returned == old @returned
+    }
   }
 
 pub Batch is store.Row
@@ -74,16 +97,25 @@ fn Batch.was_checked_by(self, lawyer: Str) -> Bool {
   @returned.any(round => round.checks.any(check => check.senior == lawyer))
 }
 
+// Returns true if this reviewer's answers are being screened, or have been.
+pub fn Batch.screens(self, reviewer: Str) -> Bool {
+  @stage is :in_screening | :screened
+    and @returned.last() is some(round)
+    and round.reviewer == reviewer
+}
+
 // Returns true if a senior has checked this reviewer's answers for the contract.
 pub fn Batch.has_check(self, reviewer: Str, contract: Str) -> Bool {
-  claim result == any round in @rounds() {
-    round.reviewer == reviewer and any check in round.checks { check.contract == contract }
-  }
+  claim result
+    == ((any round in @rounds() {
+      round.reviewer == reviewer and any check in round.checks { check.contract == contract }
+    }) or (@screens(reviewer) and any check in @screening { check.contract == contract }))
 
   (@stage is :in_check(round) | :accepted(round)
       and round.reviewer == reviewer
       and round.has_checked(contract))
     or @returned.any(past => past.reviewer == reviewer and past.has_checked(contract))
+    or (@screens(reviewer) and @screening.any(check => check.contract == contract))
 }
 
 // Every round so far, oldest first.
@@ -97,7 +129,7 @@ pub fn Batch.rounds(self) -> List<Round> {
 
   match @stage {
     :in_check(round) | :accepted(round) => @returned + [round]
-    :open | :in_review(_) => @returned
+    :open | :in_review(_) | :in_screening | :screened => @returned
   }
 }
 
@@ -136,8 +168,55 @@ pub fn Batch.submit(edit self, reviewer: Str, level: Level, seed: u64) {
   @stage = :in_check(Round.draw(reviewer, @contracts, level, seed))
 }
 
-// Returns the round in which `senior` may check `contract` now.
+// Hands the last round's answers to the seniors. `reviewers` has all who could ask to claim it.
+pub fn Batch.screen(edit self, reviewers: [Text]) {
+  claim succeeds
+    == (old @stage is :open and not @returned.is_empty() and every reviewer in reviewers {
+      any past in @returned {
+        past.reviewer == reviewer or any check in past.checks { check.senior == reviewer }
+      }
+    })
+
+  claim if succeeds { @stage is :in_screening | :screened } else { self == old self }
+  claim @returned == old @returned and @screening == old @screening
+
+  if @stage is not :open { fail Refusal.not_open }
+  round = @returned.last() else fail Refusal.not_returned
+  if reviewers.any(it => not @was_returned_from(it) and not @was_checked_by(it)) {
+    fail Refusal.can_be_claimed
+  }
+
+  @stage = screening_stage(@contracts, round, @screening)
+}
+
+fn screening_stage(contracts: [Text], round: Round, screening: [Check]) -> Stage {
+  claim result
+    == if every contract in contracts {
+      (any check in round.checks { check.contract == contract })
+        or any check in screening { check.contract == contract }
+    } {
+      Stage.screened
+    } else {
+      Stage.in_screening
+    }
+
+  is_done = contracts.all(contract => {
+    round.has_checked(contract) or screening.any(check => check.contract == contract)
+  })
+
+  if is_done { :screened } else { :in_screening }
+}
+
+// Returns the round whose answers for `contract` the senior may check now.
 pub fn Batch.round_to_check(self, senior: Str, contract: Str) -> Round {
+  if @stage is :in_screening {
+    last = @returned.last() else panic("only a returned batch is screened")
+    if @was_returned_from(senior) { fail Refusal.own_work }
+    if not @contracts.has(contract) { fail Refusal.not_sampled }
+    if @has_check(last.reviewer, contract) { fail Refusal.already_checked }
+    return last
+  }
+
   :in_check(round) = @stage else fail Refusal.not_in_check
   if round.reviewer == senior or @was_returned_from(senior) { fail Refusal.own_work }
   if not round.sample.has(contract) { fail Refusal.not_sampled }
@@ -146,14 +225,19 @@ pub fn Batch.round_to_check(self, senior: Str, contract: Str) -> Round {
 }
 
 pub fn Batch.record(edit self, check: Check) -> Verdict {
-  // A check is taken just when it's of an unchecked contract in the sample, and by someone who
-  // never submitted this batch.
+  // A check is taken just when it's of an unchecked contract in the sample, or in a batch that's in
+  // screening, and by someone who never submitted this batch.
   claim succeeds
-    == (old @stage is :in_check(was)
-      and was.sample.has(check.contract)
-      and (every earlier in was.checks { earlier.contract != check.contract })
-      and check.senior != was.reviewer
-      and every past in old @returned { past.reviewer != check.senior })
+    == (match old @stage {
+      :in_check(was) => was.sample.has(check.contract)
+        and (every earlier in was.checks { earlier.contract != check.contract })
+        and check.senior != was.reviewer
+      :in_screening => @contracts.has(check.contract)
+        and @returned.last() is some(last)
+        and not (old self).has_check(last.reviewer, check.contract)
+      else => false
+    } and every past in old @returned { past.reviewer != check.senior })
+
   claim if fails { self == old self }
 
   // It's added to the same plan and sample, and the verdict decides where the batch goes.
@@ -165,7 +249,17 @@ pub fn Batch.record(edit self, check: Check) -> Verdict {
     }
   }
 
+  claim if succeeds and old @stage is :in_screening {
+    result is :returned and @screening == old @screening + [check]
+  }
+
   var round = @round_to_check(check.senior, check.contract)
+  if @stage is :in_screening {
+    @screening.push(check)
+    @stage = screening_stage(@contracts, round, @screening)
+    return round.verdict()
+  }
+
   round.add(check)
   verdict = round.verdict()
   match verdict {

@@ -44,3 +44,47 @@ test "a returned batch goes to another reviewer, and neither of them may check i
   expect batch.check("sam", second[0], is_error: true) == :returned
   for reviewer in ["rae", "rob"] { expect batch.claim_for(reviewer) fails :returned_from_you }
 }
+
+// Sam found an error in the first contract of Rae's sample, and then Sue in the first of Rob's.
+fn returned_twice() -> Batch {
+  var batch = submitted_by("rae")
+  _ = batch.check("sam", batch.sample()[0], is_error: true)
+  batch.claim_for("rob")
+  batch.submit("rob", :normal, 2)
+  _ = batch.check("sue", batch.sample()[0], is_error: true)
+  batch
+}
+
+test "a batch is screened only after a return, and if no reviewer could claim it" {
+  var new = Batch(["lease"]), in_check = submitted_by("rae"), batch = returned_twice()
+  expect new.screen(["rae"]) fails :not_returned
+  expect in_check.screen([]) fails :not_open
+  expect batch.screen(["rae", "ros", "rob"]) fails :can_be_claimed
+
+  // Sam is a reviewer now, but has checked it.
+  batch.screen(["rae", "rob", "sam"])
+  expect batch.stage == :in_screening
+  expect batch.screen([]) fails :not_open
+  expect batch.claim_for("ros") fails :not_open
+  expect batch.release() fails :not_in_review
+}
+
+test "screening ends when each contract has a check of the last round's answers" {
+  var batch = returned_twice()
+  (rounds, checked) = (batch.rounds(), batch.sample()[0])
+  expect rounds[0].sample[0] != checked
+  batch.screen([])
+  expect batch.check("sam", checked) fails :already_checked
+  expect batch.check("sam", "elsewhere") fails :not_sampled
+
+  for contract in batch.contracts.filter(it => it != checked) {
+    expect batch.stage == :in_screening
+    for reviewer in ["rae", "rob"] { expect batch.check(reviewer, contract) fails :own_work }
+    expect batch.check("sam", contract, is_error: true) == :returned
+    expect batch.has_check("rob", contract)
+    expect batch.has_check("rae", contract) == (contract == rounds[0].sample[0])
+  }
+
+  expect batch.stage == :screened and batch.rounds() == rounds
+  expect batch.check("sam", checked) fails :not_in_check
+}

@@ -19,7 +19,7 @@ pub fn add_routes(edit router: http.Router<Text>) {
   router.write("POST /matters/:matter/batches/:id/release", release)
 }
 
-type Status = open | in_review | in_check | accepted
+type Status = open | in_review | in_check | accepted | in_screening | screened
 
 fn status_of(batch: Batch) -> Status {
   match batch.stage {
@@ -27,6 +27,8 @@ fn status_of(batch: Batch) -> Status {
     :in_review(_) => :in_review
     :in_check(_) => :in_check
     :accepted(_) => :accepted
+    :in_screening => :in_screening
+    :screened => :screened
   }
 }
 
@@ -40,7 +42,7 @@ pub data Summary is Json {
 
 pub fn summary_of(id: Str, batch: Batch) -> Summary {
   reviewer: Text? = match batch.stage {
-    :open => none
+    :open | :in_screening | :screened => none
     :in_review(holder) => holder
     :in_check(round) | :accepted(round) => round.reviewer
   }

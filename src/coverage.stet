@@ -91,12 +91,15 @@ fn count_contracts(contracts: [Contract]) -> ContractCounts {
   }
 }
 
-// `returns`, `checks` and `errors` cover every round, including those that were returned.
+// `returns`, `checks` and `errors` cover every round, including those that were returned. They
+// leave out the checks that were made in screening.
 pub data BatchCounts is Json {
   open: Int = 0,
   in_review: Int = 0,
   in_check: Int = 0,
   accepted: Int = 0,
+  in_screening: Int = 0,
+  screened: Int = 0,
   returns: Int = 0,
   checks: Int = 0,
   errors: Int = 0,
@@ -108,6 +111,8 @@ pub fn BatchCounts.add(edit self, batch: Batch) {
     :in_review(_) => @in_review += 1
     :in_check(_) => @in_check += 1
     :accepted(_) => @accepted += 1
+    :in_screening => @in_screening += 1
+    :screened => @screened += 1
   }
 
   @returns += batch.returned.size

@@ -16,6 +16,8 @@ pub fn to_error(refusal: Refusal) -> error.Error {
     :own_work => error.forbidden("you reviewed that batch", code: "own_work")
     :not_sampled => error.conflict("that contract isn't in the sample", code: "not_sampled")
     :already_checked => error.conflict("that contract has been checked", code: "already_checked")
+    :not_returned => error.conflict("that batch was never returned", code: "not_returned")
+    :can_be_claimed => error.conflict("a reviewer can still claim it", code: "can_be_claimed")
   }
 }
 
