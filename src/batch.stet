@@ -104,6 +104,20 @@ pub fn Batch.screens(self, reviewer: Str) -> Bool {
     and round.reviewer == reviewer
 }
 
+// The reviewer whose answers its contracts are accepted with, once it's accepted or screened.
+pub fn Batch.accepted_reviewer(self) -> Text? {
+  match @stage {
+    :accepted(round) => round.reviewer
+    :screened => @returned.last()?.reviewer
+    :open | :in_review(_) | :in_check(_) | :in_screening => none
+  }
+}
+
+// Every check of this round's answers, whether it was made in the round or in screening.
+pub fn Batch.checks_of(self, round: Round) -> List<Check> {
+  if @screens(round.reviewer) { round.checks + @screening } else { round.checks }
+}
+
 // Returns true if a senior has checked this reviewer's answers for the contract.
 pub fn Batch.has_check(self, reviewer: Str, contract: Str) -> Bool {
   claim result

@@ -1,4 +1,4 @@
-// The routes for seniors' checks of a sample.
+// The routes for seniors' checks of a sample, or of a whole batch that's in screening.
 import error
 import json { Json }
 import server/http { Request, Response, SignedIn }
@@ -29,25 +29,42 @@ pub data RoundView is Json {
   errors: Int,
   verdict: Verdict,
   sample: List<Sampled>,
+  screening: List<Sampled>?,
 }
 
 pub data Rounds is Json { rounds: List<RoundView> }
 
-fn view_of(state: State, seat: Seat, id: Str, round: Round) -> RoundView {
-  sample = round.sample.map(reference => {
-    review = state.review(seat.work_key(id, round.reviewer, reference))
-    amendments = copy state.contract(seat.key(reference)).amendments[..review.amendments_read]
-    check = round.checks.first_where(each => each.contract == reference)
-    Sampled { reference, amendments, senior: check?.senior, is_error: check?.is_error }
-  })
+fn view_of(state: State, seat: Seat, id: Str, batch: Batch, round: Round) -> RoundView {
+  screening = if batch.screens(round.reviewer) {
+    some(entries_for(state, seat, id, round.reviewer, batch.contracts, batch.checks_of(round)))
+  } else {
+    none
+  }
 
   RoundView {
     reviewer: round.reviewer,
     plan: round.plan,
     errors: round.errors(),
     verdict: round.verdict(),
-    sample,
+    sample: entries_for(state, seat, id, round.reviewer, round.sample, round.checks),
+    screening,
   }
+}
+
+fn entries_for(
+  state: State,
+  seat: Seat,
+  id: Str,
+  reviewer: Str,
+  references: [Text],
+  checks: [Check],
+) -> List<Sampled> {
+  references.map(reference => {
+    review = state.review(seat.work_key(id, reviewer, reference))
+    amendments = copy state.contract(seat.key(reference)).amendments[..review.amendments_read]
+    check = checks.first_where(each => each.contract == reference)
+    Sampled { reference, amendments, senior: check?.senior, is_error: check?.is_error }
+  })
 }
 
 fn list_rounds(caller: SignedIn<Text>, request: Request, matter: Str, id: Str) -> Rounds {
@@ -57,7 +74,7 @@ fn list_rounds(caller: SignedIn<Text>, request: Request, matter: Str, id: Str) -
 pub fn rounds_for(state: State, viewer: Str, matter: Str, id: Str) -> Rounds {
   seat = access.seat_for(state, matter, viewer, :see_matter)
   batch = error.found(state.batches.get(seat.key(id)))
-  Rounds { rounds: seat.visible_rounds(batch).map(round => view_of(state, seat, id, round)) }
+  Rounds { rounds: seat.visible_rounds(batch).map(round => view_of(state, seat, id, batch, round)) }
 }
 
 pub data Outcome is Json { is_error: Bool, verdict: Verdict }
@@ -103,6 +120,7 @@ pub fn record_check(
   refusals.check_reading(reading, state.matter(seat.matter).checklist, review.amendments_read)
 
   is_error = reading.differs_from(review)
+  is_screening = batch.stage is :in_screening
   verdict = batch.record(Check { contract: reference, senior: seat.lawyer, is_error })
   state.checks.insert(key, reading)
   work = Work { batch: id, reviewer, amendments_read: review.amendments_read }
@@ -111,11 +129,15 @@ pub fn record_check(
   state.contracts.put(seat.key(reference), contract)
   match verdict {
     :undecided => {}
-    :accepted => {
-      state.records.put(reviewer, state.record_of(reviewer).after_acceptance())
-      accept_contracts(edit state, seat.matter, id, reviewer, batch)
+    :accepted => state.records.put(reviewer, state.record_of(reviewer).after_acceptance())
+    // In screening, the return is already on the reviewer's record.
+    :returned => if not is_screening {
+      state.records.put(reviewer, state.record_of(reviewer).after_return())
     }
-    :returned => state.records.put(reviewer, state.record_of(reviewer).after_return())
+  }
+
+  if batch.stage is :accepted(_) | :screened {
+    accept_contracts(edit state, seat.matter, id, reviewer, batch)
   }
 
   state.batches.put(seat.key(id), batch)
@@ -124,7 +146,7 @@ pub fn record_check(
   Outcome { is_error, verdict }
 }
 
-fn accept_contracts(edit state: State, matter: Str, id: Str, reviewer: Str, batch: Batch) {
+pub fn accept_contracts(edit state: State, matter: Str, id: Str, reviewer: Str, batch: Batch) {
   claim every key: (Text, Text) {
     if key.0 == matter and batch.contracts.has(key.1) {
       has_accepted(old state, state, key, id, reviewer)
@@ -209,10 +231,10 @@ pub fn comparisons_for(
   batch = error.found(state.batches.get(seat.key(id)))
   if not batch.contracts.has(reference) { fail error.not_found() }
 
-  rounds = seat.visible_rounds(batch).filter(round => round.has_checked(reference))
+  rounds = seat.visible_rounds(batch).filter(round => batch.has_check(round.reviewer, reference))
   checks = rounds.map(round => {
-    check =
-      round.checks.first_where(each => each.contract == reference) else panic("it has been checked")
+    check = batch.checks_of(round).first_where(each => each.contract == reference)
+      else panic("it has been checked")
     key = seat.work_key(id, round.reviewer, reference)
     Comparison {
       reviewer: round.reviewer,

@@ -54,8 +54,8 @@ pub fn Contract.note_check(edit self, take work: Work) {
   @review = none
 }
 
-// Called when its batch is accepted. If an amendment was filed during the check, the contract waits
-// for another batch.
+// Called when its batch is accepted or screened. If an amendment was filed after these answers, the
+// contract waits for another batch.
 pub fn Contract.accept(edit self, work: Work) {
   require @place is :batched(_)
   claim @review == work

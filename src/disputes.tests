@@ -1,5 +1,4 @@
 // What partners are shown when the lawyers who read a contract disagree about a clause.
-import json
 import server/scenarios { kill, start }
 import ./scenes { Deal, Lawyer, hire, log_in, open_deal, with_server }
 
@@ -11,35 +10,18 @@ fn add_senior(deal: Deal, name: Str) -> Lawyer {
   senior
 }
 
-// Each finding, as in "c0: Clause 14 by senior, disputed".
-fn findings(deal: Deal, question: Str = "") -> List<Text> {
-  page = deal.pat.client.get("{deal.path}/findings?question={question}")
-  var lines = List<Text>()
-  for item in json.parse(page.body).at("items").items() {
-    for finding in item.at("findings").items() {
-      (note, by) = (finding.at("note").text(), finding.at("by").text())
-      var line = "{item.at("reference").text()}: {note} by {by}"
-      if finding.at("is_disputed").bool() { line += ", disputed" }
-      if finding.at("is_outdated").bool() { line += ", outdated" }
-      lines.push(line)
-    }
-  }
-
-  lines
-}
-
 test "a clause that a senior found stays on show when the next reviewer and senior miss it" {
   with_server(() => {
     deal = open_deal()
     (sue, batch) = (add_senior(deal, "sue"), deal.new_batch(1))
     deal.rae.review(batch)
     expect deal.sam.check(batch, "c0", found: true).text_at("verdict") == "returned"
-    expect findings(deal) == ["c0: Clause 14 by senior"]
+    expect deal.findings() == ["c0: Clause 14 by senior"]
 
     deal.rob.review(batch)
     expect sue.check(batch, "c0").text_at("verdict") == "accepted"
     for _ in 0..2 {
-      expect findings(deal) == ["c0: Clause 14 by senior, disputed"]
+      expect deal.findings() == ["c0: Clause 14 by senior, disputed"]
       coverage = deal.pat.client.get("{deal.path}/coverage")
       expect coverage.int_at("contracts.total") == 1
       expect coverage.int_at("contracts.independently_checked") == 1
@@ -55,12 +37,12 @@ test "a senior's miss disputes a clause, even one that a later senior finds" {
     (sue, batch) = (add_senior(deal, "sue"), deal.new_batch(1))
     deal.rae.review(batch, found: ["c0"])
     expect deal.sam.check(batch, "c0").text_at("verdict") == "returned"
-    expect findings(deal) == ["c0: Clause 14 by reviewer, disputed"]
+    expect deal.findings() == ["c0: Clause 14 by reviewer, disputed"]
 
     deal.rob.review(batch, found: ["c0"], remark: "a")
-    expect findings(deal) == ["c0: Clause 14 by reviewer, disputed"]
+    expect deal.findings() == ["c0: Clause 14 by reviewer, disputed"]
     expect sue.check(batch, "c0", found: true, remark: "b").text_at("verdict") == "accepted"
-    expect findings(deal) == ["c0: Clause 14b by senior, disputed"]
+    expect deal.findings() == ["c0: Clause 14b by senior, disputed"]
   })
 }
 
@@ -82,7 +64,7 @@ test "a clause that the senior missed stays on show in an accepted batch" {
     rounds = deal.pat.client.get("{batch}/rounds")
     expect rounds.text_at("rounds.0.verdict") == "accepted"
       and rounds.int_at("rounds.0.errors") == 1
-    expect findings(deal) == all.map(reference => match sample.find(reference) {
+    expect deal.findings() == all.map(reference => match sample.find(reference) {
       some(0) => "{reference}: Clause 14 by reviewer, disputed"
       some(_) => "{reference}: Clause 14 by senior"
       none => "{reference}: Clause 14 by reviewer"
@@ -99,8 +81,8 @@ test "of a returned batch's answers, only those that were checked are shown" {
     expect verdicts == ["undecided", "returned"]
 
     shown = checked.sorted().map(reference => "{reference}: Clause 14 by reviewer, disputed")
-    expect findings(deal) == shown and findings(deal, question: "control") == shown
-    expect findings(deal, question: "exclusive").is_empty()
+    expect deal.findings() == shown and deal.findings("question=control") == shown
+    expect deal.findings("question=exclusive").is_empty()
   })
 }
 
@@ -111,11 +93,11 @@ test "a disputed clause goes once checked answers cover an amendment without it"
     deal.rae.review(batch, found: ["c0"])
     expect deal.sam.check(batch, "c0").text_at("verdict") == "returned"
     expect deal.file("rider", amends: "c0").status() == 201
-    expect findings(deal) == ["c0: Clause 14 by reviewer, disputed, outdated"]
+    expect deal.findings() == ["c0: Clause 14 by reviewer, disputed, outdated"]
 
     deal.rob.review(batch)
-    expect findings(deal) == ["c0: Clause 14 by reviewer, disputed, outdated"]
+    expect deal.findings() == ["c0: Clause 14 by reviewer, disputed, outdated"]
     expect sue.check(batch, "c0", amendments: 1).text_at("verdict") == "accepted"
-    expect findings(deal).is_empty()
+    expect deal.findings().is_empty()
   })
 }

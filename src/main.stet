@@ -18,6 +18,7 @@ import ./matters
 import ./privacy
 import ./reviews
 import ./round
+import ./screening
 import ./state { database }
 import ./teams
 
@@ -35,6 +36,7 @@ fn add_routes(edit router: http.Router<Text>) {
   batches.add_routes(edit router)
   reviews.add_routes(edit router)
   checks.add_routes(edit router)
+  screening.add_routes(edit router)
   findings.add_routes(edit router)
   router.health("/healthz", () => true)
 }

@@ -52,7 +52,8 @@ test "an amendment that races with the last check never leaves its contract acce
   })
 }
 
-// A customer is one matter's team. It has a batch at each stage, and one of them was returned.
+// A customer is one matter's team. It has a batch at each stage but `screened`, and two of them
+// were returned.
 fn set_up_team(name: Str) -> Customer {
   deal = open_deal(name)
   done = deal.new_batch(1, "{name}-done")
@@ -62,6 +63,12 @@ fn set_up_team(name: Str) -> Customer {
   deal.rob.review(done, found: ["{name}-done0"], remark: remark)
   _ = deal.sam.check(done, "{name}-done0", found: true)
   deal.rae.review(deal.new_batch(2, "{name}-check"), remark: remark)
+
+  stuck = deal.new_batch(2, "{name}-stuck")
+  for reviewer in [deal.rae, deal.rob] {
+    reviewer.review(stuck, remark: remark)
+    _ = deal.sam.check(stuck, "{name}-stuck0", found: true)
+  }
 
   held = deal.new_batch(1, "{name}-held")
   _ = deal.file("{name}-rider", amends: "{name}-held0")
@@ -76,6 +83,7 @@ fn set_up_team(name: Str) -> Customer {
 
   spare = hire(log_in("admin"), "{name}spare")
   deal.seat(spare, "partner")
+  expect deal.screen(stuck).status() == 200
   Customer {
     people: [deal.pat.client, deal.sam.client, deal.rae.client, deal.rob.client],
     staff: [log_in("admin")],
@@ -83,6 +91,7 @@ fn set_up_team(name: Str) -> Customer {
     refused: [deal.sam, deal.rae].flat_map(lawyer => [
       (lawyer.client, "GET /matters/:matter/findings /matters/:matter/coverage"),
       (lawyer.client, "POST /matters /matters/:matter/documents /matters/:matter/batches"),
+      (lawyer.client, "POST /matters/:matter/batches/:id/screen"),
     ]),
     leavers: [
       (spare.client, deal.pat.client.new_request("DELETE", "{deal.path}/team/{spare.id}", "")),

@@ -59,7 +59,9 @@ fn holders_change_answers(before: State, after: State, user: Str) -> Bool {
 fn keeps_samples(before: State, after: State) -> Bool {
   after.batches.all_changes(before.batches, (_, was, now) => {
     earlier = was else return true
-    now is some(later) and keeps_rounds(earlier.rounds(), later.rounds())
+    now is some(later)
+      and keeps_rounds(earlier.rounds(), later.rounds())
+      and later.screening.first_items(earlier.screening.size) == earlier.screening
   })
 }
 
@@ -87,7 +89,7 @@ fn is_acceptance_earned(before: State, after: State) -> Bool {
       or (contract.review is some(work)
         and after.batches.read(
           (matter, work.batch),
-          batch => batch.stage is :accepted(round) and round.reviewer == work.reviewer,
+          batch => batch.accepted_reviewer() == work.reviewer,
         ) == true
         and after.is_answered((matter, work.batch, work.reviewer, reference)))
   })
@@ -168,7 +170,7 @@ fn is_complete(state: State, matter: Str, answers: Reading?) -> Bool {
 fn are_checks_saved(before: State, after: State, user: Str) -> Bool {
   have_answers = after.batches.all_changes(before.batches, ((matter, id), was, now) => {
     batch = now else return true
-    batch.rounds().all(round => round.checks.all(check => {
+    batch.rounds().all(round => batch.checks_of(round).all(check => {
       key: WorkKey = (matter, id, round.reviewer, check.contract)
       was?.has_check(round.reviewer, check.contract) == true
         or (check.senior == user
@@ -202,16 +204,17 @@ fn are_contracts_backed(before: State, after: State) -> Bool {
   })
 }
 
-// The review is the one that its batch was accepted with. It's also the contract's check just when
-// the contract was checked in that round, which is what the coverage count goes by.
+// The review is the one that its batch was accepted or screened with. It's also the contract's
+// check just when a senior checked it, which is what the coverage count goes by.
 fn is_review_backed(state: State, key: (Text, Text), contract: Contract) -> Bool {
   work = contract.review else return true
   state.reviews.read((key.0, work.batch, work.reviewer, key.1), reading => reading.amendments_read)
       == work.amendments_read
     and state.batches.read((key.0, work.batch), batch => {
-      batch.stage is :accepted(round)
-        and round.reviewer == work.reviewer
-        and round.has_checked(key.1) == (contract.check == work)
+      batch.accepted_reviewer() == work.reviewer
+        and (batch.stage is :screened
+            or (batch.stage is :accepted(round) and round.has_checked(key.1)))
+          == (contract.check == work)
     }) == true
 }
 
@@ -234,11 +237,12 @@ fn shows_new_findings(before: State, after: State) -> Bool {
   )
 
   shows_checks and after.batches.all_changes(before.batches, ((matter, id), was, now) => {
-    round = newly_accepted(was, now) else return true
+    if was?.stage is some(:accepted(_) | :screened) { return true }
+    reviewer = now?.accepted_reviewer() else return true
     now is some(batch) and batch.contracts.all(reference => {
       after.contracts.get((matter, reference))?.review is some(work)
         and work.batch == id
-        and work.reviewer == round.reviewer
+        and work.reviewer == reviewer
     })
   })
 }
@@ -251,8 +255,8 @@ fn keeps_findings(before: State, after: State) -> Bool {
     later = now else return false
     is_newly_checked = later.check is some(check)
       and not before.checks.has((matter, check.batch, check.reviewer, reference))
-    is_newly_accepted = later.review is some(review)
-      and before.batches.read((matter, review.batch), batch => batch.stage is :in_check(_)) == true
+    is_newly_accepted =
+      later.review is some(review) and may_accept_review(before, after, (matter, review.batch))
     covers_more = (later.review?.amendments_read else 0) > (earlier.check?.amendments_read else 0)
 
     is_newly_checked
@@ -260,6 +264,12 @@ fn keeps_findings(before: State, after: State) -> Bool {
         and (later.check == earlier.check or (later.check is none and covers_more)))
       or (later.check == earlier.check and later.review == earlier.review)
   })
+}
+
+fn may_accept_review(before: State, after: State, key: (Text, Text)) -> Bool {
+  before.batches.read(key, batch => batch.stage is :in_check(_)) == true
+    or (before.batches.read(key, batch => batch.stage is :open | :in_screening) == true
+      and after.batches.read(key, batch => batch.stage is :screened) == true)
 }
 
 // The seats and the checks have rules of their own.

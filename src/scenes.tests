@@ -1,6 +1,6 @@
 // Steps that the tests of the routes share. They run the real server on a simulated network, disk
 // and clock.
-import json
+import json { Json }
 import server/scenarios { Reply, TestClient, anonymous, as_user }
 import ./main
 import ./reading { Answer, Reading }
@@ -123,4 +123,69 @@ pub fn Lawyer.check(
 pub fn Deal.pass(self, batch: Str) {
   for reference in @sample(batch) { expect @sam.check(batch, reference).status() == 201 }
   expect @pat.client.get(batch).text_at("status") == "accepted"
+}
+
+// Rob leaves the team. Rae finds "Clause 9" in each of four contracts, and Sam finds nothing in the
+// first that he checks. Returns the batch's path and its contracts, with that one first.
+pub fn Deal.return_four(self) -> (Text, List<Text>) {
+  expect @pat.client.delete("{@path}/team/{@rob.id}").status() == 204
+  (batch, all) = (@new_batch(4), List.filled_by(4, n => "c{n}"))
+  expect @rae.client.post("{batch}/claim", "").status() == 200
+  for reference in all {
+    body = answers(found: true).replace("Clause 14", "Clause 9")
+    expect @rae.client.put("{batch}/answers/{reference}", body).status() == 204
+  }
+
+  expect @rae.client.post("{batch}/submit", "").status() == 200
+  first = @sample(batch)[0]
+  expect @sam.check(batch, first).text_at("verdict") == "returned"
+  (batch, all.sorted_by(reference => reference != first))
+}
+
+// Rob leaves the team. Rae finds nothing in the lease, and Sam finds a clause.
+pub fn Deal.return_lease(self) -> Text {
+  expect @pat.client.delete("{@path}/team/{@rob.id}").status() == 204
+  expect @file("lease").status() == 201
+  batch = @batch_waiting()
+  @rae.review(batch)
+  expect @sam.check(batch, "lease", found: true).text_at("verdict") == "returned"
+  batch
+}
+
+pub fn Deal.screen(self, batch: Str) -> Reply { @pat.client.post("{batch}/screen", "") }
+
+pub data Screened is Json {
+  reference: Text,
+  amendments: List<Text>,
+  senior: Text?,
+  is_error: Bool?,
+}
+
+// The `screening` of the batch's latest round.
+pub fn Deal.screening(self, batch: Str) -> List<Screened> {
+  reply = @pat.client.get("{batch}/rounds")
+  json.decode<List<Screened>>(reply.json_at("rounds.{reply.int_at("rounds.size") - 1}.screening"))
+}
+
+// Each finding, as in "c0: Clause 14 by senior, disputed".
+pub fn Deal.findings(self, query: Str = "") -> List<Text> {
+  page = @pat.client.get("{@path}/findings?{query}")
+  var lines = List<Text>()
+  for item in json.parse(page.body).at("items").items() {
+    for finding in item.at("findings").items() {
+      (note, by) = (finding.at("note").text(), finding.at("by").text())
+      var line = "{item.at("reference").text()}: {note} by {by}"
+      if finding.at("is_disputed").bool() { line += ", disputed" }
+      if finding.at("is_outdated").bool() { line += ", outdated" }
+      lines.push(line)
+    }
+  }
+
+  lines
+}
+
+// Each pair is a path in the matter's coverage, and the number that should be there.
+pub fn Deal.expect_counts(self, counts: [(Str, Int)]) {
+  coverage = @pat.client.get("{@path}/coverage")
+  for (path, count) in counts { expect (path, coverage.int_at(path)) == (path, count) }
 }

@@ -90,7 +90,7 @@ pub fn State.review(self, key: WorkKey) -> Reading {
   @reviews.get(key) else panic("a submitted batch has all its answers")
 }
 
-// For a check that a round lists.
+// For a check that a batch lists.
 pub fn State.check(self, key: WorkKey) -> Reading {
   @checks.get(key) else panic("a check is saved with its answers")
 }
@@ -119,6 +119,22 @@ pub fn State.has_enabled_partner(self, matter: Str, accounts: Members) -> Bool {
     .under(matter)
     .to_list()
     .any(((key, role)) => role is :partner and accounts.get(key.1)?.disabled != true)
+}
+
+// The ids of the matter's reviewers who can sign in.
+pub fn State.enabled_reviewers(self, matter: Str, accounts: Members) -> List<Text> {
+  claim every key: (Text, Text) {
+    if key.0 == matter {
+      result.has(key.1)
+        == (@seats.row(key) is some(:reviewer) and accounts.get(key.1)?.disabled != true)
+    }
+  }
+
+  @seats.all()
+    .under(matter)
+    .to_list()
+    .filter(((key, role)) => role is :reviewer and accounts.get(key.1)?.disabled != true)
+    .map(((key, _)) => key.1)
 }
 
 // Returns true if the reviewer's answers cover every amendment that the contract has now.
