@@ -288,6 +288,18 @@ pub fn Batch.record(edit self, check: Check) -> Verdict {
   verdict
 }
 
+// The round that's being checked, or else the last one to end.
+pub spec fn Batch.latest_round(self) -> Round? {
+  if @stage is :in_check(round) | :accepted(round) { round } else { @returned.last() }
+}
+
+pub spec fn Batch.has_new_checkers(self) -> Bool {
+  round = @latest_round() else return true
+  (every check in round.checks {
+    check.senior != round.reviewer and not @was_returned_from(check.senior)
+  }) and every check in @screening { not @was_returned_from(check.senior) }
+}
+
 spec fn follows(now: Round, was: Round, check: Check) -> Bool {
   now.reviewer == was.reviewer
     and now.plan == was.plan

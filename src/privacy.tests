@@ -90,6 +90,36 @@ test "nobody else can tell what a reviewer found until it's checked" {
   expect (worlds[0] == worlds[1]) == (viewer is not :rae)
 }
 
+// Each server draws a sample of c0 and c1 in an order of its own.
+fn with_samples_sorted(line: Str) -> Text {
+  c0 = `{"reference":"c0","amendments":[],"senior":"sam","is_error":true}`
+  c1 = `{"reference":"c1","amendments":[]}`
+  line.replace("{c1},{c0}", "{c0},{c1}")
+}
+
+test "nobody else can tell what a reviewer found while it waits to be screened" {
+  viewer = each(Viewer.all)
+  worlds = [two_clauses, answers()].map(body => {
+    told(
+      2,
+      deal => viewer.client(deal),
+      (deal, batch) => {
+        deal.rob.review(batch)
+        _ = deal.sam.check(batch, "c0", found: true)
+        rae = deal.rae.client
+        _ = rae.post("{batch}/claim", "")
+        _ = rae.put("{batch}/answers/c0", answers())
+        _ = rae.put("{batch}/answers/c1", body)
+        _ = rae.post("{batch}/submit", "")
+        _ = deal.sam.check(batch, "c0", found: true)
+        expect deal.screen(batch).text_at("status") == "in_screening"
+      },
+    ).map(line => with_samples_sorted(line))
+  })
+
+  expect (worlds[0] == worlds[1]) == (viewer is not :rae)
+}
+
 test "a check that's refused doesn't tell what the reviewer found" {
   var refusals = List<Text>()
   for body in [two_clauses, answers()] {

@@ -321,3 +321,40 @@ fn are_claimants_new(before: State, after: State, user: Str) -> Bool {
       )
   })
 }
+
+fn is_screening_last_resort(before: State, after: State, user: Str, accounts: Members) -> Bool {
+  after.batches.all_changes(before.batches, ((matter, _), was, now) => {
+    if now?.stage is not some(:in_screening | :screened) { return true }
+    earlier = was else return false
+    earlier.stage is :in_screening
+      or (earlier.stage is :open
+        and not earlier.returned.is_empty()
+        and before.seats.get((matter, user)) is some(:partner)
+        and before.enabled_reviewers(matter, accounts).all(reviewer => {
+          earlier.returned.any(
+            past => past.reviewer == reviewer or past.checks.any(check => check.senior == reviewer)
+          )
+        }))
+  })
+}
+
+// Screening can't be undone, so its only end is a batch that's screened.
+fn is_screening_complete(before: State, after: State) -> Bool {
+  after.batches.all_changes(before.batches, (_, was, now) => {
+    if was?.stage is some(:screened) { return false }
+    batch = now else return true
+    if batch.stage is not :screened {
+      return was?.stage is not some(:in_screening) or batch.stage is :in_screening
+    }
+
+    last = batch.returned.last() else return false
+    batch.contracts.all(reference => {
+      last.checks.any(check => is_outside_check(batch, check, reference))
+        or batch.screening.any(check => is_outside_check(batch, check, reference))
+    })
+  })
+}
+
+fn is_outside_check(batch: Batch, check: Check, reference: Str) -> Bool {
+  check.contract == reference and batch.returned.all(past => past.reviewer != check.senior)
+}

@@ -1,5 +1,6 @@
+import tasks
 import server/scenarios { kill, start }
-import ./scenes { Deal, log_in, open_deal, with_server }
+import ./scenes { Deal, hire, log_in, open_deal, with_server }
 
 with scenarios
 
@@ -194,5 +195,46 @@ test "a check in screening is shown to seniors, partners and the last round's re
     expect deal.rae.client.get("{batch}/rounds").int_at("rounds.0.screening.size") == 2
     expect not deal.rob.client.get("{batch}/rounds").contains("screening")
     expect deal.rob.client.get("{batch}/checks/c1").int_at("checks.size") == 0
+  })
+}
+
+test "a new reviewer's claim and a partner's screening never both get the batch" {
+  with_server(() => {
+    deal = open_deal()
+    (batch, _) = deal.return_four()
+    statuses = simulate(only: [], () => tasks.map_index(2, at => {
+      if at == 0 { return deal.screen(batch).status() }
+      deal.seat(deal.rob, "reviewer")
+      deal.rob.client.post("{batch}/claim", "").status()
+    }))
+
+    expect statuses.sorted() == [200, 409]
+    expect deal.pat.client.get(batch).text_at("status")
+      == if statuses[0] == 200 { "in_screening" } else { "in_review" }
+  })
+}
+
+test "seniors who race each other and an amendment check each contract once" {
+  with_server(() => {
+    deal = open_deal()
+    seniors = [deal.sam, hire(log_in("admin"), "sue")]
+    deal.seat(seniors[1], "senior")
+    (batch, order) = deal.return_four()
+    expect deal.screen(batch).status() == 200
+    statuses = simulate(only: [], () => tasks.map_index(3, at => {
+      if at == 2 { return [deal.file("late", amends: order[3]).status()] }
+      order[1..].map(reference => seniors[at].check(batch, reference).status())
+    }))
+
+    for at in 0..3 {
+      expect [statuses[0][at], statuses[1][at]].sorted() == [201, 409]
+    }
+
+    expect statuses[2] == [201]
+    deal.expect_counts([
+      ("batches.screened", 1),
+      ("contracts.accepted", 3),
+      ("contracts.waiting", 1),
+    ])
   })
 }

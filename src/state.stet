@@ -278,5 +278,24 @@ pub State is saved_state.Stored {
       are_claimants_new(before, after, user),
     )
     proved require kept_claims
+
+    kept_last_resort = tx.keeps_rule(
+      "a partner starts screening only if no reviewer could take the batch",
+      is_screening_last_resort(before, after, user, tx.members),
+    )
+    proved require kept_last_resort
+
+    // Like `is_backed`, this one's proof needs a fact about the batch's earlier checks.
+    is_screened_in_full = is_screening_complete(before, after)
+    tx.guard_rule(
+      "screening ends only when others have checked every contract",
+      is_screened_in_full,
+    )
+
+    if not tx.skips_proof {
+      proved require if before.are_checkers_new() {
+        after.are_checkers_new() and is_screened_in_full
+      }
+    }
   }
 }

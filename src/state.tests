@@ -4,6 +4,7 @@ import ./access
 import ./checks
 import ./reading { Answer }
 import ./reviews
+import ./screening
 
 // Pat is the partner on matter m, and Rae is a reviewer. The lease has one amendment, and is in
 // batch b, which Rae holds.
@@ -425,4 +426,119 @@ test "a batch goes only to a reviewer who is new to it" {
       batch.claim_for("rob")
     })
   })
+}
+
+// Sam has returned batch w from Rae, and Rob has left the team.
+fn returned_state() -> State {
+  var state = checked_state(0)
+  state.check_sampled(0, found: true)
+  state.seats.remove(("m", "rob"))
+  state
+}
+
+fn State.screen(edit self) {
+  accounts = saved_state.fake_tx("pat", Moment.epoch()).members
+  _ = screening.screen_batch(edit self, access.seat_for(self, "m", "pat", :manage), "w", accounts)
+}
+
+// The first contract whose answers from Rae haven't been checked.
+fn State.unchecked(self) -> Text {
+  references.first_where(it => not @batch().has_check("rae", it)) else panic("it's screened")
+}
+
+fn State.screen_next(edit self) {
+  (seat, reference) = (access.seat_for(self, "m", "sam", :spot_check), @unchecked())
+  _ = checks.record_check(edit self, seat, "w", reference, reading_of(false))
+}
+
+// Sam has checked `checked` of the three contracts that were left.
+fn screening_state(checked: Int) -> State {
+  var state = returned_state()
+  state.screen()
+  for _ in 0..checked { state.screen_next() }
+  state
+}
+
+test "a partner starts screening only if no reviewer could take the batch" {
+  rule = "a partner starts screening only if no reviewer could take the batch"
+  (user, has_rob, is_disabled) = (each("pat", "sam"), each(false, true), each(false, true))
+  var before = returned_state(), tx = saved_state.fake_tx(user, Moment.epoch())
+  rob = members.add_account(edit tx, "rob", members.no_password(), database).id
+  if is_disabled {
+    members.disable(edit tx, rob, members.allowed_by_app(), database)
+  }
+
+  before.seats.put((if has_rob { "m" } else { "other" }, rob), :reviewer)
+
+  var after = copy before
+  _ = after.batches.update(("m", "w"), batch => batch.screen([]))
+  saved_state.run_rules(before, after, edit tx)
+  expect (tx.broken_rule?.text() else "")
+    == if user == "pat" and (is_disabled or not has_rob) { "" } else { rule }
+}
+
+test "a batch isn't screened while a reviewer holds it" {
+  var before = returned_state()
+  _ = before.batches.update(("m", "w"), batch => batch.claim_for("rob"))
+  expect broken_after(before, "pat", state => {
+    _ = state.batches.update(("m", "w"), batch => batch.release())
+    state.screen()
+  }).contains("starts screening only")
+}
+
+// No method of Batch ends screening early, so the only way to break this is to put back an old row.
+test "screening ends only when others have checked every contract" {
+  rule = "screening ends only when others have checked every contract"
+  for checked in 0..3 {
+    expect broken_after(screening_state(checked), "sam", state => state.screen_next()) == ""
+  }
+
+  var before = returned_state()
+  open = before.batch()
+  before.screen()
+  expect broken_after(before, "pat", state => state.batches.put(("m", "w"), open)) == rule
+}
+
+test "screening keeps its checks, saves their answers and changes no record" {
+  var before = screening_state(0)
+  unchecked = before.batch()
+  for _ in 0..each(1, 2) { before.screen_next() }
+  expect broken_after(before, "sam", state => state.batches.put(("m", "w"), unchecked))
+    == "a plan, its sample and its checks never change"
+
+  key: WorkKey = ("m", "w", "rae", before.unchecked())
+  expect "a check is an error just when its saved answers differ"
+    == broken_after(before, "sam", state => {
+      state.screen_next()
+      state.checks.put(key, reading_of(true))
+    })
+
+  for record in [
+    before.record_of("rae").after_return(),
+    before.record_of("rae").after_acceptance(),
+  ] {
+    expect "a record changes once for each verdict on its reviewer"
+      == broken_after(before, "sam", state => {
+        state.screen_next()
+        state.records.put("rae", record)
+      })
+  }
+}
+
+test "a contract is accepted as screening ends, and no sooner" {
+  work = Work { batch: "w", reviewer: "rae", amendments_read: 0 }
+  expect broken_after(screening_state(1), "sam", state => state.forge(state.sampled(0), work, work))
+    == "a contract is accepted only with its batch, and when read in full"
+
+  cases: List<(Work?, Work?, Str)> = [
+    (work, none, "a check or an acceptance puts its findings on show"),
+    (none, work, "a contract's review and check are ones that its batch records"),
+  ]
+
+  for (check, review, rule) in cases {
+    expect rule == broken_after(screening_state(2), "sam", state => {
+      state.screen_next()
+      state.forge(state.sampled(0), check, review)
+    })
+  }
 }

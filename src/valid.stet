@@ -2,7 +2,9 @@
 // proves that every change keeps it so. Nothing here runs.
 part of state
 
-pub spec fn State.is_valid(self) -> Bool { @matches_batches() and @is_in_order() }
+pub spec fn State.is_valid(self) -> Bool {
+  @matches_batches() and @is_in_order() and @are_checkers_new()
+}
 
 pub spec fn State.matches_batches(self) -> Bool {
   @are_reviews_backed() and @are_checks_backed() and @are_contracts_held() and @are_samples_inside()
@@ -31,6 +33,13 @@ pub spec fn State.are_samples_inside(self) -> Bool {
     if @batches.row(key) is some(batch) and batch.stage is :in_check(round) {
       every reference in round.sample { batch.contracts.has(reference) }
     }
+  }
+}
+
+// Nobody who checked a batch's latest round ever submitted that batch.
+pub spec fn State.are_checkers_new(self) -> Bool {
+  every key: (Text, Text) {
+    if @batches.row(key) is some(batch) { batch.has_new_checkers() }
   }
 }
 
