@@ -104,6 +104,12 @@ fn counted_for(state: State, key: (Text, Text), contract: Contract) -> Counted {
   }
 }
 
+pub fn has_finding(state: State, key: (Text, Text), contract: Contract, question: Str) -> Bool {
+  claim if is_saved(state, key, contract) { result == was_found(state, key, question) }
+
+  counted_for(state, key, contract).findings().any(finding => finding.question == question)
+}
+
 // A contract's entry in the list, if it has any findings on `question`, or on any if that's none.
 fn flag(
   state: State,

@@ -18,6 +18,7 @@ import ./matters
 import ./privacy
 import ./reviews
 import ./round
+import ./rulings
 import ./screening
 import ./state { database }
 import ./teams
@@ -38,6 +39,7 @@ fn add_routes(edit router: http.Router<Text>) {
   checks.add_routes(edit router)
   screening.add_routes(edit router)
   findings.add_routes(edit router)
+  rulings.add_routes(edit router)
   router.health("/healthz", () => true)
 }
 

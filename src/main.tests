@@ -62,6 +62,7 @@ fn set_up_team(name: Str) -> Customer {
   _ = deal.sam.check(done, "{name}-done0", found: true)
   deal.rob.review(done, found: ["{name}-done0"], remark: remark)
   _ = deal.sam.check(done, "{name}-done0", found: true)
+  expect deal.rule("{name}-done0", "confirmed", "So says {name}").status() == 201
   deal.rae.review(deal.new_batch(2, "{name}-check"), remark: remark)
 
   stuck = deal.new_batch(2, "{name}-stuck")
@@ -92,6 +93,7 @@ fn set_up_team(name: Str) -> Customer {
       (lawyer.client, "GET /matters/:matter/findings /matters/:matter/coverage"),
       (lawyer.client, "POST /matters /matters/:matter/documents /matters/:matter/batches"),
       (lawyer.client, "POST /matters/:matter/batches/:id/screen"),
+      (lawyer.client, "GET POST /matters/:matter/rulings/*"),
     ]),
     leavers: [
       (spare.client, deal.pat.client.new_request("DELETE", "{deal.path}/team/{spare.id}", "")),

@@ -20,6 +20,7 @@ fn paths_to_read(deal: Deal, batch: Str) -> List<Text> {
         .replace("/matters/:matter/batches/:id", batch)
         .replace("/matters/:matter", deal.path)
         .replace(":reference", reference)
+        .replace(":question", "control")
         .replace(":lawyer", deal.rae.id)
       expect not path.contains(":")
       paths.push_unique(path)

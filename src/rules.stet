@@ -358,3 +358,19 @@ fn is_screening_complete(before: State, after: State) -> Bool {
 fn is_outside_check(batch: Batch, check: Check, reference: Str) -> Bool {
   check.contract == reference and batch.returned.all(past => past.reviewer != check.senior)
 }
+
+fn keeps_rulings(before: State, after: State) -> Bool {
+  after.rulings.all_old_rows(before.rulings, _ => false)
+}
+
+// A new ruling also has to come last in its history, since that's the one that stands.
+fn are_rulings_current(before: State, after: State, user: Str) -> Bool {
+  after.rulings.all_changes(before.rulings, ((matter, reference, question, position), _, now) => {
+    ruling = now else return true
+    ruling.partner == user
+      and before.seats.get((matter, user)) is some(:partner)
+      and after.contracts.get((matter, reference)) is some(contract)
+      and (contract.place is :accepted and ruling.amendments == contract.amendments.size)
+      and position == after.rulings.count_under((matter, reference, question)) - 1
+  })
+}

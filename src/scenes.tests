@@ -167,6 +167,17 @@ pub fn Deal.screening(self, batch: Str) -> List<Screened> {
   json.decode<List<Screened>>(reply.json_at("rounds.{reply.int_at("rounds.size") - 1}.screening"))
 }
 
+pub fn Deal.rule(
+  self,
+  reference: Str,
+  decision: Str,
+  reason: Str = "I've read it",
+  question: Str = "control",
+) -> Reply {
+  body = json.object().put("decision", decision).put("reason", reason).finish()
+  @pat.client.post("{@path}/rulings/{reference}/{question}", body)
+}
+
 // Each finding, as in "c0: Clause 14 by senior, disputed".
 pub fn Deal.findings(self, query: Str = "") -> List<Text> {
   page = @pat.client.get("{@path}/findings?{query}")

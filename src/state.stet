@@ -9,6 +9,7 @@ import ./batch { Batch }
 import ./contract { Contract, Work }
 import ./reading { Reading }
 import ./round { Check, Round }
+import ./ruling { Ruling }
 import ./sampling { Record }
 
 pub type Title = Text where 1 <= it.size <= 500 and not it.is_blank()
@@ -57,6 +58,9 @@ pub ContractIndexes is store.Indexes<(Text, Text), Contract> {
 // A matter, a batch, a reviewer of that batch and a contract in it.
 pub type WorkKey = (Text, Text, Text, Text)
 
+// A matter, a contract, a question and the number of rulings that were made on it before.
+pub type RulingKey = (Text, Text, Text, Int)
+
 pub type State {
   pub matters: store.Table<Text, Matter> = store.Table(),
   // By matter and lawyer.
@@ -72,6 +76,7 @@ pub type State {
   pub checks: store.Table<WorkKey, Reading> = store.Table(),
   // By reviewer, across all matters.
   pub records: store.Table<Text, Record> = store.Table(),
+  pub rulings: store.Table<RulingKey, Ruling> = store.Table(),
 }
 
 pub State is store.Tables
@@ -165,6 +170,7 @@ pub State is saved_state.Stored {
       reviews: _,
       checks: _,
       records: _,
+      rulings: _,
     } = after
 
     user = copy tx.user_id
@@ -297,5 +303,14 @@ pub State is saved_state.Stored {
         after.are_checkers_new() and is_screened_in_full
       }
     }
+
+    kept_rulings = tx.keeps_rule("a ruling never changes", keeps_rulings(before, after))
+    proved require kept_rulings
+
+    kept_current = tx.keeps_rule(
+      "a partner rules in their own name, on an accepted contract as it is now",
+      are_rulings_current(before, after, user),
+    )
+    proved require kept_current
   }
 }

@@ -542,3 +542,32 @@ test "a contract is accepted as screening ends, and no sooner" {
     })
   }
 }
+
+fn ruling_by(partner: Str, amendments: Int = 0) -> Ruling {
+  Ruling { decision: :confirmed, reason: "It's there", partner, amendments }
+}
+
+test "a ruling never changes" {
+  rule = "a ruling never changes"
+  var before = checked_state(3)
+  key: RulingKey = ("m", "c0", "control", 0)
+  before.rulings.put(key, ruling_by("pam"))
+  expect broken_after(before, "pat", state => state.rulings.remove(key)) == rule
+  expect broken_after(before, "pat", state => state.rulings.put(key, ruling_by("pat"))) == rule
+}
+
+test "a partner rules in their own name, on an accepted contract as it is now" {
+  rule = "a partner rules in their own name, on an accepted contract as it is now"
+  for (checked, user, ruling, position, broken) in [
+    (3, "pat", ruling_by("pat"), 0, ""),
+    (2, "pat", ruling_by("pat"), 0, rule),
+    (3, "sam", ruling_by("sam"), 0, rule),
+    (3, "pat", ruling_by("pam"), 0, rule),
+    (3, "pat", ruling_by("pat", amendments: 1), 0, rule),
+    (3, "pat", ruling_by("pat"), 1, rule),
+  ] {
+    expect broken == broken_after(checked_state(checked), user, state => {
+      state.rulings.put(("m", "c0", "control", position), ruling)
+    })
+  }
+}

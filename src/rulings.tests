@@ -1,0 +1,125 @@
+import server/scenarios
+import ./scenes { Deal, hire, log_in, open_deal, with_server }
+
+with scenarios
+
+// Screens a batch of four that all have the clause, and returns the two where it's disputed.
+fn screen_four(deal: Deal) -> (Text, Text) {
+  (batch, order) = deal.return_four()
+  expect deal.screen(batch).status() == 200
+  for at in 1..4 {
+    expect deal.sam.check(batch, order[at], found: at < 3).status() == 201
+  }
+
+  (order[0], order[3])
+}
+
+// Reads all the pages, which are short so that there are several.
+fn history(deal: Deal, reference: Str) -> List<Ruling> {
+  var rulings = List<Ruling>(), from = ""
+  loop {
+    reply = deal.pat.client.get("{deal.path}/rulings/{reference}/control?limit=5&from={from}")
+    page = json.decode<Page<Ruling>>(reply.body)
+    rulings += page.items
+    from = page.next else return rulings
+  }
+}
+
+test "every ruling is kept, oldest first" {
+  with_server(() => {
+    deal = open_deal()
+    (x, y) = screen_four(deal)
+    dismissal = deal.rule(x, "dismissed", "It only asks for notice")
+    expect dismissal.status() == 201
+    expect dismissal.body
+      == "\{\"decision\":\"dismissed\",\"reason\":\"It only asks for notice\",\"partner\":\"{deal.pat.id}\",\"amendments\":0}"
+
+    reasons = List.filled_by(11, n => "Thought {n}")
+    for reason in reasons { expect deal.rule(x, "confirmed", reason).status() == 201 }
+    expect history(deal, x)[0] == json.decode<Ruling>(dismissal.body)
+    expect history(deal, x)[1..].map(it => "{it.reason}") == reasons
+    expect history(deal, y).is_empty()
+    expect deal.pat.client.get("{deal.path}/rulings/{x}/exclusive").int_at("items.size") == 0
+  })
+}
+
+test "only the matter's partners make and read rulings" {
+  with_server(() => {
+    deal = open_deal()
+    (x, _) = screen_four(deal)
+    (path, body) = ("{deal.path}/rulings/{x}/control", `{"decision":"confirmed","reason":"Yes"}`)
+    pam = hire(log_in("admin"), "pam", is_partner: true)
+    for (lawyer, status) in [(deal.sam, 403), (deal.rae, 403), (pam, 404)] {
+      expect lawyer.client.post(path, body).status() == status
+      expect lawyer.client.get(path).status() == status
+    }
+
+    deal.seat(pam, "partner")
+    expect pam.client.post(path, body).text_at("partner") == pam.id
+  })
+}
+
+test "a ruling needs a reason, an accepted contract and a finding" {
+  with_server(() => {
+    deal = open_deal()
+    (batch, order) = deal.return_four()
+    x = order[0]
+    _ = deal.file("rider", amends: order[1])
+    for (reference, question) in [("unknown", "control"), ("rider", "control"), (x, "unknown")] {
+      expect deal.rule(reference, "confirmed", question: question).status() == 404
+      expect deal.pat.client.get("{deal.path}/rulings/{reference}/{question}").status() == 404
+    }
+
+    expect deal.screen(batch).status() == 200
+    for question in ["control", "exclusive"] {
+      early = deal.rule(x, "confirmed", question: question)
+      expect early.status() == 409 and early.text_at("error") == "not_accepted"
+    }
+
+    for reference in order[1..] { _ = deal.sam.check(batch, reference, found: true) }
+    expect deal.rule(order[1], "confirmed").text_at("error") == "not_accepted"
+    clean = deal.rule(x, "confirmed", question: "exclusive")
+    expect clean.status() == 409 and clean.text_at("error") == "no_finding"
+    for reason in ["", " \n", "é".repeat(1_000) + "x"] {
+      expect deal.rule(x, "confirmed", reason).status() == 400
+    }
+
+    expect deal.rule(x, "needed").status() == 400
+    expect history(deal, x).is_empty()
+    expect deal.rule(x, "confirmed", "é".repeat(1_000)).status() == 201
+  })
+}
+
+test "a finding that nobody disputes can be ruled on" {
+  with_server(() => {
+    deal = open_deal()
+    expect deal.screen(deal.return_lease()).text_at("status") == "screened"
+    expect deal.rule("lease", "confirmed").status() == 201
+  })
+}
+
+test "whatever fails, a ruling that was acknowledged is kept, and a retry counts once" {
+  set_time_limit(3m)
+  with_server(() => {
+    deal = open_deal()
+    expect deal.screen(deal.return_lease()).status() == 200
+    reasons: List<Text> = ["first", "second"]
+    replies = simulate(() => reasons.map(reason => rule_once(deal, reason)))
+
+    for at, reply in replies {
+      if reply.end is :status(201) {
+        expect history(deal, "lease").any(it => it.reason == reasons[at])
+      }
+
+      expect rule_once(deal, reasons[at]).status() == 201
+    }
+
+    expect history(deal, "lease").map(it => "{it.reason}").sorted() == reasons
+  })
+}
+
+fn rule_once(deal: Deal, reason: Str) -> scenarios.Reply {
+  body = json.object().put("decision", "confirmed").put("reason", reason).finish()
+  deal.pat.client.with_header("idempotency-key", reason)
+    .post("{deal.path}/rulings/lease/control", body)
+}
