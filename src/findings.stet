@@ -2,6 +2,7 @@
 part promises
 
 import error
+import format
 import json { Json }
 import server/http { Request, SignedIn }
 import server/verbs { Verbs }
@@ -11,6 +12,7 @@ import ./counted { Counted, Finding }
 import ./coverage { BatchCounts, ContractCounts }
 import ./paging { Page, PageSize }
 import ./reading { Reading }
+import ./ruling { Ruling }
 import ./state { Reference, State, WorkKey, database }
 
 pub fn add_routes(edit router: http.Router<Text>) {
@@ -18,7 +20,20 @@ pub fn add_routes(edit router: http.Router<Text>) {
   router.read("GET /matters/:matter/coverage", show_coverage)
 }
 
-pub data Flagged is Json { reference: Text, title: Text, findings: List<Finding> }
+// `ruling` is the one that stands for the finding's contract and question.
+pub data Ruled is Json { finding: format.Flat<Finding>, ruling: Ruling? }
+
+pub data Flagged is Json { reference: Text, title: Text, findings: List<Ruled> }
+
+pub type RulingFilter = confirmed | dismissed | needed
+
+fn Ruled.matches(self, filter: RulingFilter) -> Bool {
+  match filter {
+    :confirmed => @ruling?.decision is some(:confirmed)
+    :dismissed => @ruling?.decision is some(:dismissed)
+    :needed => @finding.value.is_disputed and @ruling is none
+  }
+}
 
 // The keys of the checks that count, oldest first. A contract only joins another batch after an
 // amendment, so they're all in the batch of its latest one.
@@ -110,23 +125,29 @@ pub fn has_finding(state: State, key: (Text, Text), contract: Contract, question
   counted_for(state, key, contract).findings().any(finding => finding.question == question)
 }
 
-// A contract's entry in the list, if it has any findings on `question`, or on any if that's none.
+// A contract's entry in the list, if it has any findings once `question` and `filter` narrow them.
 fn flag(
   state: State,
   seat: Seat,
   reference: Str,
   contract: Contract,
   question: Reference?,
+  filter: RulingFilter? = none,
 ) -> Flagged? {
-  claim every finding: Finding {
-    (result is some(flagged) and flagged.findings.has(finding))
+  claim every ruled: Ruled {
+    finding = ruled.finding.value
+    (result is some(flagged) and flagged.findings.has(ruled))
       == (counted_for(state, (seat.matter, reference), contract).lists(finding)
-        and (question is none or question == finding.question))
+        and ruled.ruling
+          == state.standing_ruling((seat.matter, reference), contract, finding.question)
+        and (question is none or question == finding.question)
+        and (if filter is some(wanted) { ruled.matches(wanted) }))
   }
 
-  claim if is_saved(state, (seat.matter, reference), contract) {
+  // No ruling takes a finding off the full list.
+  claim if is_saved(state, (seat.matter, reference), contract) and filter is none {
     every id: Text {
-      (result is some(flagged) and flagged.findings.any(finding => finding.question == id))
+      (result is some(flagged) and flagged.has_question(id))
         == (was_found(state, (seat.matter, reference), id) and (question is none or question == id))
     }
   }
@@ -137,11 +158,22 @@ fn flag(
 
   var findings = counted_for(state, seat.key(reference), contract).findings()
   if question is some(id) { findings.retain(finding => finding.question == id) }
-  if findings.is_empty() { return none }
-  Flagged { reference, title: contract.title, findings }
+  var shown = findings.map(finding => Ruled {
+    finding: format.Flat(finding),
+    ruling: state.standing_ruling(seat.key(reference), contract, finding.question),
+  })
+
+  if filter is some(wanted) { shown.retain(ruled => ruled.matches(wanted)) }
+  if shown.is_empty() { return none }
+  Flagged { reference, title: contract.title, findings: shown }
 }
 
-pub data Wanted is http.Query { question: Reference?, from: Text = "", limit: PageSize = 50 }
+pub data Wanted is http.Query {
+  question: Reference?,
+  ruling: RulingFilter?,
+  from: Text = "",
+  limit: PageSize = 50,
+}
 
 fn list(caller: SignedIn<Text>, request: Request, matter: Str, wanted: Wanted) -> Page<Flagged> {
   database.read(request, state => page_for(state, caller.id, matter, wanted))
@@ -160,19 +192,34 @@ pub fn page_for(state: State, viewer: Str, matter: Str, wanted: Wanted) -> Page<
 
   rows = state.contracts.all().under(seat.matter)
   page = rows.page<Flagged>(wanted.from, wanted.limit, ((_, reference), contract) => {
-    flag(state, seat, reference, contract, wanted.question)
+    flag(state, seat, reference, contract, wanted.question, wanted.ruling)
   })
 
   Page { items: page.items, next: page.next }
 }
 
-data Coverage is Json { contracts: ContractCounts, batches: BatchCounts }
+// A question can have two findings in one contract, which need only one ruling.
+fn count_rulings_needed(state: State, seat: Seat) -> Int {
+  var count = 0
+  for row in state.contracts.all().under(seat.matter) {
+    flagged = flag(state, seat, row.key().1, row.value(), none, :needed) else continue
+    count += Set.of(flagged.findings.map(ruled => ruled.finding.value.question)).size
+  }
+
+  count
+}
+
+data Coverage is Json { contracts: ContractCounts, batches: BatchCounts, rulings_needed: Int }
 
 fn show_coverage(caller: SignedIn<Text>, request: Request, matter: Str) -> Coverage {
   database.read(request, state => {
     seat = access.seat_for(state, matter, caller.id, :see_findings)
     var batches = BatchCounts {}
     for row in state.batches.all().under(seat.matter) { batches.add(row.value()) }
-    Coverage { contracts: coverage.count_in_matter(state, seat.matter), batches }
+    Coverage {
+      contracts: coverage.count_in_matter(state, seat.matter),
+      batches,
+      rulings_needed: count_rulings_needed(state, seat),
+    }
   })
 }

@@ -6,7 +6,8 @@ with scenarios
 // Each finding, as in "c0 by senior".
 fn findings(deal: Deal) -> List<Text> {
   page = json.decode<Page<Flagged>>(deal.pat.client.get("{deal.path}/findings").body)
-  page.items.flat_map(item => item.findings.map(finding => {
+  page.items.flat_map(item => item.findings.map(ruled => {
+    finding = ruled.finding.value
     "{item.reference} by {finding.by.name}{if finding.is_outdated { ", outdated" } else { "" }}"
   }))
 }
@@ -99,6 +100,7 @@ test "only checks of accepted, current answers count as independent" {
         percent_checked: 0,
       },
       batches: BatchCounts { open: 1, returns: 1, checks: 3, errors: 1 },
+      rulings_needed: 0,
     }
 
     deal.rob.review(batch)
@@ -113,6 +115,7 @@ test "only checks of accepted, current answers count as independent" {
         percent_checked: 37,
       },
       batches: BatchCounts { accepted: 1, returns: 1, checks: 6, errors: 1 },
+      rulings_needed: 0,
     }
 
     _ = deal.file("late", amends: deal.sample(batch)[0])

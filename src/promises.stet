@@ -25,6 +25,10 @@ spec fn was_found(state: State, key: (Text, Text), question: Str) -> Bool {
   }
 }
 
+spec fn Flagged.has_question(self, question: Str) -> Bool {
+  any ruled in @findings { ruled.finding.value.question == question }
+}
+
 spec fn is_saved(state: State, key: (Text, Text), contract: Contract) -> Bool {
   state.is_valid() and state.contracts.row(key) == contract
 }
@@ -56,12 +60,10 @@ pub proof fn a_found_clause_stays(
 ) {
   require key.0 == seat.matter and is_saved(before, key, was) and is_saved(after, key, now)
   require after.keeps_work_of(before)
-  require flag(before, seat, key.1, was, none) is some(shown)
-    and shown.findings.any(finding => finding.question == question)
+  require flag(before, seat, key.1, was, none) is some(shown) and shown.has_question(question)
 
   claim if flag(after, seat, key.1, now, none) returns entry {
-    (entry is some(still) and still.findings.any(finding => finding.question == question))
-      or covers_more(before, after, key)
+    (entry is some(still) and still.has_question(question)) or covers_more(before, after, key)
   }
 
   prove every work: WorkKey {

@@ -1,4 +1,5 @@
-import server/scenarios
+import tasks
+import server/scenarios { kill, start }
 import ./scenes { Deal, hire, log_in, open_deal, with_server }
 
 with scenarios
@@ -40,6 +41,64 @@ test "every ruling is kept, oldest first" {
     expect history(deal, x)[1..].map(it => "{it.reason}") == reasons
     expect history(deal, y).is_empty()
     expect deal.pat.client.get("{deal.path}/rulings/{x}/exclusive").int_at("items.size") == 0
+  })
+}
+
+test "a finding shows the ruling that stands, until another replaces it or an amendment comes" {
+  with_server(() => {
+    deal = open_deal()
+    (x, y) = screen_four(deal)
+    (on_x, on_y) = ("{x}: Clause 9 by reviewer, disputed", "{y}: Clause 9 by reviewer, disputed")
+    unruled = deal.findings()
+    expect not deal.pat.client.get("{deal.path}/findings").contains("ruling")
+
+    dismissal = deal.rule(x, "dismissed", "It only asks for notice")
+    expect deal.findings() == unruled.map(it => if it == on_x { "{it}, dismissed" } else { it })
+    dismissed = deal.pat.client.get("{deal.path}/findings?ruling=dismissed")
+    expect dismissed.json_at("items.0.findings.0.ruling") == dismissal.body
+    expect deal.findings("ruling=dismissed") == ["{on_x}, dismissed"]
+    expect deal.findings("ruling=needed") == [on_y]
+    expect deal.findings("ruling=needed&question=control") == [on_y]
+    expect deal.findings("ruling=needed&question=exclusive").is_empty()
+    expect deal.pat.client.get("{deal.path}/findings?ruling=disputed").status() == 400
+    deal.expect_counts([("rulings_needed", 1)])
+
+    expect deal.rule(x, "confirmed").status() == 201
+    expect deal.findings("ruling=dismissed").is_empty()
+    expect deal.findings("ruling=confirmed") == ["{on_x}, confirmed"]
+
+    expect deal.file("rider", amends: x).status() == 201
+    expect deal.findings().has("{on_x}, outdated")
+    deal.expect_counts([("rulings_needed", 2)])
+
+    batch = deal.batch_waiting()
+    deal.rae.review(batch, found: [x])
+    expect deal.sam.check(batch, x, found: true, amendments: 1).text_at("verdict") == "accepted"
+    for _ in 0..2 {
+      expect deal.findings().filter(it => it.starts_with(x)) == ["{x}: Clause 14 by senior"]
+      deal.expect_counts([("rulings_needed", 1)])
+      expect history(deal, x).map(it => it.decision.name) == ["dismissed", "confirmed"]
+      kill()
+      start([])
+    }
+
+    expect deal.rule(x, "dismissed").int_at("amendments") == 1
+    expect deal.findings("ruling=dismissed") == ["{x}: Clause 14 by senior, dismissed"]
+  })
+}
+
+test "rulings that race each other are all kept, and none outlasts an amendment that races them" {
+  with_server(() => {
+    deal = open_deal()
+    expect deal.screen(deal.return_lease()).status() == 200
+    statuses = simulate(only: [], () => tasks.map_index(3, at => {
+      if at == 2 { return deal.file("late", amends: "lease").status() }
+      deal.rule("lease", "dismissed", "Reason {at}").status()
+    }))
+
+    expect statuses[2] == 201 and statuses.all(status => status is 201 | 409)
+    expect history(deal, "lease").size == statuses[..2].count(status => status == 201)
+    expect deal.findings() == ["lease: Clause 14 by senior, outdated"]
   })
 }
 

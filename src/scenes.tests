@@ -188,6 +188,7 @@ pub fn Deal.findings(self, query: Str = "") -> List<Text> {
       var line = "{item.at("reference").text()}: {note} by {by}"
       if finding.at("is_disputed").bool() { line += ", disputed" }
       if finding.at("is_outdated").bool() { line += ", outdated" }
+      if finding.at("ruling").at("decision").opt_text() is some(decision) { line += ", {decision}" }
       lines.push(line)
     }
   }

@@ -47,6 +47,7 @@ test "seniors finish a batch that its only reviewer had returned" {
       ("batches.returns", 1),
       ("batches.checks", 1),
       ("batches.errors", 1),
+      ("rulings_needed", 2),
     ])
 
     rounds = pat.get("{batch}/rounds")
@@ -113,7 +114,11 @@ test "a batch whose last round checked every contract is screened at once" {
     (pat, batch) = (deal.pat.client, deal.return_lease())
     screened = deal.screen(batch)
     expect screened.status() == 200 and screened.text_at("status") == "screened"
-    deal.expect_counts([("contracts.total", 1), ("contracts.independently_checked", 1)])
+    deal.expect_counts([
+      ("contracts.total", 1),
+      ("contracts.independently_checked", 1),
+      ("rulings_needed", 0),
+    ])
     expect pat.get("{deal.path}/batches?status=screened").int_at("items.size") == 1
     expect pat.get("{deal.path}/batches?status=accepted").int_at("items.size") == 0
     expect deal.findings() == ["lease: Clause 14 by senior"]
@@ -167,7 +172,11 @@ test "screening is blind, and nobody screens their own work" {
     deal.seat(deal.rae, "senior")
     own = deal.rae.check(batch, order[1])
     expect own.status() == 403 and own.text_at("error") == "own_work"
-    deal.expect_counts([("contracts.in_batches", 4), ("contracts.independently_checked", 0)])
+    deal.expect_counts([
+      ("contracts.in_batches", 4),
+      ("contracts.independently_checked", 0),
+      ("rulings_needed", 1),
+    ])
   })
 }
 

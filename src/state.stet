@@ -153,6 +153,20 @@ pub fn State.is_answered(self, key: WorkKey) -> Bool {
     == @contract((key.0, key.3)).amendments.size
 }
 
+// The last ruling on this question, unless the contract has been amended since.
+pub fn State.standing_ruling(
+  self,
+  key: (Text, Text),
+  contract: Contract,
+  question: Str,
+) -> Ruling? {
+  claim if result is some(ruling) { ruling.amendments == contract.amendments.size }
+
+  count = @rulings.count_under((key.0, key.1, question))
+  last = try @rulings.get((key.0, key.1, question, count - 1))
+  if last.amendments == contract.amendments.size { last } else { none }
+}
+
 pub const database = saved_state.Database<State>.new()
 
 pub State is saved_state.Stored {
