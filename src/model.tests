@@ -1,9 +1,10 @@
 // Takes the server and a plain model through the same random deal, and compares what a partner is
 // told after each step. The model keeps each contract's whole history, and follows NOTES.md.
-import json
+import json { Json }
 import random { Rng }
 import server/scenarios { kill, start }
 import ./reading { Answer, Reading }
+import ./ruling { Decision, Ruling }
 import ./scenes { Deal, Lawyer, hire, log_in, open_deal, with_server }
 
 with scenarios
@@ -37,9 +38,23 @@ data Shown {
   note: Text,
   is_outdated: Bool,
   is_disputed: Bool,
+  ruling: Ruling?,
 }
 
-data ModelContract { amendments: Int = 0, is_batched: Bool = false, history: List<Event> = [] }
+// The value of `?ruling=` that lists it, if any does.
+fn Shown.filter(self) -> Str {
+  if @ruling is some(ruling) { return ruling.decision.name }
+  if @is_disputed { "needed" } else { "" }
+}
+
+// `rulings` has all that were made, and `standing` those since the last amendment, by question.
+data ModelContract {
+  amendments: Int = 0,
+  is_batched: Bool = false,
+  history: List<Event> = [],
+  rulings: List<(Text, Ruling)> = [],
+  standing: Map<Text, Ruling> = Map(),
+}
 
 fn ModelContract.is_accepted(self) -> Bool {
   not @is_batched
@@ -72,10 +87,12 @@ fn ModelContract.findings(self, reference: Str, question: Str) -> List<Shown> {
     note: event.note(),
     is_outdated: event.amendments < @amendments,
     is_disputed: checks.any(check => not check.found.has(question)),
+    ruling: @standing.get(question),
   })
 }
 
-// `reviews` has the reviewer's answers, and `unchecked` has what's left of the sample.
+// `reviews` has the reviewer's answers, and `unchecked` has what's left of the sample, or in
+// screening, of the batch.
 data ModelRound {
   reviewer: Int,
   reviews: Map<Text, Event>,
@@ -88,9 +105,12 @@ data ModelBatch {
   contracts: List<Text>,
   returned_from: List<Int> = [],
   round: ModelRound? = none,
+  last_returned: ModelRound? = none,
+  is_screening: Bool = false,
 }
 
-// `batches` has those that aren't accepted yet. A record has an A or an R for each verdict.
+// `batches` has those that aren't accepted or screened yet. A record has an A or an R for each
+// verdict.
 data Model {
   deal: Deal,
   reviewers: List<Lawyer>,
@@ -100,6 +120,7 @@ data Model {
   rounds: Int = 0,
   checks: Int = 0,
   errors: Int = 0,
+  screened: Int = 0,
 }
 
 fn Model.file(edit self, count: Int) {
@@ -113,6 +134,7 @@ fn Model.file(edit self, count: Int) {
 fn Model.amend(edit self, reference: Str) {
   edit contract = @contracts[reference]
   contract.amendments += 1
+  contract.standing.clear()
   expect @deal.file("{reference}-{contract.amendments}", amends: reference).status() == 201
 }
 
@@ -178,6 +200,11 @@ fn Model.check(edit self, at: Int, edit rng: Rng) {
   expect outcome.json_at("is_error") == "{is_error}"
 
   @contracts[reference].history += [review, check]
+  if batch.is_screening {
+    expect outcome.text_at("verdict") == "returned"
+    return @go_on_screening(batch, round)
+  }
+
   @checks += 1
   @errors += Int(is_error)
   round.errors_left -= Int(is_error)
@@ -185,22 +212,92 @@ fn Model.check(edit self, at: Int, edit rng: Rng) {
     expect outcome.text_at("verdict") == "returned"
     @records[round.reviewer].push('R')
     batch.returned_from.push(round.reviewer)
-    @batches.push(batch)
+    @batches.push(ModelBatch { ..batch, last_returned: round })
   } else if round.unchecked.is_empty() {
     expect outcome.text_at("verdict") == "accepted"
     @records[round.reviewer].push('A')
-    for accepted, event in round.reviews {
-      @contracts[accepted].history.push(Event { ..event, kind: :accepted_review })
-      @contracts[accepted].is_batched = false
-    }
+    @accept(round)
   } else {
     expect outcome.text_at("verdict") == "undecided"
     @batches.push(ModelBatch { ..batch, round })
   }
 }
 
+fn Model.accept(edit self, round: ModelRound) {
+  for reference, event in round.reviews {
+    @contracts[reference].history.push(Event { ..event, kind: :accepted_review })
+    @contracts[reference].is_batched = false
+  }
+}
+
+fn Model.go_on_screening(edit self, batch: ModelBatch, round: ModelRound) {
+  status = @deal.pat.client.get(batch.path).text_at("status")
+  if round.unchecked.is_empty() {
+    expect status == "screened"
+    @screened += 1
+    @accept(round)
+  } else {
+    expect status == "in_screening"
+    expect @deal.screening(batch.path).filter(it => it.senior is none).map(it => it.reference)
+      == round.unchecked
+    @batches.push(ModelBatch { ..batch, round, is_screening: true })
+  }
+}
+
+// Most of the reviewers are made seniors for this step, so that it isn't always refused.
+fn Model.screen(edit self, at: Int, edit rng: Rng) {
+  var left = List<Int>()
+  for reviewer, lawyer in @reviewers {
+    if rng.below(4) == 0 { left.push(reviewer) } else { @deal.seat(lawyer, "senior") }
+  }
+
+  reply = @deal.screen(@batches[at].path)
+  for lawyer in @reviewers { @deal.seat(lawyer, "reviewer") }
+  refusal = if @batches[at].round is not none {
+    "not_open"
+  } else if @batches[at].returned_from.is_empty() {
+    "not_returned"
+  } else if left.any(reviewer => not @batches[at].returned_from.has(reviewer)) {
+    "can_be_claimed"
+  } else {
+    ""
+  }
+
+  if refusal != "" {
+    expect reply.status() == 409 and reply.text_at("error") == refusal
+    return
+  }
+
+  expect reply.status() == 200
+  batch = @batches.remove(at)
+  round = batch.last_returned else panic("it was returned")
+  unchecked = batch.contracts.filter(reference => {
+    number = round.reviews[reference].round
+    not @contracts[reference].history.any(event => event.kind is :check and event.round == number)
+  })
+
+  @go_on_screening(batch, ModelRound { ..round, unchecked })
+}
+
+fn Model.rule(edit self, reference: Str, edit rng: Rng) {
+  (question, decision) = (questions[rng.below(2)], Decision.all[rng.below(2)])
+  edit contract = @contracts[reference]
+  reason = "Ruling {contract.rulings.size}"
+  reply = @deal.rule(reference, decision.name, reason, question)
+  if not contract.is_accepted() {
+    expect reply.text_at("error") == "not_accepted"
+  } else if contract.findings(reference, question).is_empty() {
+    expect reply.text_at("error") == "no_finding"
+  } else {
+    ruling = Ruling { decision, reason, partner: @deal.pat.id, amendments: contract.amendments }
+    expect json.decode<Ruling>(reply.body) == ruling
+    contract.rulings.push((question, ruling))
+    contract.standing[question] = ruling
+  }
+}
+
 fn Model.step(edit self, edit rng: Rng) {
-  match rng.below(20) {
+  match rng.below(28) {
     0 => @file(1 + rng.below(5))
     1..=3 => @amend(rng.choice(@contracts.keys()) else return)
     4..=5 => @batch()
@@ -208,6 +305,8 @@ fn Model.step(edit self, edit rng: Rng) {
       kill()
       start([])
     }
+    7..=10 => if not @batches.is_empty() { @screen(rng.below(@batches.size), edit rng) }
+    11..=14 => @rule(rng.choice(@contracts.keys()) else return, edit rng)
     else => if not @batches.is_empty() {
       at = rng.below(@batches.size)
       if @batches[at].round is none { @review(at, edit rng) } else { @check(at, edit rng) }
@@ -215,11 +314,14 @@ fn Model.step(edit self, edit rng: Rng) {
   }
 }
 
+data WithRuling is Json { ruling: Ruling? }
+
 // Reads all the pages, which are short so that there are several.
-fn shown_findings(deal: Deal, question: Str = "") -> List<Shown> {
+fn shown_findings(deal: Deal, question: Str = "", ruling: Str = "") -> List<Shown> {
   var shown = List<Shown>(), from = ""
   loop {
-    reply = deal.pat.client.get("{deal.path}/findings?limit=4&from={from}&question={question}")
+    query = "limit=4&from={from}&question={question}&ruling={ruling}"
+    reply = deal.pat.client.get("{deal.path}/findings?{query}")
     page = json.parse(reply.body)
     for item in page.at("items").items() {
       for finding in item.at("findings").items() {
@@ -230,6 +332,7 @@ fn shown_findings(deal: Deal, question: Str = "") -> List<Shown> {
           note: finding.at("note").text(),
           is_outdated: finding.at("is_outdated").bool(),
           is_disputed: finding.at("is_disputed").bool(),
+          ruling: finding.decode<WithRuling>().ruling,
         })
       }
     }
@@ -257,6 +360,27 @@ fn Model.compare_findings(self, shown: [Shown]) {
   }
 }
 
+fn Model.compare_rulings(self, shown: [Shown], question: Str) {
+  for filter in ["confirmed", "dismissed", "needed"] {
+    expect shown_findings(@deal, question, filter)
+      == shown.filter(it => it.filter() == filter and (question == "" or it.question == question))
+  }
+
+  needed =
+    Set.of(shown.filter(it => it.filter() == "needed").map(it => (it.reference, it.question)))
+  @deal.expect_counts([("rulings_needed", needed.size)])
+}
+
+fn Model.compare_histories(self) {
+  for reference, contract in @contracts {
+    for question in questions {
+      page = @deal.pat.client.get("{@deal.path}/rulings/{reference}/{question}")
+      expect json.decode<List<Ruling>>(page.json_at("items"))
+        == contract.rulings.filter(it => it.0 == question).map(it => it.1)
+    }
+  }
+}
+
 fn Model.compare_counts(self) {
   coverage = @deal.pat.client.get("{@deal.path}/coverage")
   verdicts = @records.join("")
@@ -266,7 +390,12 @@ fn Model.compare_counts(self) {
     ("contracts.accepted", @contracts.count((_, it) => it.is_accepted())),
     ("contracts.independently_checked", @contracts.count((_, it) => it.is_checked())),
     ("batches.open", @batches.count(batch => batch.round is none)),
-    ("batches.in_check", @batches.count(batch => batch.round is not none)),
+    (
+      "batches.in_check",
+      @batches.count(batch => batch.round is not none and not batch.is_screening),
+    ),
+    ("batches.in_screening", @batches.count(batch => batch.is_screening)),
+    ("batches.screened", @screened),
     ("batches.accepted", verdicts.count("A")),
     ("batches.returns", verdicts.count("R")),
     ("batches.checks", @checks),
@@ -296,13 +425,16 @@ test "the server agrees with a plain model of a deal" (seed: Seed) {
     // A batch of 26 allows an error, and a small one has its contracts sampled again and again.
     model.file(if seed % 4 == 3 { 26 } else { 4 })
     var shown = List<Shown>()
-    for _ in 0..150 {
+    for _ in 0..210 {
       (earlier, was_shown) = (model, shown)
       model.step(edit rng)
       shown = shown_findings(deal)
       model.expect_no_clause_lost(earlier, was_shown, shown)
       model.compare_findings(shown)
+      model.compare_rulings(shown, ["", "control", "exclusive"][rng.below(3)])
       model.compare_counts()
     }
+
+    model.compare_histories()
   })
 }
