@@ -26,11 +26,11 @@ def answers(entry, is_found=True):
     return {"amendments_read": len(entry["amendments"]), "answers": found}
 
 
-def count_findings(partner, matter):
+def count_findings(partner, matter, ruling=""):
     """Counts them by whether they're disputed."""
     counts, cursor = Counter(), ""
     while cursor is not None:
-        page = call(partner, "GET", f"{matter}/findings?limit=200&from={cursor}")
+        page = call(partner, "GET", f"{matter}/findings?ruling={ruling}&limit=200&from={cursor}")
         counts.update(finding["is_disputed"] for item in page["items"] for finding in item["findings"])
         cursor = page["next"]
     return counts
@@ -39,9 +39,14 @@ def count_findings(partner, matter):
 def review(reviewer, batch):
     call(reviewer, "POST", f"{batch}/claim")
     entries = call(reviewer, "GET", batch)["contracts"]
-    assert len(entries[0]["amendments"]) == 200
     in_parallel(lambda e: call(reviewer, "PUT", f"{batch}/answers/{e['reference']}", answers(e)), entries)
     call(reviewer, "POST", f"{batch}/submit")
+
+
+def send_back(senior, batch):
+    for entry in call(senior, "GET", f"{batch}/rounds")["rounds"][-1]["sample"][:6]:
+        outcome = call(senior, "POST", f"{batch}/checks/{entry['reference']}", answers(entry, is_found=False))
+    assert outcome["verdict"] == "returned"
 
 
 server = start()
@@ -60,10 +65,10 @@ try:
     made = call(pat, "POST", f"{matter}/batches", {"size": 500})
     assert (len(made["batches"]), made["still_waiting"]) == (10, 200)
     batch = f"{matter}/batches/{made['batches'][0]['id']}"
-    review(hire(pat, matter, "rob", "reviewer"), batch)
-    for entry in call(sam, "GET", f"{batch}/rounds")["rounds"][0]["sample"][:6]:
-        call(sam, "POST", f"{batch}/checks/{entry['reference']}", answers(entry, is_found=False))
-
+    assert len(call(pat, "GET", batch)["contracts"][0]["amendments"]) == 200
+    rob = hire(pat, matter, "rob", "reviewer")
+    review(rob, batch)
+    send_back(sam, batch)
     review(rae, batch)
     rounds = call(sam, "GET", f"{batch}/rounds")
 
@@ -80,6 +85,32 @@ try:
     assert count_findings(pat, matter) == {True: 6 * 100, False: 494 * 100}
     counts = call(pat, "GET", f"{matter}/coverage")["contracts"]
     assert (counts["total"], counts["accepted"], counts["independently_checked"]) == (CONTRACTS, 500, 50)
+
+    # A second batch is returned from both reviewers, and screening disputes every clause in it.
+    batch = f"{matter}/batches/{made['batches'][1]['id']}"
+    for reviewer in [rob, rae]:
+        review(reviewer, batch)
+        send_back(sam, batch)
+    call(pat, "POST", f"{batch}/screen")
+    left = [e for e in call(sam, "GET", f"{batch}/rounds")["rounds"][1]["screening"] if "senior" not in e]
+    assert len(left) == 494
+    in_parallel(lambda e: call(sam, "POST", f"{batch}/checks/{e['reference']}", answers(e, is_found=False)), left)
+    assert call(pat, "GET", batch)["status"] == "screened"
+
+    rulings = f"{matter}/rulings/{left[0]['reference']}"
+    dismissal = {"decision": "dismissed", "reason": ESCAPED * 2_000}
+    in_parallel(lambda id: call(pat, "POST", f"{rulings}/{id}", dismissal), QUESTIONS + QUESTIONS[:1] * 200)
+
+    server.kill()
+    server.wait()
+    server = start()
+    page = call(pat, "GET", f"{rulings}/{QUESTIONS[0]}?limit=200")
+    rest = call(pat, "GET", f"{rulings}/{QUESTIONS[0]}?limit=200&from={page['next']}")
+    assert len(page["items"] + rest["items"]) == 201
+    assert count_findings(pat, matter, "dismissed") == {True: 100}
+    assert count_findings(pat, matter, "needed") == {True: 505 * 100}
+    coverage = call(pat, "GET", f"{matter}/coverage")
+    assert (coverage["contracts"]["independently_checked"], coverage["rulings_needed"]) == (550, 505 * 100)
 
     server.terminate()
     assert server.wait(30) == 0
