@@ -125,6 +125,10 @@ pub fn Batch.has_check(self, reviewer: Str, contract: Str) -> Bool {
       round.reviewer == reviewer and any check in round.checks { check.contract == contract }
     }) or (@screens(reviewer) and any check in @screening { check.contract == contract }))
 
+  claim if result {
+    any round in @rounds() { round.reviewer == reviewer }
+  }
+
   (@stage is :in_check(round) | :accepted(round)
       and round.reviewer == reviewer
       and round.has_checked(contract))
@@ -253,6 +257,7 @@ pub fn Batch.record(edit self, check: Check) -> Verdict {
     } and every past in old @returned { past.reviewer != check.senior })
 
   claim if fails { self == old self }
+  claim if (old self).has_new_checkers() { @has_new_checkers() }
 
   // It's added to the same plan and sample, and the verdict decides where the batch goes.
   claim if succeeds and old @stage is :in_check(was) {
@@ -265,6 +270,16 @@ pub fn Batch.record(edit self, check: Check) -> Verdict {
 
   claim if succeeds and old @stage is :in_screening {
     result is :returned and @screening == old @screening + [check]
+  }
+
+  // No other check is added.
+  claim if succeeds {
+    every now in @rounds() {
+      every made in now.checks {
+        (old self).has_check(now.reviewer, made.contract)
+          or (made == check and now.reviewer == (old self).latest_round()?.reviewer)
+      }
+    }
   }
 
   var round = @round_to_check(check.senior, check.contract)

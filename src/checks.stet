@@ -112,6 +112,7 @@ pub fn record_check(
   claim if succeeds and (old state).matches_batches() { state.are_samples_inside() }
   claim if succeeds and (old state).are_checks_recorded() { state.are_checks_recorded() }
   claim if succeeds and (old state).is_valid() { state.is_in_order() }
+  claim if succeeds and (old state).are_checkers_new() { state.are_checkers_new() }
 
   var batch = error.found(state.batches.get(seat.key(id)))
   reviewer = batch.round_to_check(seat.lawyer, reference).reviewer

@@ -18,13 +18,13 @@ pub fn count_in_matter(state: State, matter: Str) -> ContractCounts {
   claim result.total == contracts_in(state, matter).size
   claim if state.matches_batches() {
     result.independently_checked == contracts_in(state, matter)
-      .count(((key, contract)) => was_in_accepting_sample(state, key, contract))
+      .count(((key, contract)) => was_checked_and_accepted(state, key, contract))
   }
 
   rows = contracts_in(state, matter)
   prove if state.matches_batches() {
     every (key, contract) in rows {
-      contract.is_independently_checked() == was_in_accepting_sample(state, key, contract)
+      contract.is_independently_checked() == was_checked_and_accepted(state, key, contract)
     }
   }
 
@@ -44,14 +44,15 @@ fn contracts_in(state: State, matter: Str) -> List<((Text, Text), Contract)> {
   state.contracts.all().under(matter).to_list()
 }
 
-// The contract is accepted, and was in the sample that accepted its batch. A senior's answers for
-// it are saved, and cover every amendment that it has now.
-spec fn was_in_accepting_sample(state: State, key: (Text, Text), contract: Contract) -> Bool {
+// The contract is accepted, and was in the sample that accepted its batch or in a batch that was
+// screened. A senior's answers for it are saved, and cover every amendment that it has now.
+spec fn was_checked_and_accepted(state: State, key: (Text, Text), contract: Contract) -> Bool {
   contract.place is :accepted
     and contract.review is some(work)
-    and state.batches.row((key.0, work.batch))?.stage is some(:accepted(round))
-    and round.sample.has(key.1)
-    and state.checks.row((key.0, work.batch, round.reviewer, key.1))?.amendments_read
+    and state.batches.row((key.0, work.batch)) is some(batch)
+    and (batch.stage is :screened or (batch.stage is :accepted(round) and round.sample.has(key.1)))
+    and batch.latest_round() is some(last)
+    and state.checks.row((key.0, work.batch, last.reviewer, key.1))?.amendments_read
       == contract.amendments.size
 }
 
@@ -105,7 +106,13 @@ pub data BatchCounts is Json {
   errors: Int = 0,
 }
 
-pub fn BatchCounts.add(edit self, batch: Batch) {
+pub fn count_batches(state: State, matter: Str) -> BatchCounts {
+  var counts = BatchCounts {}
+  for row in state.batches.all().under(matter) { counts.add(row.value()) }
+  counts
+}
+
+fn BatchCounts.add(edit self, batch: Batch) {
   match batch.stage {
     :open => @open += 1
     :in_review(_) => @in_review += 1

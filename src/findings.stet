@@ -209,17 +209,17 @@ fn count_rulings_needed(state: State, seat: Seat) -> Int {
   count
 }
 
-data Coverage is Json { contracts: ContractCounts, batches: BatchCounts, rulings_needed: Int }
+pub data Coverage is Json { contracts: ContractCounts, batches: BatchCounts, rulings_needed: Int }
 
 fn show_coverage(caller: SignedIn<Text>, request: Request, matter: Str) -> Coverage {
-  database.read(request, state => {
-    seat = access.seat_for(state, matter, caller.id, :see_findings)
-    var batches = BatchCounts {}
-    for row in state.batches.all().under(seat.matter) { batches.add(row.value()) }
-    Coverage {
-      contracts: coverage.count_in_matter(state, seat.matter),
-      batches,
-      rulings_needed: count_rulings_needed(state, seat),
-    }
-  })
+  database.read(request, state => coverage_for(state, caller.id, matter))
+}
+
+pub fn coverage_for(state: State, viewer: Str, matter: Str) -> Coverage {
+  seat = access.seat_for(state, matter, viewer, :see_findings)
+  Coverage {
+    contracts: coverage.count_in_matter(state, seat.matter),
+    batches: coverage.count_batches(state, seat.matter),
+    rulings_needed: count_rulings_needed(state, seat),
+  }
 }

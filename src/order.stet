@@ -66,7 +66,9 @@ pub spec fn State.are_contracts_in_order(self) -> Bool {
 
 pub spec fn State.are_rounds_in_order(self) -> Bool {
   every key: (Text, Text) {
-    if @batches.row(key) is some(batch) and batch.stage is :in_check(round) {
+    if @batches.row(key) is some(batch)
+        and batch.stage is not :accepted(_) | :screened
+        and batch.latest_round() is some(round) {
       every reference in batch.contracts {
         @contracts.row((key.0, reference)) is some(contract)
           and @reviews.row((key.0, key.1, round.reviewer, reference)) is some(review)
@@ -108,20 +110,21 @@ pub spec fn adds_check(before: State, after: State, key: WorkKey) -> Bool {
   before.batches.row((key.0, key.1)) is some(was)
     and after.batches.row((key.0, key.1)) is some(now)
     and after.batches.differs_only_at(before.batches, (key.0, key.1))
-    and (was.stage is :in_check(round) and round.reviewer == key.2 and round.sample.has(key.3))
+    and (was.stage is :in_check(_) | :in_screening and was.contracts.has(key.3))
+    and (was.latest_round()?.reviewer == key.2 and now.latest_round()?.reviewer == key.2)
     and now.contracts == was.contracts
-    and (if now.stage is :in_check(next) | :accepted(next) { next.reviewer == key.2 })
     and (after.checks.row(key) is not none and after.checks.differs_only_at(before.checks, key))
     and (every other: WorkKey { after.reviews.row(other) == before.reviews.row(other) })
     and every other: (Text, Text) {
       if other.0 == key.0
-          and (other.1 == key.3 or (now.stage is :accepted(_) and was.contracts.has(other.1))) {
+          and (other.1 == key.3
+            or (now.stage is :accepted(_) | :screened and was.contracts.has(other.1))) {
         takes_work(
           before,
           after,
           (key.0, key.1, key.2, other.1),
           other.1 == key.3,
-          now.stage is :accepted(_),
+          now.stage is :accepted(_) | :screened,
         )
       } else {
         after.contracts.row(other) == before.contracts.row(other)

@@ -2,7 +2,7 @@
 import error
 import ./batches { Detail }
 import ./checks { Comparisons, Rounds }
-import ./findings { Flagged }
+import ./findings { Coverage, Flagged }
 import ./paging { Page }
 import ./reading { Answer, Reading }
 import ./reviews
@@ -15,6 +15,7 @@ pub type Get =
   | comparisons(id: Text, reference: Text)
   | own_answers(id: Text, reference: Text)
   | findings(findings.Wanted)
+  | coverage
 
 type Outcome =
   | batch(Detail)
@@ -22,6 +23,7 @@ type Outcome =
   | comparisons(Comparisons)
   | own_answers(Reading)
   | findings(Page<Flagged>)
+  | coverage(Coverage)
   | refused(error.Error)
 
 fn reply_to(state: State, viewer: Str, matter: Str, get: Get) -> Outcome {
@@ -33,6 +35,7 @@ fn reply_to(state: State, viewer: Str, matter: Str, get: Get) -> Outcome {
     :own_answers(id, reference) =>
       :own_answers(reviews.own_answers_for(state, viewer, matter, id, reference))
     :findings(wanted) => :findings(findings.page_for(state, viewer, matter, wanted))
+    :coverage => :coverage(findings.coverage_for(state, viewer, matter))
   }
 }
 
@@ -62,6 +65,14 @@ pub fn a_review_is_hidden(
   before = outcome_of(state, viewer, matter, get)
   state.reviews.put(key, Reading { ..review, answers: other })
   after = outcome_of(state, viewer, matter, get)
+
+  // One search over all the routes takes too long.
+  prove if get is :batch(_) { identical(before, after) }
+  prove if get is :rounds(_) { identical(before, after) }
+  prove if get is :comparisons(_, _) { identical(before, after) }
+  prove if get is :own_answers(_, _) { identical(before, after) }
+  prove if get is :findings(_) { identical(before, after) }
+  prove if get is :coverage { identical(before, after) }
   prove identical(before, after) by { cases get }
   proof_only(identical(before, after))
 }

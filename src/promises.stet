@@ -88,8 +88,8 @@ pub proof fn work_is_kept_over_changes(first: State, second: State, third: State
 }
 
 // An accepted contract that has no findings really is clean: someone answered for it with all of
-// its amendments, and found nothing. That's the senior if it was sampled, and otherwise the
-// reviewer.
+// its amendments, and found nothing. That's the senior if it was sampled or screened, and
+// otherwise the reviewer.
 pub proof fn clean_means_nothing_found(
   state: State,
   seat: Seat,
@@ -100,8 +100,10 @@ pub proof fn clean_means_nothing_found(
   require contract.place is :accepted and flag(state, seat, key.1, contract, none) is none
 
   claim contract.review is some(work)
-    and state.batches.row((key.0, work.batch))?.stage is some(:accepted(round))
-    and (if round.sample.has(key.1) {
+    and state.batches.row((key.0, work.batch)) is some(batch)
+    and batch.stage is :accepted(_) | :screened
+    and batch.latest_round() is some(round)
+    and (if batch.stage is :screened or round.sample.has(key.1) {
       state.checks.row((key.0, work.batch, round.reviewer, key.1))
     } else {
       state.reviews.row((key.0, work.batch, round.reviewer, key.1))

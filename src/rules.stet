@@ -170,13 +170,20 @@ fn is_complete(state: State, matter: Str, answers: Reading?) -> Bool {
 fn are_checks_saved(before: State, after: State, user: Str) -> Bool {
   have_answers = after.batches.all_changes(before.batches, ((matter, id), was, now) => {
     batch = now else return true
-    batch.rounds().all(round => batch.checks_of(round).all(check => {
-      key: WorkKey = (matter, id, round.reviewer, check.contract)
-      was?.has_check(round.reviewer, check.contract) == true
-        or (check.senior == user
-          and not before.checks.has(key)
-          and agrees_with_answers(after, key, check))
+    batch.rounds().all(round => round.checks.all(check => {
+      is_check_saved(before, after, user, was, (matter, id, round.reviewer, check.contract), check)
     }))
+      and batch.screening.all(check => {
+        batch.returned.last() is some(last)
+          and is_check_saved(
+            before,
+            after,
+            user,
+            was,
+            (matter, id, last.reviewer, check.contract),
+            check,
+          )
+      })
   })
 
   have_answers
@@ -184,6 +191,20 @@ fn are_checks_saved(before: State, after: State, user: Str) -> Bool {
       before.checks,
       (key, _, _) => is_in_round(after, key) and not is_in_round(before, key),
     )
+}
+
+fn is_check_saved(
+  before: State,
+  after: State,
+  user: Str,
+  was: Batch?,
+  key: WorkKey,
+  check: Check,
+) -> Bool {
+  was?.has_check(key.2, key.3) == true
+    or (check.senior == user
+      and not before.checks.has(key)
+      and agrees_with_answers(after, key, check))
 }
 
 fn agrees_with_answers(state: State, key: WorkKey, check: Check) -> Bool {

@@ -44,6 +44,14 @@ pub fn add_ruling(
   question: Str,
   new: NewRuling,
 ) -> Ruling {
+  // It's what the partner decided, and it replaces whichever ruling stood before.
+  claim if succeeds {
+    key: (Text, Text) = (seat.matter, reference)
+    (result.decision == new.decision and result.reason == new.reason)
+      and state.last_ruling(key, question) == result
+      and state.contracts.row(key)?.amendments.size == result.amendments
+  }
+
   contract = find_contract(state, seat, reference, question)
   if contract.place is not :accepted {
     fail error.conflict("that contract doesn't count as accepted", code: "not_accepted")

@@ -135,11 +135,22 @@ pub fn State.enabled_reviewers(self, matter: Str, accounts: Members) -> List<Tex
     }
   }
 
-  @seats.all()
-    .under(matter)
-    .to_list()
-    .filter(((key, role)) => role is :reviewer and accounts.get(key.1)?.disabled != true)
-    .map(((key, _)) => key.1)
+  seats = @seats.all().under(matter).to_list()
+  enabled =
+    seats.filter(((key, role)) => role is :reviewer and accounts.get(key.1)?.disabled != true)
+  prove every key: (Text, Text) {
+    if key.0 == matter
+        and @seats.row(key) is some(:reviewer)
+        and accounts.get(key.1)?.disabled != true {
+      enabled.any(seat => seat.0 == key)
+    }
+  }
+
+  prove every (key, _) in enabled {
+    key.0 == matter and @seats.row(key) is some(:reviewer) and accounts.get(key.1)?.disabled != true
+  }
+
+  enabled.map(((key, _)) => key.1)
 }
 
 // Returns true if the reviewer's answers cover every amendment that the contract has now.
@@ -161,10 +172,22 @@ pub fn State.standing_ruling(
   question: Str,
 ) -> Ruling? {
   claim if result is some(ruling) { ruling.amendments == contract.amendments.size }
+  claim result
+    == if @last_ruling(key, question) is some(latest)
+        and latest.amendments == contract.amendments.size {
+          some(latest)
+        } else {
+          none
+        }
 
   count = @rulings.count_under((key.0, key.1, question))
   last = try @rulings.get((key.0, key.1, question, count - 1))
   if last.amendments == contract.amendments.size { last } else { none }
+}
+
+pub spec fn State.last_ruling(self, key: (Text, Text), question: Str) -> Ruling? {
+  count = @rulings.count_in(:under((key.0, key.1, question)))
+  @rulings.row((key.0, key.1, question, count - 1))
 }
 
 pub const database = saved_state.Database<State>.new()

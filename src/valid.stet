@@ -45,16 +45,19 @@ pub spec fn State.are_checkers_new(self) -> Bool {
 
 pub proof fn new_state_is_valid() { claim State {}.is_valid() }
 
-// Until it's accepted, a batch has its contracts to itself, and they carry its round's checks.
+// Until it's accepted or screened, a batch has its contracts to itself, and they carry the checks
+// of its latest round's answers.
 pub spec fn State.holds_contracts(self, key: (Text, Text), batch: Batch) -> Bool {
-  batch.stage is :accepted(_) or every reference in batch.contracts {
+  batch.stage is :accepted(_) | :screened or every reference in batch.contracts {
     @contracts.row((key.0, reference)) is some(contract)
       and (contract.place is :batched(id) and id == key.1)
-      and if batch.stage is :in_check(round) and round.has_checked(reference) {
-        contract.check is some(work)
-          and (work.batch == key.1 and work.reviewer == round.reviewer)
-          and @reviews.row((key.0, key.1, round.reviewer, reference))?.amendments_read
-            == work.amendments_read
-      }
+      and if batch.latest_round() is some(round)
+          and (round.has_checked(reference)
+            or any check in batch.screening { check.contract == reference }) {
+              contract.check is some(work)
+                and (work.batch == key.1 and work.reviewer == round.reviewer)
+                and @reviews.row((key.0, key.1, round.reviewer, reference))?.amendments_read
+                  == work.amendments_read
+            }
   }
 }
