@@ -202,7 +202,9 @@ pub fn page_for(state: State, viewer: Str, matter: Str, wanted: Wanted) -> Page<
 fn count_rulings_needed(state: State, seat: Seat) -> Int {
   var count = 0
   for row in state.contracts.all().under(seat.matter) {
-    flagged = flag(state, seat, row.key().1, row.value(), none, :needed) else continue
+    contract = row.value()
+    if contract.check is none { continue }  // Only a check can dispute a clause.
+    flagged = flag(state, seat, row.key().1, contract, none, :needed) else continue
     count += Set.of(flagged.findings.map(ruled => ruled.finding.value.question)).size
   }
 
