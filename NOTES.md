@@ -52,13 +52,14 @@ None.
   its checks can, once they're made a reviewer.
 - A batch that every reviewer on the matter has had returned stays open until a partner adds another
   reviewer or has it screened.
-- A batch that's in screening or screened has no `reviewer` in its summary. Its last round's `sample`
-  stays as it was at the return, so a check that's made in screening shows only in `screening`.
+- A batch that's in screening or screened has no `reviewer` in its summary. Its last round's
+  `sample` stays as it was at the return, so a check in screening shows only in `screening`.
 - A reviewer may hold several batches. A claim doesn't expire, even if its reviewer leaves the team,
   so a partner releases it. Their drafts are still there if they claim it again.
 - A contract counts as independently checked only if it was in the sample that accepted its batch,
   or its batch was screened.
-- A disputed clause needs a ruling even while its contract isn't accepted, and so can't be given one.
+- A disputed clause counts as needing a ruling even while its contract isn't accepted, though it
+  can't be given one until then.
 - An empty `?ruling=` narrows nothing, like an empty `?question=` or `?status=`.
 - A matter always has a partner, and one can't step down or leave unless another can sign in. Its
   partners may give any lawyer any role in it.
@@ -66,8 +67,8 @@ None.
   add another, as README.md describes.
 - Admins who were added before admins could be replaced are equals. None can change another's
   account, and any new admin can change them all.
-- Once a former admin's `is_partner` has been set, theirs is an ordinary account, which any admin may
-  manage, even an earlier one.
+- Once a former admin's `is_partner` has been set, theirs is an ordinary account, which any admin
+  may manage, even an earlier one.
 - When memory is full, new work gets 507, but a role can still be changed or taken away. That uses
   a small reserve, which sign-ins and the admin's writes share.
 - The limits are 500 contracts in a batch, 5,000 batched by one request, 200 amendments to a

@@ -3,8 +3,9 @@
 An HTTP service for reading a company's contracts before it's bought. A partner files the contracts
 and has them batched. A reviewer claims a batch, and answers a checklist for each contract with its
 amendments. The service then draws a random sample, which a senior answers again without seeing the
-reviewer's answers. Too many differences send the batch to another reviewer. Partners see the
-findings, and how much was independently checked.
+reviewer's answers. Too many differences send the batch to another reviewer, or if there's none, a
+partner can have seniors screen all of it. Partners see the findings and how much was independently
+checked, and record their rulings on the clauses.
 
 ## Running it
 
@@ -13,7 +14,8 @@ findings, and how much was independently checked.
 
 It listens on 127.0.0.1:8080 and saves to data/, unless you set HOST, PORT or DATA. Everything,
 including the documents' text, is also held in memory. The admin sets lawyers' passwords, and so has
-to be someone whom the firm trusts with every matter.
+to be someone whom the firm trusts with every matter. Once screening has been used, an earlier
+version can't open the data.
 
 This takes one contract from filing to a finding:
 
@@ -88,16 +90,19 @@ has `error` and `message`. Send an `idempotency-key` header to make a write safe
 | `POST M/documents` | partner | Files a contract, or with `amends`, an amendment |
 | `GET M/documents/:reference`, `GET M/contracts` | team | A text, and the contracts with their amendments |
 | `POST M/batches` | partner | Cuts the waiting contracts into batches of `size`. Repeat while `still_waiting` isn't 0 |
-| `GET M/batches`, `GET B` | team | `?status=` is `open`, `in_review`, `in_check` or `accepted` |
+| `GET M/batches`, `GET B` | team | `?status=` is `open`, `in_review`, `in_check`, `accepted`, `in_screening` or `screened` |
 | `POST B/claim` | reviewer | Takes an open batch |
 | `POST B/release` | its reviewer, partner | Gives it up before it's submitted |
 | `PUT`, `GET B/answers/:reference` | its reviewer | Their own answers for one contract |
 | `POST B/submit` | its reviewer | Fixes the answers and the plan, and draws the sample |
-| `GET B/rounds` | senior, partner, that round's reviewer | Each plan, sample and verdict |
-| `POST B/checks/:reference` | senior | Their answers for a sampled contract |
+| `POST B/screen` | partner | Has seniors check all of a returned batch that no reviewer can take |
+| `GET B/rounds` | senior, partner, that round's reviewer | Each plan, sample and verdict, and any `screening` |
+| `POST B/checks/:reference` | senior | Their answers for a contract that's sampled or in screening |
 | `GET B/checks/:reference` | senior, partner, that round's reviewer | Both sets of answers, once checked |
-| `GET M/findings` | partner | The clauses found, which `?question=` narrows |
-| `GET M/coverage` | partner | How much is accepted and independently checked |
+| `GET M/findings` | partner | The clauses found, which `?question=` and `?ruling=` narrow |
+| `POST M/rulings/:reference/:question` | partner | Takes `decision` and `reason` |
+| `GET M/rulings/:reference/:question` | partner | Every ruling that was made there, oldest first |
+| `GET M/coverage` | partner | How much is accepted and independently checked, and `rulings_needed` |
 | `GET /healthz` | anyone | Whether it's up |
 
 ## Sampling
@@ -115,6 +120,20 @@ A batch that's smaller than its sample is checked in full. A reviewer starts at 
 within five batches tighten their sampling, until five in a row are accepted. Ten in a row reduce
 it, until the next return.
 
+## Screening
+
+`POST B/screen` can't be undone. It gets 409 `not_open`, then `not_returned` if the batch never was,
+and then `can_be_claimed` if a reviewer on the team who isn't disabled could claim it.
+
+Seniors then check the last round's answers for each contract that wasn't checked in that round, as
+they would a sample. That round's `screening` lists all the contracts, with the amendments to read
+and any check. These checks count in the findings, but not in the round's `errors`, coverage's
+`checks` and `errors`, or anyone's record, and the verdict stays `returned`.
+
+Once every contract is checked, the batch is `screened`. It isn't counted as an accepted batch, but
+its contracts count as accepted and independently checked. One with an amendment that those answers
+didn't cover waits for another batch instead.
+
 ## Findings
 
 The answers that count for a contract are each senior's check of it, the reviewer's answers that
@@ -128,6 +147,19 @@ findings list:
 Seniors' entries come first. A finding has `question`, `note`, `by` (`senior` or `reviewer`) and two
 flags. `is_disputed` says that a senior's check that counts didn't find the clause, and
 `is_outdated` that the contract has been amended since.
+
+## Rulings
+
+A partner rules that a clause is `confirmed` or `dismissed`, and gives a reason. The reply adds
+`partner` and `amendments`, which is how many the contract has. An unknown contract or question gets
+404. Then comes 409 `not_accepted` unless the contract counts as accepted, and then `no_finding`
+unless that question is in its findings, disputed or not.
+
+A ruling stands until another replaces it or the contract is amended. Meanwhile it's the `ruling` of
+that question's findings, which are otherwise unchanged. `?ruling=` is `confirmed`, `dismissed` or
+`needed`, which means disputed with no ruling standing. Coverage's `rulings_needed` counts those
+pairs of contract and question. It reads every checked contract's answers to do so, which takes about
+a second for 3,000 of them with the largest checklist and notes.
 
 ## What's proved, and what isn't
 
@@ -143,9 +175,15 @@ every change, which is refused if it fails.
 - A check is made once, by a senior who isn't that round's reviewer. It's an error just when the two
   saved sets of answers differ, and both cover the whole checklist.
 - A reviewer's record takes one step for each verdict on their work, and changes in no other way.
-- A contract is accepted only with its batch, and when all its amendments were read.
-- A contract records its check at once, and its review when its batch is accepted. Only a later
-  check or acceptance replaces those.
+- A contract is accepted only when its batch is accepted or screened, and all its amendments were
+  read.
+- A contract records its check at once, and its review when its batch is accepted or screened. Only
+  a later check or acceptance replaces those.
+- Only a partner starts screening, on a returned batch that's open, and that no reviewer on the team
+  who isn't disabled could claim. It can't be undone, and ends only when seniors who never submitted
+  the batch have checked every contract. It changes no plan, sample, verdict or record.
+- A ruling is never changed or removed. It's made by one of the matter's partners in their own name,
+  on an accepted contract, and records how many amendments that has.
 
 **Proved of the decisions,** for every input:
 - A sample has the planned number of different contracts, all from its batch, and starts with no
@@ -156,6 +194,8 @@ every change, which is refused if it fails.
   the reviewer missed is always an error.
 - An open batch takes a claim from anyone who never submitted or checked it, and never takes a check
   from anyone who submitted it.
+- A batch in screening is screened exactly when each contract has a check of the last round's
+  answers.
 - A new admin's rank is above that of every account there is.
 - Every plan samples at least 6% of the batch, and fails a sample that's a sixth wrong. A stricter
   level never samples less or allows more. A return never eases a level, and an acceptance never
@@ -166,32 +206,36 @@ every change, which is refused if it fails.
   reviewer's show only once they're checked or accepted. The entries and both flags are as described
   above. Their order, that none is repeated, and which round is the later are only tested.
 - Once a clause is in a contract's findings, no route takes its question off them, until checked or
-  accepted answers cover more amendments.
+  accepted answers cover more amendments. So no ruling takes a finding off the full list.
+- A finding's `ruling` is the last one on its contract and question, and is left out once the
+  contract has been amended. A new ruling becomes the last, with its partner's decision and reason.
 - If an accepted contract has no findings, it was answered with all its amendments and nothing was
-  found, by the senior if it was sampled and otherwise by the reviewer.
+  found, by the senior if it was sampled or screened, and otherwise by the reviewer.
 - The count of independently checked contracts is exactly those that are accepted, and were in the
-  sample that accepted their batch. Its percentage is rounded down.
-- A senior's check is blind. A reviewer's saved answers make no difference to what anyone else can
-  read, except for the matter's partners, and its seniors once those answers are checked. A senior's
-  make none to a reviewer whose work they didn't check.
+  sample that accepted their batch or in a screened batch. Its percentage is rounded down.
+- A senior's check is blind, in screening too. A reviewer's saved answers make no difference to what
+  anyone else can read, except for the matter's partners, and its seniors once those answers are
+  checked. A senior's make none to a reviewer whose work they didn't check.
 - A reviewer is shown the plan, the sample and the errors of their own round only.
 
 **Where the proofs stop:**
 - They take the store, sign-in and the system's random bytes on trust, and say nothing of a request
   that panics. A server that refused every request would keep the rules about saved data too.
-- The coverage count and the promises about findings rely on src/valid.stet and src/order.stet.
-  Those are proved of a new server and of every change, but data from an earlier version isn't
-  checked for them.
+- The coverage count, the promises about findings and the proof of when screening ends rely on
+  src/valid.stet and src/order.stet. Those are proved of a new server and of every change, but data
+  from an earlier version isn't checked for them.
 - The proofs of what people are told end at the functions that build the replies, and for findings
   at each contract's entry. Passing those the real caller, cutting the list into pages and writing
   JSON are only tested.
-- Blindness covers that matter's five GET routes that read answers, and a lawyer's present role. It
+- Blindness covers that matter's six GET routes that read answers, and a lawyer's present role. It
   doesn't cover timing, what they saw in an earlier role, or what a verdict gives away: the whole
   team sees that a batch was returned. That a refused check gives nothing away is only tested.
 
 **Only tested:**
 - That fair requests are accepted, and save what was sent. A plain model follows random deals, and
   compares the findings, page by page, the counts and the records after each step.
+- The order of the refusals to screen or to rule, that a ruling needs a finding, what each value of
+  `?ruling=` means, `rulings_needed`, a history's order and the entries in `screening`.
 - That samples are even, and independent of a returned one, through the routes.
 - The numbers in the table, when levels switch, and the counts of batches, checks and errors.
 - Who may open a matter, manage accounts or release a batch. That includes which admin can change
@@ -203,6 +247,6 @@ every change, which is refused if it fails.
 - That races, crashes and a failing disk lose nothing that was acknowledged.
 - That rights can be taken away when memory is full, which test/full.py tries on the built server.
 - That data from an earlier version shows its disputed clauses, and that a new admin can shut out
-  its admins, which test/upgrade.py tries.
+  its admins, which test/upgrade.py tries. test/upgrade_screening.py screens a batch in such data.
 - The largest sizes. test/largest.py takes the built server through 5,200 contracts, with the
-  largest document, checklist and batch.
+  largest document, checklist and batch, and screens such a batch.
