@@ -1,7 +1,11 @@
 # Notes
 
 ## Open questions
-None.
+Should a partner be able to withdraw a contract that has findings? A contract that's amended after
+its review waits again, with its findings still on show. Withdrawing it would take them off the list
+for good, which rule 8 forbids. So for now that gets 409 `has_findings`, even if every clause was
+dismissed. To allow it, either rule 8 needs an exception, or a withdrawn contract's findings have to
+stay listed.
 
 ## Rules that must always hold
 1. A contract and its amendments always travel together. No contract counts as accepted while it
@@ -25,14 +29,22 @@ None.
 12. Screening is blind, and changes no plan, sample, verdict or record.
 13. A ruling is never lost, never stands past an amendment, and never takes a finding off the full
     list.
+14. Only a partner withdraws a contract, and only while it's waiting.
+15. A withdrawn contract is never batched, and never counts in coverage's `total` or percentage.
+16. A withdrawal never removes or alters a filed text.
 
 ## Other rules
-- A document can't be changed or withdrawn once it's filed, and nor can a checklist. A reference is
-  used once in a matter, and upper and lower case differ.
+- A document can't be changed or removed once it's filed, and nor can a checklist. A reference is
+  used once in a matter, even if its contract is withdrawn, and upper and lower case differ.
 - An amendment is filed after the document that it amends. One that amends another amendment joins
   the same contract.
 - An amendment that's filed without `amends` is a contract of its own for good. It can be filed
-  again under a new reference, but the stray copy still counts.
+  again under a new reference, and the stray copy counts until it's withdrawn.
+- A withdrawal can't be undone, and takes the contract's amendments with it. An amendment can't be
+  withdrawn by itself.
+- A contract that's waiting again after an amendment can be withdrawn if it has no findings. Its
+  earlier batches still list it, their checks still count in coverage's `batches` and in reviewers'
+  records, and its past rulings can still be read.
 - Answers say how many of the contract's amendments were read. If one is filed during a review, that
   contract has to be answered again before the batch is submitted.
 - If one is filed during the check, the senior checks against the documents that the reviewer read.
