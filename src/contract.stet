@@ -1,10 +1,16 @@
 // A contract with its amendments. This is the only unit that's ever batched, reviewed or sampled,
 // so an amendment has no way to travel alone.
+import json { Json }
 import server/store
+import ./ruling { Reason }
 
 pub const max_amendments = 200
 
-pub type Place = waiting | batched(batch: Text) | accepted
+// Why a contract was taken out of the review, and the id of the partner who did that.
+pub data Withdrawal { reason: Reason, partner: Text }
+pub Withdrawal is Json
+
+pub type Place = waiting | batched(batch: Text) | accepted | withdrawn(Withdrawal)
 
 // Identifies one reviewer's answers for the contract, or a senior's check of them.
 pub data Work { batch: Text, reviewer: Text, amendments_read: Int }
@@ -44,6 +50,12 @@ pub fn Contract.join_batch(edit self, batch: Str) {
   require @place is :waiting
 
   @place = :batched(batch)
+}
+
+pub fn Contract.withdraw(edit self, take withdrawal: Withdrawal) {
+  require @place is :waiting
+
+  @place = :withdrawn(withdrawal)
 }
 
 // Any accepted review is from an earlier batch, and so covers fewer amendments.

@@ -4,7 +4,8 @@ import ./batch { Batch }
 import ./contract { Contract }
 import ./state { State }
 
-// The percentage is of all the matter's contracts, and is rounded down.
+// `total` leaves out the contracts that were withdrawn. The percentage is of that total, and is
+// rounded down.
 pub data ContractCounts is Json {
   total: Int,
   waiting: Int,
@@ -12,10 +13,13 @@ pub data ContractCounts is Json {
   accepted: Int,
   independently_checked: Int,
   percent_checked: Int,
+  withdrawn: Int,
 }
 
 pub fn count_in_matter(state: State, matter: Str) -> ContractCounts {
-  claim result.total == contracts_in(state, matter).size
+  claim result.total + result.withdrawn == contracts_in(state, matter).size
+  claim result.withdrawn
+    == contracts_in(state, matter).count(((_, contract)) => contract.place is :withdrawn(_))
   claim if state.matches_batches() {
     result.independently_checked == contracts_in(state, matter)
       .count(((key, contract)) => was_checked_and_accepted(state, key, contract))
@@ -57,9 +61,10 @@ spec fn was_checked_and_accepted(state: State, key: (Text, Text), contract: Cont
 }
 
 fn count_contracts(contracts: [Contract]) -> ContractCounts {
-  claim result.waiting + result.in_batches + result.accepted == contracts.size
+  claim result.waiting + result.in_batches + result.accepted == result.total
   claim result.independently_checked <= result.accepted
-  claim result.total == contracts.size
+  claim result.total + result.withdrawn == contracts.size
+  claim result.withdrawn == contracts.count(contract => contract.place is :withdrawn(_))
   claim result.accepted == contracts.count(contract => contract.place is :accepted)
 
   // A check of other answers than the accepted ones doesn't count, nor one that an amendment
@@ -74,21 +79,24 @@ fn count_contracts(contracts: [Contract]) -> ContractCounts {
     == contracts.count(contract => contract.is_independently_checked())
 
   // The percentage is rounded down, by less than one.
-  claim result.percent_checked * contracts.size <= result.independently_checked * 100
-  claim if contracts.is_empty() {
+  claim result.percent_checked * result.total <= result.independently_checked * 100
+  claim if result.total == 0 {
     result.percent_checked == 0
   } else {
-    (result.percent_checked + 1) * contracts.size > result.independently_checked * 100
+    (result.percent_checked + 1) * result.total > result.independently_checked * 100
   }
 
+  withdrawn = contracts.count(contract => contract.place is :withdrawn(_))
+  total = contracts.size - withdrawn
   checked = contracts.count(contract => contract.is_independently_checked())
   ContractCounts {
-    total: contracts.size,
+    total,
     waiting: contracts.count(contract => contract.place is :waiting),
     in_batches: contracts.count(contract => contract.place is :batched(_)),
     accepted: contracts.count(contract => contract.place is :accepted),
     independently_checked: checked,
-    percent_checked: if contracts.is_empty() { 0 } else { checked * 100 / contracts.size },
+    percent_checked: if total == 0 { 0 } else { checked * 100 / total },
+    withdrawn,
   }
 }
 

@@ -82,8 +82,9 @@ fn list_contracts(
   database.read(request, state => {
     seat = access.seat_for(state, matter, caller.id, :see_matter)
     rows = state.contracts.all().under(seat.matter)
-    page = rows.page(wanted.from, wanted.limit, ((_, reference), contract) => {
-      some(ContractView { reference, title: contract.title, amendments: contract.amendments })
+    page = rows.page<ContractView>(wanted.from, wanted.limit, ((_, reference), contract) => {
+      if contract.place is :withdrawn(_) { return none }
+      ContractView { reference, title: contract.title, amendments: contract.amendments }
     })
 
     Page { items: page.items, next: page.next }

@@ -98,6 +98,7 @@ test "only checks of accepted, current answers count as independent" {
         accepted: 0,
         independently_checked: 0,
         percent_checked: 0,
+        withdrawn: 0,
       },
       batches: BatchCounts { open: 1, returns: 1, checks: 3, errors: 1 },
       rulings_needed: 0,
@@ -113,6 +114,7 @@ test "only checks of accepted, current answers count as independent" {
         accepted: 7,
         independently_checked: 3,
         percent_checked: 37,
+        withdrawn: 0,
       },
       batches: BatchCounts { accepted: 1, returns: 1, checks: 6, errors: 1 },
       rulings_needed: 0,

@@ -22,6 +22,7 @@ import ./rulings
 import ./screening
 import ./state { database }
 import ./teams
+import ./withdrawals
 
 // A sample is only drawn as a batch is submitted, and once each time. Its seed is random bytes that
 // were asked for just then, so nobody can work it out beforehand.
@@ -34,6 +35,7 @@ fn add_routes(edit router: http.Router<Text>) {
   matters.add_routes(edit router)
   teams.add_routes(edit router)
   documents.add_routes(edit router)
+  withdrawals.add_routes(edit router)
   batches.add_routes(edit router)
   reviews.add_routes(edit router)
   checks.add_routes(edit router)

@@ -81,6 +81,8 @@ fn set_up_team(name: Str) -> Customer {
 
   _ = deal.new_batch(1, "{name}-open")
   _ = deal.file("{name}-waiting")
+  _ = deal.file("{name}-copy")
+  expect deal.withdraw("{name}-copy", "Sent twice to {name}").status() == 200
 
   spare = hire(log_in("admin"), "{name}spare")
   deal.seat(spare, "partner")
@@ -92,6 +94,7 @@ fn set_up_team(name: Str) -> Customer {
     refused: [deal.sam, deal.rae].flat_map(lawyer => [
       (lawyer.client, "GET /matters/:matter/findings /matters/:matter/coverage"),
       (lawyer.client, "POST /matters /matters/:matter/documents /matters/:matter/batches"),
+      (lawyer.client, "POST /matters/:matter/contracts/:reference/withdraw"),
       (lawyer.client, "POST /matters/:matter/batches/:id/screen"),
       (lawyer.client, "GET POST /matters/:matter/rulings/*"),
     ]),

@@ -58,7 +58,7 @@ pub spec fn State.are_contracts_in_order(self) -> Bool {
       match contract.place {
         :waiting => latest.amendments_read < contract.amendments.size
         :batched(id) => precedes(latest, id, contract.amendments.size)
-        :accepted => true
+        :accepted | :withdrawn(_) => true
       }
     }
   }

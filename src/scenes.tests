@@ -63,6 +63,21 @@ pub fn Deal.file(self, reference: Str, amends: Str? = none) -> Reply {
   @pat.client.post("{@path}/documents", body.put("text", "The text of {reference}.").finish())
 }
 
+pub fn Deal.withdraw(self, reference: Str, reason: Str = "Filed by mistake") -> Reply {
+  body = json.object().put("reason", reason).finish()
+  @pat.client.post("{@path}/contracts/{reference}/withdraw", body)
+}
+
+// The references in the list of contracts. Its pages are short so that there are several.
+pub fn Deal.contracts(self) -> List<Text> {
+  var references = List<Text>(), from = ""
+  loop {
+    page = json.parse(@pat.client.get("{@path}/contracts?limit=2&from={from}").body)
+    for item in page.at("items").items() { references.push(item.at("reference").text()) }
+    from = page.at("next").opt_text() else return references
+  }
+}
+
 // Batches all the waiting contracts together, and returns the batch's path.
 pub fn Deal.batch_waiting(self) -> Text {
   made = @pat.client.post("{@path}/batches", `{"size":500}`)

@@ -39,7 +39,7 @@ try:
     shown = [(finding["by"], finding["is_disputed"]) for item in items for finding in item["findings"]]
     assert shown == [("senior", False), ("reviewer", True)] * 2
     assert call(pat, "GET", f"{matter}/coverage") == {
-        "contracts": dict(total=4, waiting=0, in_batches=0, accepted=4, independently_checked=4, percent_checked=100),
+        "contracts": dict(total=4, waiting=0, in_batches=0, accepted=4, independently_checked=4, percent_checked=100, withdrawn=0),
         "batches": dict(open=0, in_review=0, in_check=0, accepted=0, in_screening=0, screened=1, returns=1, checks=1, errors=1),
         "rulings_needed": 2,
     }

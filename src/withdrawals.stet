@@ -1,0 +1,45 @@
+// The route that takes a contract out of the review, as when it was filed by mistake.
+import error
+import json { Json }
+import server/http { Request, Response, SignedIn }
+import server/verbs { Verbs }
+import ./access { Seat }
+import ./contract { Withdrawal }
+import ./ruling { Reason }
+import ./state { State, database }
+
+pub fn add_routes(edit router: http.Router<Text>) {
+  router.write("POST /matters/:matter/contracts/:reference/withdraw", withdraw)
+}
+
+data NewWithdrawal is Json { reason: Reason }
+data Withdrawn is Json { reference: Text, reason: Text, partner: Text }
+
+fn withdraw(
+  caller: SignedIn<Text>,
+  request: Request,
+  matter: Str,
+  reference: Str,
+  new: NewWithdrawal,
+) -> Response {
+  database.write(request, caller, (state, tx) => {
+    seat = access.seat_for(state, matter, tx.user_id, :manage)
+    withdraw_contract(edit state, seat, reference, new.reason)
+    http.json_of(200, Withdrawn { reference, reason: new.reason, partner: seat.lawyer })
+  })
+}
+
+fn withdraw_contract(edit state: State, seat: Seat, reference: Str, reason: Reason) {
+  key = seat.key(reference)
+  var contract = error.found(state.contracts.get(key))
+  if contract.place is :withdrawn(_) {
+    fail error.conflict("that contract is already withdrawn", code: "withdrawn")
+  }
+
+  if contract.place is not :waiting {
+    fail error.conflict("that contract isn't waiting for a batch", code: "not_waiting")
+  }
+
+  contract.withdraw(Withdrawal { reason, partner: seat.lawyer })
+  state.contracts.put(key, contract)
+}

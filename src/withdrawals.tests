@@ -1,0 +1,129 @@
+import tasks
+import server/scenarios { Reply, kill, start }
+import ./scenes { Deal, hire, log_in, new_matter, open_deal, with_server }
+
+with scenarios
+
+fn expect_conflict(reply: Reply, code: Str) {
+  expect reply.status() == 409 and reply.text_at("error") == code
+}
+
+test "a withdrawn copy isn't listed, batched or counted" {
+  with_server(() => {
+    deal = open_deal()
+    for reference in ["lease", "lease-copy", "supply"] { _ = deal.file(reference) }
+    reply = deal.withdraw("lease-copy", "Same as lease")
+    expect reply.status() == 200
+    expect reply.body
+      == "\{\"reference\":\"lease-copy\",\"reason\":\"Same as lease\",\"partner\":\"{deal.pat.id}\"}"
+    expect deal.contracts() == ["lease", "supply"]
+    deal.expect_counts([
+      ("contracts.total", 2),
+      ("contracts.waiting", 2),
+      ("contracts.withdrawn", 1),
+    ])
+
+    made = deal.pat.client.post("{deal.path}/batches", `{"size":50}`)
+    expect made.int_at("batches.size") == 1 and made.int_at("batches.0.size") == 2
+    expect made.int_at("still_waiting") == 0
+    batch = "{deal.path}/batches/{made.text_at("batches.0.id")}"
+    deal.rae.review(batch)
+    deal.pass(batch)
+    for _ in 0..2 {
+      deal.expect_counts([
+        ("contracts.total", 2),
+        ("contracts.accepted", 2),
+        ("contracts.independently_checked", 2),
+        ("contracts.percent_checked", 100),
+        ("contracts.withdrawn", 1),
+      ])
+
+      kill()
+      start([])
+    }
+  })
+}
+
+test "a contract is withdrawn once, with its amendments" {
+  with_server(() => {
+    deal = open_deal()
+    _ = deal.file("lease")
+    _ = deal.file("rider", amends: "lease")
+    expect deal.withdraw("rider").status() == 404
+    expect deal.withdraw("lease", "Another company's").status() == 200
+    deal.expect_counts([
+      ("contracts.total", 0),
+      ("contracts.percent_checked", 0),
+      ("contracts.withdrawn", 1),
+    ])
+
+    expect_conflict(deal.pat.client.post("{deal.path}/batches", `{"size":50}`), "none_waiting")
+    expect_conflict(deal.withdraw("lease", "Sent twice"), "withdrawn")
+  })
+}
+
+test "a contract that's in a batch or accepted can't be withdrawn" {
+  with_server(() => {
+    deal = open_deal()
+    _ = deal.file("lease")
+    batch = deal.batch_waiting()
+    expect_conflict(deal.withdraw("lease"), "not_waiting")
+    expect deal.rae.client.post("{batch}/claim", "").status() == 200
+    expect_conflict(deal.withdraw("lease"), "not_waiting")
+    expect deal.rae.client.put("{batch}/answers/lease", scenes.answers()).status() == 204
+    expect deal.rae.client.post("{batch}/submit", "").text_at("status") == "in_check"
+    expect_conflict(deal.withdraw("lease"), "not_waiting")
+    deal.pass(batch)
+    expect_conflict(deal.withdraw("lease"), "not_waiting")
+    deal.expect_counts([("contracts.total", 1), ("contracts.withdrawn", 0)])
+  })
+}
+
+test "a withdrawal needs a reason and one of the matter's partners, and stays in that matter" {
+  with_server(() => {
+    deal = open_deal()
+    id = deal.pat.client.post("/matters", new_matter("Other")).text_at("id")
+    other = Deal { ..deal, path: "/matters/{id}" }
+    for matter in [deal, other] { _ = matter.file("lease") }
+    for reason in ["", " \n", "é".repeat(1_000) + "x"] {
+      expect deal.withdraw("lease", reason).status() == 400
+    }
+
+    expect deal.withdraw("unknown").status() == 404
+    (path, body) = ("{deal.path}/contracts/lease/withdraw", `{"reason":"Sent twice"}`)
+    pam = hire(log_in("admin"), "pam", is_partner: true)
+    for (lawyer, status) in [(deal.rae, 403), (deal.sam, 403), (pam, 404)] {
+      expect lawyer.client.post(path, body).status() == status
+    }
+
+    deal.expect_counts([("contracts.waiting", 1), ("contracts.withdrawn", 0)])
+    expect deal.withdraw("lease", "é".repeat(1_000)).status() == 200
+    other.expect_counts([("contracts.waiting", 1), ("contracts.withdrawn", 0)])
+
+    other.seat(pam, "partner")
+    expect pam.client.post("{other.path}/contracts/lease/withdraw", body).text_at("partner")
+      == pam.id
+  })
+}
+
+test "of two withdrawals and a batch that race for a contract, only one gets it" {
+  with_server(() => {
+    deal = open_deal()
+    _ = deal.file("lease")
+    statuses = simulate(only: [], () => tasks.map_index(3, at => {
+      if at == 2 {
+        return deal.pat.client.post("{deal.path}/batches", `{"size":50}`).status()
+      }
+
+      deal.withdraw("lease", "Reason {at}").status()
+    }))
+
+    is_batched = statuses == [409, 409, 201]
+    expect is_batched or statuses == [200, 409, 409] or statuses == [409, 200, 409]
+    deal.expect_counts([
+      ("batches.open", Int(is_batched)),
+      ("contracts.total", Int(is_batched)),
+      ("contracts.withdrawn", Int(not is_batched)),
+    ])
+  })
+}
