@@ -39,6 +39,7 @@ pub fn Contract.new(title: Str) -> Contract { Contract { title } }
 
 // An accepted contract has to be reviewed again, as a whole.
 pub fn Contract.amend(edit self, amendment: Str) {
+  require @place is not :withdrawn(_)
   claim @amendments == old @amendments + [amendment]
   claim @review == old @review and @check == old @check
 
@@ -82,6 +83,10 @@ pub fn Contract.accept(edit self, work: Work) {
   if @check is some(check) and check.amendments_read < work.amendments_read { @check = none }
   @review = work
   @place = if work.amendments_read == @amendments.size { :accepted } else { :waiting }
+}
+
+pub fn Contract.withdrawal(self) -> Withdrawal? {
+  if @place is :withdrawn(withdrawal) { withdrawal } else { none }
 }
 
 // Returns true if it's accepted, and a senior checked the very answers that were accepted.

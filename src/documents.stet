@@ -4,7 +4,7 @@ import json { Json }
 import server/http { Created, Reply, Request, Response, SignedIn }
 import server/verbs { Verbs }
 import ./access
-import ./contract { Contract, max_amendments }
+import ./contract { Contract, Withdrawal, max_amendments }
 import ./paging { Page, Wanted }
 import ./state { Document, DocumentText, Reference, Title, database }
 
@@ -41,6 +41,10 @@ fn file(caller: SignedIn<Text>, request: Request, matter: Str, new: NewDocument)
       found = state.documents.read(seat.key(amended), document => copy document.contract)
       root = error.check_field("amends", found, "names no document in this matter")
       var contract = state.contract(seat.key(root))
+      if contract.place is :withdrawn(_) {
+        fail error.conflict("that contract was withdrawn", code: "withdrawn")
+      }
+
       if contract.amendments.size >= max_amendments {
         fail error.conflict("that contract has too many amendments", code: "too_many_amendments")
       }
@@ -56,7 +60,13 @@ fn file(caller: SignedIn<Text>, request: Request, matter: Str, new: NewDocument)
   })
 }
 
-data DocumentView is Json { reference: Text, contract: Text, title: Text, text: Text }
+data DocumentView is Json {
+  reference: Text,
+  contract: Text,
+  title: Text,
+  text: Text,
+  withdrawal: Withdrawal?,
+}
 
 fn show(caller: SignedIn<Text>, request: Request, matter: Str, reference: Str) -> DocumentView {
   database.read(request, state => {
@@ -67,6 +77,7 @@ fn show(caller: SignedIn<Text>, request: Request, matter: Str, reference: Str) -
       contract: document.contract,
       title: document.title,
       text: document.text,
+      withdrawal: state.contract(seat.key(document.contract)).withdrawal(),
     }
   })
 }

@@ -44,7 +44,7 @@ test "a withdrawn copy isn't listed, batched or counted" {
   })
 }
 
-test "a contract is withdrawn once, with its amendments" {
+test "a contract is withdrawn once, with its amendments, and they stay on file" {
   with_server(() => {
     deal = open_deal()
     _ = deal.file("lease")
@@ -59,6 +59,46 @@ test "a contract is withdrawn once, with its amendments" {
 
     expect_conflict(deal.pat.client.post("{deal.path}/batches", `{"size":50}`), "none_waiting")
     expect_conflict(deal.withdraw("lease", "Sent twice"), "withdrawn")
+    for reference in ["lease", "rider"] {
+      document = deal.rae.client.get("{deal.path}/documents/{reference}")
+      expect document.text_at("text") == "The text of {reference}."
+      expect document.json_at("withdrawal")
+        == json.object().put("reason", "Another company's").put("partner", deal.pat.id).finish()
+    }
+  })
+}
+
+test "a withdrawn contract's references stay in use, and it takes no amendment" {
+  with_server(() => {
+    deal = open_deal()
+    _ = deal.file("lease")
+    _ = deal.file("rider", amends: "lease")
+    expect deal.withdraw("lease").status() == 200
+    for reference in ["lease", "rider"] {
+      expect_conflict(deal.file(reference), "taken")
+      expect_conflict(deal.file("side-letter", amends: reference), "withdrawn")
+      expect deal.pat.client.get("{deal.path}/documents/side-letter").status() == 404
+    }
+  })
+}
+
+test "an amendment that was filed without `amends` is withdrawn and filed again" {
+  with_server(() => {
+    deal = open_deal()
+    for reference in ["lease", "rider"] { _ = deal.file(reference) }
+    expect deal.withdraw("rider").status() == 200
+    again = `{"reference":"rider-2","title":"Rider","text":"The text of rider.","amends":"lease"}`
+    expect deal.pat.client.post("{deal.path}/documents", again).status() == 201
+
+    expect deal.contracts() == ["lease"]
+    expect deal.pat.client.get("{deal.path}/contracts").json_at("items.0.amendments")
+      == `["rider-2"]`
+    for reference in ["lease", "rider-2"] {
+      document = deal.pat.client.get("{deal.path}/documents/{reference}")
+      expect document.status() == 200 and not document.contains("withdrawal")
+    }
+
+    deal.expect_counts([("contracts.total", 1), ("contracts.withdrawn", 1)])
   })
 }
 
@@ -125,5 +165,25 @@ test "of two withdrawals and a batch that race for a contract, only one gets it"
       ("contracts.total", Int(is_batched)),
       ("contracts.withdrawn", Int(not is_batched)),
     ])
+  })
+}
+
+test "an amendment that races with a withdrawal is refused, or goes with its contract" {
+  with_server(() => {
+    deal = open_deal()
+    _ = deal.file("lease")
+    statuses = simulate(only: [], () => tasks.map_index(2, at => {
+      if at == 0 { return deal.withdraw("lease", "Sent twice").status() }
+      deal.file("late", amends: "lease").status()
+    }))
+
+    late = deal.rae.client.get("{deal.path}/documents/late")
+    if statuses == [200, 201] {
+      expect late.text_at("withdrawal.reason") == "Sent twice"
+    } else {
+      expect statuses == [200, 409] and late.status() == 404
+    }
+
+    deal.expect_counts([("contracts.total", 0), ("contracts.withdrawn", 1)])
   })
 }
