@@ -125,6 +125,10 @@ pub fn has_finding(state: State, key: (Text, Text), contract: Contract, question
   counted_for(state, key, contract).findings().any(finding => finding.question == question)
 }
 
+pub fn has_any_finding(state: State, key: (Text, Text), contract: Contract) -> Bool {
+  not counted_for(state, key, contract).findings().is_empty()
+}
+
 // A contract's entry in the list, if it has any findings once `question` and `filter` narrow them.
 fn flag(
   state: State,

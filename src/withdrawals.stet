@@ -5,6 +5,7 @@ import server/http { Request, Response, SignedIn }
 import server/verbs { Verbs }
 import ./access { Seat }
 import ./contract { Withdrawal }
+import ./findings
 import ./ruling { Reason }
 import ./state { State, database }
 
@@ -38,6 +39,11 @@ fn withdraw_contract(edit state: State, seat: Seat, reference: Str, reason: Reas
 
   if contract.place is not :waiting {
     fail error.conflict("that contract isn't waiting for a batch", code: "not_waiting")
+  }
+
+  // A contract that's amended after its review waits again, and what was found has to stay on show.
+  if findings.has_any_finding(state, key, contract) {
+    fail error.conflict("a clause was found in that contract", code: "has_findings")
   }
 
   contract.withdraw(Withdrawal { reason, partner: seat.lawyer })

@@ -119,6 +119,54 @@ test "a contract that's in a batch or accepted can't be withdrawn" {
   })
 }
 
+test "a contract that waits again after its review is withdrawn only if it has no findings" {
+  (by_reviewer, by_senior) = (each(false, true), each(false, true))
+  with_server(() => {
+    deal = open_deal()
+    _ = deal.pat.client.delete("{deal.path}/team/{deal.rob.id}")
+    batch = deal.new_batch(1)
+    deal.rae.review(batch, found: if by_reviewer { ["c0"] } else { [] })
+    expect deal.sam.check(batch, "c0", by_senior).status() == 201
+    if by_reviewer != by_senior { expect deal.screen(batch).text_at("status") == "screened" }
+    _ = deal.file("rider", amends: "c0")
+
+    (shown, reply) = (deal.findings(), deal.withdraw("c0"))
+    is_found = by_reviewer or by_senior
+    if is_found { expect_conflict(reply, "has_findings") } else { expect reply.status() == 200 }
+    expect shown.size == Int(is_found) and deal.findings() == shown
+    deal.expect_counts([
+      ("contracts.waiting", Int(is_found)),
+      ("contracts.withdrawn", Int(not is_found)),
+      ("contracts.independently_checked", 0),
+      ("batches.checks", 1),
+    ])
+
+    expect deal.rae.client.get(batch).text_at("contracts.0.reference") == "c0"
+  })
+}
+
+test "a dismissed clause still stops a withdrawal, and its ruling outlasts a later one" {
+  with_server(() => {
+    deal = open_deal()
+    expect deal.screen(deal.return_lease()).status() == 200
+    ruling = deal.rule("lease", "dismissed")
+    _ = deal.file("rider", amends: "lease")
+    expect_conflict(deal.withdraw("lease"), "has_findings")
+
+    // The rider removed the clause.
+    batch = deal.batch_waiting()
+    deal.rae.review(batch)
+    expect deal.sam.check(batch, "lease", amendments: 1).text_at("verdict") == "accepted"
+    _ = deal.file("rider-2", amends: "lease")
+    expect deal.withdraw("lease").status() == 200
+
+    expect deal.findings().is_empty()
+    expect_conflict(deal.rule("lease", "confirmed"), "not_accepted")
+    expect deal.pat.client.get("{deal.path}/rulings/lease/control").json_at("items")
+      == "[{ruling.body}]"
+  })
+}
+
 test "a withdrawal needs a reason and one of the matter's partners, and stays in that matter" {
   with_server(() => {
     deal = open_deal()
