@@ -395,3 +395,18 @@ fn are_rulings_current(before: State, after: State, user: Str) -> Bool {
       and position == after.rulings.count_under((matter, reference, question)) - 1
   })
 }
+
+// So it never waits again, and `keeps_batches` lets no new batch have it.
+fn keeps_withdrawn(before: State, after: State) -> Bool {
+  after.contracts.all_old_rows(before.contracts, contract => contract.place is not :withdrawn(_))
+}
+
+fn partners_withdraw_waiting(before: State, after: State, user: Str) -> Bool {
+  after.contracts.all_changes(before.contracts, ((matter, _), was, now) => {
+    contract = now else return true
+    :withdrawn(withdrawal) = contract.place else return true
+    was?.place is some(:waiting)
+      and withdrawal.partner == user
+      and before.seats.get((matter, user)) is some(:partner)
+  })
+}

@@ -349,5 +349,15 @@ pub State is saved_state.Stored {
       are_rulings_current(before, after, user),
     )
     proved require kept_current
+
+    kept_withdrawn =
+      tx.keeps_rule("a withdrawn contract never changes", keeps_withdrawn(before, after))
+    proved require kept_withdrawn
+
+    kept_withdrawals = tx.keeps_rule(
+      "a partner withdraws a contract in their own name, while it's waiting",
+      partners_withdraw_waiting(before, after, user),
+    )
+    proved require kept_withdrawals
   }
 }

@@ -2,6 +2,7 @@
 // would notice if a rule were weakened.
 import ./access
 import ./checks
+import ./contract { Withdrawal }
 import ./reading { Answer }
 import ./reviews
 import ./screening
@@ -60,6 +61,8 @@ test "a filed document never changes" {
   expect broken_by("pat", state => {
     _ = state.documents.update(("m", "rent"), document => { document.text = "Other" })
   }).contains("filed document")
+
+  expect broken_by("pat", state => state.documents.remove(("m", "rent"))).contains("filed document")
 }
 
 test "an amendment stays beside its contract" {
@@ -568,6 +571,45 @@ test "a partner rules in their own name, on an accepted contract as it is now" {
   ] {
     expect broken == broken_after(checked_state(checked), user, state => {
       state.rulings.put(("m", "c0", "control", position), ruling)
+    })
+  }
+}
+
+fn withdrawn_by(partner: Str) -> Contract {
+  var contract = Contract("Title")
+  contract.withdraw(Withdrawal { reason: "Sent twice", partner })
+  contract
+}
+
+test "a withdrawn contract never changes, and no batch takes it" {
+  var before = starting_state(), batched = Contract("Title")
+  before.contracts.put(("m", "loan"), withdrawn_by("pam"))
+  batched.join_batch("new")
+  for later in [Contract("Title"), batched, withdrawn_by("pat")] {
+    expect broken_after(before, "pat", state => state.contracts.put(("m", "loan"), later))
+      == "a withdrawn contract never changes"
+  }
+
+  expect "a batch is made of waiting contracts, and keeps them"
+    == broken_after(before, "pat", state => {
+      state.contracts.put(("m", "loan"), batched)
+      state.batches.put(("m", "new"), Batch(["loan"]))
+    })
+}
+
+test "a partner withdraws a contract in their own name, while it's waiting" {
+  rule = "a partner withdraws a contract in their own name, while it's waiting"
+  var before = answered_state()
+  before.contracts.put(("m", "loan"), Contract("Title"))
+  for (user, partner, reference, broken) in [
+    ("pat", "pat", "loan", ""),
+    ("sam", "sam", "loan", rule),
+    ("pat", "pam", "loan", rule),
+    ("pat", "pat", "c0", rule),
+    ("pat", "pat", "unfiled", rule),
+  ] {
+    expect broken == broken_after(before, user, state => {
+      state.contracts.put(("m", reference), withdrawn_by(partner))
     })
   }
 }
