@@ -51,6 +51,7 @@ fn Shown.filter(self) -> Str {
 data ModelContract {
   amendments: Int = 0,
   is_batched: Bool = false,
+  is_withdrawn: Bool = false,
   history: List<Event> = [],
   rulings: List<(Text, Ruling)> = [],
   standing: Map<Text, Ruling> = Map(),
@@ -60,6 +61,8 @@ fn ModelContract.is_accepted(self) -> Bool {
   not @is_batched
     and @history.any(event => event.kind is :accepted_review and event.amendments == @amendments)
 }
+
+fn ModelContract.is_waiting(self) -> Bool { not (@is_batched or @is_withdrawn or @is_accepted()) }
 
 fn ModelContract.is_checked(self) -> Bool {
   review = @history.last() else return false
@@ -133,14 +136,35 @@ fn Model.file(edit self, count: Int) {
 
 fn Model.amend(edit self, reference: Str) {
   edit contract = @contracts[reference]
+  if contract.is_withdrawn {
+    expect @deal.file("refused", amends: reference).text_at("error") == "withdrawn"
+    return
+  }
+
   contract.amendments += 1
   contract.standing.clear()
   expect @deal.file("{reference}-{contract.amendments}", amends: reference).status() == 201
 }
 
+fn Model.withdraw(edit self, reference: Str) {
+  (contract, reply) = (@contracts[reference], @deal.withdraw(reference))
+  if contract.is_withdrawn {
+    expect reply.text_at("error") == "withdrawn"
+  } else if not contract.is_waiting() {
+    expect reply.text_at("error") == "not_waiting"
+  } else if questions.any(question => not contract.findings(reference, question).is_empty()) {
+    expect reply.text_at("error") == "has_findings"
+  } else {
+    expect reply.status() == 200
+    @contracts[reference].is_withdrawn = true
+    @file(1)  // so that the deal doesn't run out of contracts
+  }
+
+  expect @deal.contracts() == @contracts.keys().filter(it => not @contracts[it].is_withdrawn)
+}
+
 fn Model.batch(edit self) {
-  waiting = @contracts.keys()
-    .filter(it => not @contracts[it].is_batched and not @contracts[it].is_accepted())
+  waiting = @contracts.keys().filter(it => @contracts[it].is_waiting())
   if waiting.is_empty() {
     expect @deal.pat.client.post("{@deal.path}/batches", `{"size":1}`).text_at("error")
       == "none_waiting"
@@ -297,7 +321,7 @@ fn Model.rule(edit self, reference: Str, edit rng: Rng) {
 }
 
 fn Model.step(edit self, edit rng: Rng) {
-  match rng.below(28) {
+  match rng.below(30) {
     0 => @file(1 + rng.below(5))
     1..=3 => @amend(rng.choice(@contracts.keys()) else return)
     4..=5 => @batch()
@@ -307,6 +331,7 @@ fn Model.step(edit self, edit rng: Rng) {
     }
     7..=10 => if not @batches.is_empty() { @screen(rng.below(@batches.size), edit rng) }
     11..=14 => @rule(rng.choice(@contracts.keys()) else return, edit rng)
+    15..=16 => @withdraw(rng.choice(@contracts.keys()) else return)
     else => if not @batches.is_empty() {
       at = rng.below(@batches.size)
       if @batches[at].round is none { @review(at, edit rng) } else { @check(at, edit rng) }
@@ -385,7 +410,9 @@ fn Model.compare_counts(self) {
   coverage = @deal.pat.client.get("{@deal.path}/coverage")
   verdicts = @records.join("")
   for (path, count) in [
-    ("contracts.total", @contracts.size),
+    ("contracts.total", @contracts.count((_, it) => not it.is_withdrawn)),
+    ("contracts.withdrawn", @contracts.count((_, it) => it.is_withdrawn)),
+    ("contracts.waiting", @contracts.count((_, it) => it.is_waiting())),
     ("contracts.in_batches", @contracts.count((_, it) => it.is_batched)),
     ("contracts.accepted", @contracts.count((_, it) => it.is_accepted())),
     ("contracts.independently_checked", @contracts.count((_, it) => it.is_checked())),
@@ -425,7 +452,7 @@ test "the server agrees with a plain model of a deal" (seed: Seed) {
     // A batch of 26 allows an error, and a small one has its contracts sampled again and again.
     model.file(if seed % 4 == 3 { 26 } else { 4 })
     var shown = List<Shown>()
-    for _ in 0..210 {
+    for _ in 0..225 {
       (earlier, was_shown) = (model, shown)
       model.step(edit rng)
       shown = shown_findings(deal)
