@@ -3,7 +3,7 @@
 from collections import Counter
 from concurrent.futures import ThreadPoolExecutor
 
-from client import call, hire, log_in, start
+from client import call, hire, log_in, send, start
 
 CONTRACTS = 5_200
 QUESTIONS = [f"q{n}".ljust(64, "x") for n in range(100)]
@@ -111,6 +111,30 @@ try:
     assert count_findings(pat, matter, "needed") == {True: 505 * 100}
     coverage = call(pat, "GET", f"{matter}/coverage")
     assert (coverage["contracts"]["independently_checked"], coverage["rulings_needed"]) == (550, 505 * 100)
+
+    # A contract with the most findings waits again, and can't be withdrawn.
+    mistake = {"reason": ESCAPED * 2_000}
+    file(pat, matter, "late", "More.", amends=left[0]["reference"])
+    status, text = send(pat, "POST", f"{matter}/contracts/{left[0]['reference']}/withdraw", mistake)
+    assert status == 409 and b"has_findings" in text
+
+    # In another matter, every contract but the last is withdrawn.
+    matter = "/matters/" + call(pat, "POST", "/matters", {"name": "Copies", "checklist": checklist})["id"]
+    copies = [f"c{n}".ljust(64, "x") for n in range(2, CONTRACTS)]
+    file(pat, matter, "a", longest)
+    in_parallel(lambda n: file(pat, matter, f"a{n}".ljust(64, "x"), "More.", amends="a"), range(200))
+    in_parallel(lambda reference: file(pat, matter, reference, "A copy."), copies + ["last"])
+    in_parallel(lambda it: call(pat, "POST", f"{matter}/contracts/{it}/withdraw", mistake), ["a"] + copies)
+
+    document = call(pat, "GET", f"{matter}/documents/a")
+    assert (document["text"], document["withdrawal"]["reason"]) == (longest, mistake["reason"])
+    one_more = {"reference": "one-more", "title": "Rider", "text": longest, "amends": "a"}
+    status, text = send(pat, "POST", f"{matter}/documents", one_more)
+    assert status == 409 and b'"withdrawn"' in text
+    assert [item["reference"] for item in call(pat, "GET", f"{matter}/contracts")["items"]] == ["last"]
+    assert count_findings(pat, matter) == {}
+    counts = call(pat, "GET", f"{matter}/coverage")["contracts"]
+    assert (counts["total"], counts["withdrawn"]) == (1, CONTRACTS - 1)
 
     server.terminate()
     assert server.wait(30) == 0
