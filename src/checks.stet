@@ -172,7 +172,7 @@ pub fn accept_contracts(edit state: State, matter: Str, id: Str, reviewer: Str, 
   }
 }
 
-// The contract has taken this reviewer's answers as its accepted ones.
+// The contract was in a batch, and has taken this reviewer's answers as its accepted ones.
 spec fn has_accepted(
   before: State,
   after: State,
@@ -182,6 +182,7 @@ spec fn has_accepted(
 ) -> Bool {
   before.contracts.row(key) is some(was)
     and after.contracts.row(key) is some(now)
+    and was.place is :batched(_)
     and now.review is some(work)
     and (work.batch == id and work.reviewer == reviewer)
     and before.reviews.row((key.0, work.batch, work.reviewer, key.1))?.amendments_read

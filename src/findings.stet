@@ -126,6 +126,10 @@ pub fn has_finding(state: State, key: (Text, Text), contract: Contract, question
 }
 
 pub fn has_any_finding(state: State, key: (Text, Text), contract: Contract) -> Bool {
+  claim if is_saved(state, key, contract) {
+    result == any question: Text { was_found(state, key, question) }
+  }
+
   not counted_for(state, key, contract).findings().is_empty()
 }
 

@@ -17,7 +17,7 @@ spec fn covered(state: State, work: WorkKey) -> Int {
 }
 
 // A reviewer or a senior found the clause, in answers that count.
-spec fn was_found(state: State, key: (Text, Text), question: Str) -> Bool {
+pub spec fn was_found(state: State, key: (Text, Text), question: Str) -> Bool {
   any work: WorkKey {
     counts(state, key, work)
       and ((state.reviews.row(work) is some(review) and review.says(question, found: true))

@@ -31,6 +31,14 @@ fn withdraw(
 }
 
 fn withdraw_contract(edit state: State, seat: Seat, reference: Str, reason: Reason) {
+  // It takes just the waiting contracts in which nothing was found, so it never hides a clause.
+  claim if (old state).is_valid() {
+    at: (Text, Text) = (seat.matter, reference)
+    succeeds
+      == ((old state).contracts.row(at)?.place is some(:waiting)
+        and not any question: Text { findings.was_found(old state, at, question) })
+  }
+
   key = seat.key(reference)
   var contract = error.found(state.contracts.get(key))
   if contract.place is :withdrawn(_) {
