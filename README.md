@@ -14,8 +14,8 @@ checked, and record their rulings on the clauses.
 
 It listens on 127.0.0.1:8080 and saves to data/, unless you set HOST, PORT or DATA. Everything,
 including the documents' text, is also held in memory. The admin sets lawyers' passwords, and so has
-to be someone whom the firm trusts with every matter. Once screening has been used, an earlier
-version can't open the data.
+to be someone whom the firm trusts with every matter. Once a batch has gone to screening or a
+contract has been withdrawn, a version from before that feature can't open the data.
 
 This takes one contract from filing to a finding:
 
@@ -89,6 +89,7 @@ has `error` and `message`. Send an `idempotency-key` header to make a write safe
 | `GET M/team/:lawyer/record` | that lawyer, senior, partner | Their sampling level and record |
 | `POST M/documents` | partner | Files a contract, or with `amends`, an amendment |
 | `GET M/documents/:reference`, `GET M/contracts` | team | A text, and the contracts with their amendments |
+| `POST M/contracts/:reference/withdraw` | partner | Takes a `reason`, and takes a waiting contract out of the review |
 | `POST M/batches` | partner | Cuts the waiting contracts into batches of `size`. Repeat while `still_waiting` isn't 0 |
 | `GET M/batches`, `GET B` | team | `?status=` is `open`, `in_review`, `in_check`, `accepted`, `in_screening` or `screened` |
 | `POST B/claim` | reviewer | Takes an open batch |
@@ -104,6 +105,19 @@ has `error` and `message`. Send an `idempotency-key` header to make a write safe
 | `GET M/rulings/:reference/:question` | partner | Every ruling that was made there, oldest first |
 | `GET M/coverage` | partner | How much is accepted and independently checked, and `rulings_needed` |
 | `GET /healthz` | anyone | Whether it's up |
+
+## Withdrawing a contract
+
+A partner can withdraw a contract that was filed by mistake, while it's waiting for a batch. That
+can't be undone. The reply has `reference`, `reason` and `partner`. An amendment's reference gets
+404, like an unknown one. Then comes 409 `withdrawn` if it already is, and `not_waiting` if it's in
+a batch or accepted. A contract that waits again after an amendment gets 409 `has_findings` if it
+has any, even dismissed ones, since a found clause has to stay on show.
+
+A withdrawn contract is never batched, and isn't in the list of contracts or the findings. Coverage
+counts it in `contracts.withdrawn`, and not in `total`. Its documents can still be read, and each
+has `withdrawal`, with the `reason` and `partner`. Their references stay in use, and an amendment to
+any of them gets 409 `withdrawn`.
 
 ## Sampling
 
@@ -184,6 +198,8 @@ every change, which is refused if it fails.
   the batch have checked every contract. It changes no plan, sample, verdict or record.
 - A ruling is never changed or removed. It's made by one of the matter's partners in their own name,
   on an accepted contract, and records how many amendments that has.
+- A contract is withdrawn only by one of the matter's partners in their own name, while it's
+  waiting. It never changes again, and no new batch has it.
 
 **Proved of the decisions,** for every input:
 - A sample has the planned number of different contracts, all from its batch, and starts with no
@@ -196,6 +212,8 @@ every change, which is refused if it fails.
   from anyone who submitted it.
 - A batch in screening is screened exactly when each contract has a check of the last round's
   answers.
+- A partner's withdrawal is allowed exactly when the contract is waiting, and no clause was found in
+  the answers that count for it.
 - A new admin's rank is above that of every account there is.
 - Every plan samples at least 6% of the batch, and fails a sample that's a sixth wrong. A stricter
   level never samples less or allows more. A return never eases a level, and an acceptance never
@@ -212,7 +230,9 @@ every change, which is refused if it fails.
 - If an accepted contract has no findings, it was answered with all its amendments and nothing was
   found, by the senior if it was sampled or screened, and otherwise by the reviewer.
 - The count of independently checked contracts is exactly those that are accepted, and were in the
-  sample that accepted their batch or in a screened batch. Its percentage is rounded down.
+  sample that accepted their batch or in a screened batch. Its percentage is of `total`, rounded
+  down.
+- Coverage's `total` counts exactly the contracts that aren't withdrawn, and `withdrawn` the rest.
 - A senior's check is blind, in screening too. A reviewer's saved answers make no difference to what
   anyone else can read, except for the matter's partners, and its seniors once those answers are
   checked. A senior's make none to a reviewer whose work they didn't check.
@@ -221,9 +241,9 @@ every change, which is refused if it fails.
 **Where the proofs stop:**
 - They take the store, sign-in and the system's random bytes on trust, and say nothing of a request
   that panics. A server that refused every request would keep the rules about saved data too.
-- The coverage count, the promises about findings and the proof of when screening ends rely on
-  src/valid.stet and src/order.stet. Those are proved of a new server and of every change, but data
-  from an earlier version isn't checked for them.
+- The coverage count, the promises about findings and the proofs of when screening ends and when a
+  withdrawal is allowed rely on src/valid.stet and src/order.stet. Those are proved of a new server
+  and of every change, but data from an earlier version isn't checked for them.
 - The proofs of what people are told end at the functions that build the replies, and for findings
   at each contract's entry. Passing those the real caller, cutting the list into pages and writing
   JSON are only tested.
@@ -236,6 +256,8 @@ every change, which is refused if it fails.
   compares the findings, page by page, the counts and the records after each step.
 - The order of the refusals to screen or to rule, that a ruling needs a finding, what each value of
   `?ruling=` means, `rulings_needed`, a history's order and the entries in `screening`.
+- Which refusal a withdrawal gets, that a withdrawn contract stays out of the list of contracts and
+  gains no findings later, and that its documents show `withdrawal`.
 - That samples are even, and independent of a returned one, through the routes.
 - The numbers in the table, when levels switch, and the counts of batches, checks and errors.
 - Who may open a matter, manage accounts or release a batch. That includes which admin can change
@@ -247,6 +269,8 @@ every change, which is refused if it fails.
 - That races, crashes and a failing disk lose nothing that was acknowledged.
 - That rights can be taken away when memory is full, which test/full.py tries on the built server.
 - That data from an earlier version shows its disputed clauses, and that a new admin can shut out
-  its admins, which test/upgrade.py tries. test/upgrade_screening.py screens a batch in such data.
+  its admins, which test/upgrade.py tries. test/upgrade_screening.py screens a batch in such data,
+  and test/upgrade_withdrawal.py withdraws a contract.
 - The largest sizes. test/largest.py takes the built server through 5,200 contracts, with the
-  largest document, checklist and batch, and screens such a batch.
+  largest document, checklist and batch, and screens such a batch. It then withdraws as many in
+  another matter.
