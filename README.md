@@ -179,8 +179,10 @@ a second for 3,000 of them with the largest checklist and notes.
 
 **Proved of saved data, for every route,** including any that's added later. Each is also checked on
 every change, which is refused if it fails.
-- Filed documents, checklists, submitted answers, plans, samples and checks never change. An
-  amendment stays listed with its contract, and a batch keeps its contracts.
+- Filed documents, checklists, submitted answers, plans, samples and checks never change, and a
+  batch keeps its contracts.
+- An amendment stays with the contract that it was saved under. That this is the contract that
+  `amends` pointed to is only tested.
 - Only a matter's team changes it. Only its partners change the team, file documents and make
   batches. It always has a partner, and one who steps down leaves another who isn't disabled.
 - A batch is claimed only by a reviewer who never submitted or checked it. Only they can answer for
@@ -191,8 +193,8 @@ every change, which is refused if it fails.
 - A reviewer's record takes one step for each verdict on their work, and changes in no other way.
 - A contract is accepted only when its batch is accepted or screened, and all its amendments were
   read.
-- A contract records its check at once, and its review when its batch is accepted or screened. Only
-  a later check or acceptance replaces those.
+- A contract keeps track of its latest check and its latest accepted answers, from which its
+  findings are worked out. Only a later check or acceptance replaces those.
 - Only a partner starts screening, on a returned batch that's open, and that no reviewer on the team
   who isn't disabled could claim. It can't be undone, and ends only when seniors who never submitted
   the batch have checked every contract. It changes no plan, sample, verdict or record.
@@ -203,18 +205,19 @@ every change, which is refused if it fails.
 
 **Proved of the decisions,** for every input:
 - A sample has the planned number of different contracts, all from its batch, and starts with no
-  checks. It's drawn only as a batch is submitted, also after a return, and its seed is random bytes
-  that were asked for just then.
+  checks. Each submission draws a new one, and is given fresh random bytes to do it. That the draw
+  is even, and owes nothing to a returned sample, is only tested.
 - A batch is returned exactly at one error beyond the allowed count. It's accepted exactly when its
   whole sample is checked without that, and then stays accepted. A clause that the senior found and
   the reviewer missed is always an error.
-- An open batch takes a claim from anyone who never submitted or checked it, and never takes a check
-  from anyone who submitted it.
+- An open batch turns a reviewer away only if they submitted or checked it before.
+- Nobody who ever submitted a batch can check it.
 - A batch in screening is screened exactly when each contract has a check of the last round's
   answers.
 - A partner's withdrawal is allowed exactly when the contract is waiting, and no clause was found in
   the answers that count for it.
-- A new admin's rank is above that of every account there is.
+- The rank that's chosen for a new admin is above that of every account it's compared with. That
+  this lets them manage all earlier admins, and no later one, is only tested.
 - Every plan samples at least 6% of the batch, and fails a sample that's a sixth wrong. A stricter
   level never samples less or allows more. A return never eases a level, and an acceptance never
   tightens one.
@@ -222,7 +225,7 @@ every change, which is refused if it fails.
 **Proved of what people are told:**
 - A contract's findings come from all the saved answers that count and from no others, so a
   reviewer's show only once they're checked or accepted. The entries and both flags are as described
-  above. Their order, that none is repeated, and which round is the later are only tested.
+  above. Their order, that none is repeated, and whose note counts as the latest are only tested.
 - Once a clause is in a contract's findings, no route takes its question off them, until checked or
   accepted answers cover more amendments. So no ruling takes a finding off the full list.
 - A finding's `ruling` is the last one on its contract and question, and is left out once the
@@ -233,23 +236,26 @@ every change, which is refused if it fails.
   sample that accepted their batch or in a screened batch. Its percentage is of `total`, rounded
   down.
 - Coverage's `total` counts exactly the contracts that aren't withdrawn, and `withdrawn` the rest.
-- A senior's check is blind, in screening too. A reviewer's saved answers make no difference to what
-  anyone else can read, except for the matter's partners, and its seniors once those answers are
-  checked. A senior's make none to a reviewer whose work they didn't check.
-- A reviewer is shown the plan, the sample and the errors of their own round only.
+- A senior can't read the answers that they're about to check, in screening either. They can read
+  any that were checked already, including an earlier round's for the same contract.
+- A reviewer can't read another reviewer's answers, or a senior's check of someone else's work.
+- The rounds that a reviewer is shown all bear their own name. That those show nothing of another
+  round's plan, sample or errors is only tested.
 
 **Where the proofs stop:**
 - They take the store, sign-in and the system's random bytes on trust, and say nothing of a request
   that panics. A server that refused every request would keep the rules about saved data too.
-- The coverage count, the promises about findings and the proofs of when screening ends and when a
-  withdrawal is allowed rely on src/valid.stet and src/order.stet. Those are proved of a new server
-  and of every change, but data from an earlier version isn't checked for them.
-- The proofs of what people are told end at the functions that build the replies, and for findings
-  at each contract's entry. Passing those the real caller, cutting the list into pages and writing
-  JSON are only tested.
-- Blindness covers that matter's six GET routes that read answers, and a lawyer's present role. It
-  doesn't cover timing, what they saw in an earlier role, or what a verdict gives away: the whole
-  team sees that a batch was returned. That a refused check gives nothing away is only tested.
+- An amendment counts as read when the lawyer's `amendments_read` says so.
+- The proofs about coverage, findings, the end of screening and when a withdrawal is allowed assume
+  that the saved data is consistent, as src/valid.stet and src/order.stet define. A new server's is,
+  and every change keeps it so, but data from an earlier version isn't checked for that.
+- Coverage's counts and each contract's findings are proved as they're worked out. Gathering them
+  into a reply, cutting a list into pages and writing JSON are only tested, and so is that each
+  reply is built for the lawyer who asked.
+- The proofs of who can read answers cover the matter's six GET routes that use them, and go by a
+  lawyer's present role. They don't cover timing, what someone saw in an earlier role, or what a
+  verdict gives away: the whole team sees that a batch was returned. That a refused check gives
+  nothing away is only tested.
 
 **Only tested:**
 - That fair requests are accepted, and save what was sent. A plain model follows random deals, and
@@ -258,11 +264,9 @@ every change, which is refused if it fails.
   `?ruling=` means, `rulings_needed`, a history's order and the entries in `screening`.
 - Which refusal a withdrawal gets, that a withdrawn contract stays out of the list of contracts and
   gains no findings later, and that its documents show `withdrawal`.
-- That samples are even, and independent of a returned one, through the routes.
 - The numbers in the table, when levels switch, and the counts of batches, checks and errors.
-- Who may open a matter, manage accounts or release a batch. That includes which admin can change
-  which, since the sign-in library compares their ranks. A plain model follows random restarts and
-  changes to accounts.
+- Who may open a matter, manage accounts or release a batch. A plain model follows random restarts
+  and changes to accounts.
 - Who can read everything else. Every GET route has to give the same reply on two servers that
   differ only in a secret, and an access test keeps matters apart. That test can't recognize a
   record, or vary the answers in a PUT, so scenes cover those.
