@@ -51,3 +51,54 @@ These are in the server library's starting, logging and limits, so they aren't c
   its log that it had removed an incomplete line. A changed byte or a missing `state.1` stops it.
 - With `STET_MEMORY=200M` and memory full, an admin's password reset got 503 on each try. With 1G
   and memory full, it worked.
+
+## 2027-01-08, at ef658db
+**No bug was found.** This review looked where the one above didn't, and its questions still stand.
+
+### What was tried, on the built server
+- Upgrades. The programs at f39b85b and 78e6bd3 were killed partway through 180 random matters, and
+  today's carried on from their data, with screening, rulings and withdrawals. The findings and
+  contract counts agreed with a separate model. Going back to 78e6bd3 was refused, with no loss.
+- Accounts. Odd names and passwords, a sign-in or a new password racing a reset or a disabling, and
+  rights taken away during an upload. Two partners removing each other, and replacing an admin in a
+  firm of 1,260. No ended session worked again, and the log had no password, token or matter's name.
+- 6,000 samples, across a kill. They were even, and overlapped a returned one only by chance.
+- Screening a batch of 500 after 20 returns, and with 200 amendments to each contract. Coverage of
+  10,000 screened contracts while reviewers wrote, and 40 such requests at once.
+- 25 kills and stops while filing 2.8 GB of documents, a journal that couldn't grow and then could,
+  and a restart with too little memory. Nothing that was acknowledged was lost.
+
+### For the owner to decide
+Each of these follows the written rules, and was seen. The ones that could hurt most come first.
+
+1. **A senior's note hides the reviewer's, even when it's about another clause.** For `control` in
+   `lease`, Rae notes "Clause 9: consent" and Sam notes "Clause 30: notice". The findings have only
+   Clause 30, undisputed, so a partner could dismiss it without hearing of Clause 9. Had `lease` not
+   been sampled, Clause 9 would be listed. It's still in `GET B/checks/lease`, but a finding doesn't
+   name its batch. Should the findings show both notes?
+2. **Submitting ahead of the seniors avoids tightened sampling.** Rae submits 12 batches of 50 before
+   any is checked. The first two are returned, which tightens her level, but the other ten keep their
+   samples of 13, where tightened is 20. They're accepted, and she ends at reduced without ever
+   having had a tightened sample. Should only tightened samples count toward easing it?
+3. **A ruling can land on an amendment that its partner never saw.** Pat reads the finding "Clause
+   14". A rider is then filed, reviewed and accepted, and the finding becomes "Rider 2: terminates
+   outright". Pat's dismissal ("Only notice") gets 201, and stands on the new finding. Only the
+   reply's `amendments` shows the change. Should a ruling say how many were read, as answers do?
+4. **An amendment that's filed against the wrong contract stays there for good.** `supply` is accepted
+   with a finding, and Pat files `rider` against it by mistake. `supply` waits for a review, which
+   has to count `rider` as read. Withdrawing `rider` gets 404, and `supply` gets 409 `has_findings`.
+   Should a partner be able to withdraw one amendment?
+5. **Taking away `is_partner` leaves a lawyer in charge of their matters.** Pia can still read her
+   matter's findings, and make others its partners. The admin can stop that only by shutting her out
+   of her account. README.md says that roles belong to a matter, but doesn't warn of this.
+
+### Also noticed
+These come from the server library, or from sizes that no real matter has, so they aren't counted
+as bugs.
+- NOTES.md says that new work gets 507 when memory is full. With `STET_MEMORY=1G`, texts of 3.9 MB
+  got 503 from the 179th on. Sent several at once, some got 507, and some 500 `unsure`. None of the
+  refused ones was saved.
+- With 5,000 waiting contracts that each have the longest title and 200 of the longest references as
+  amendments, making batches of 1, 50 or 500 gets 413. Batches of 418 work.
+- A misspelled query name is ignored, so `?rulings=confirmed` lists dismissed findings too. A
+  misspelled value or JSON field gets 400.
