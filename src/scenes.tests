@@ -63,9 +63,15 @@ pub fn Deal.file(self, reference: Str, amends: Str? = none) -> Reply {
   @pat.client.post("{@path}/documents", body.put("text", "The text of {reference}.").finish())
 }
 
-pub fn Deal.withdraw(self, reference: Str, reason: Str = "Filed by mistake") -> Reply {
-  body = json.object().put("reason", reason).finish()
-  @pat.client.post("{@path}/contracts/{reference}/withdraw", body)
+pub fn Deal.withdraw(
+  self,
+  reference: Str,
+  reason: Str = "Filed by mistake",
+  amendments: Int? = none,
+) -> Reply {
+  var body = json.object().put("reason", reason)
+  if amendments is some(count) { body = body.put("amendments_read", count) }
+  @pat.client.post("{@path}/contracts/{reference}/withdraw", body.finish())
 }
 
 // The references in the list of contracts. Its pages are short so that there are several.

@@ -68,6 +68,28 @@ test "a contract is withdrawn once, with its amendments, and they stay on file" 
   })
 }
 
+test "a withdrawal has to count the amendments that go with it, and its reply names them" {
+  with_server(() => {
+    deal = open_deal()
+    for reference in ["lease", "copy", "spare"] { _ = deal.file(reference) }
+    _ = deal.file("rider", amends: "copy")
+    _ = deal.file("letter", amends: "rider")
+    expect_conflict(deal.withdraw("copy"), "wrong_amendments")
+    for count in [0, 1, 3] {
+      expect_conflict(deal.withdraw("copy", amendments: count), "wrong_amendments")
+    }
+
+    expect deal.withdraw("copy", amendments: -1).status() == 400
+    deal.expect_counts([("contracts.waiting", 3), ("contracts.withdrawn", 0)])
+
+    amended = deal.withdraw("copy", amendments: 2)
+    expect amended.status() == 200 and amended.json_at("amendments") == `["rider","letter"]`
+    expect_conflict(deal.withdraw("copy"), "withdrawn")
+    spare = deal.withdraw("spare")
+    expect spare.status() == 200 and spare.json_at("amendments") == "[]"
+  })
+}
+
 test "a withdrawn contract's references stay in use, and it takes no amendment" {
   with_server(() => {
     deal = open_deal()
