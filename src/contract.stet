@@ -53,8 +53,10 @@ pub fn Contract.join_batch(edit self, batch: Str) {
   @place = :batched(batch)
 }
 
-pub fn Contract.withdraw(edit self, take withdrawal: Withdrawal) {
+// Its amendments go with it, so the partner has to have said that they read them all.
+pub fn Contract.withdraw(edit self, take withdrawal: Withdrawal, amendments_read: Int) {
   require @place is :waiting
+  proved require amendments_read == @amendments.size
 
   @place = :withdrawn(withdrawal)
 }

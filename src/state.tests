@@ -577,7 +577,7 @@ test "a partner rules in their own name, on an accepted contract as it is now" {
 
 fn withdrawn_by(partner: Str) -> Contract {
   var contract = Contract("Title")
-  contract.withdraw(Withdrawal { reason: "Sent twice", partner })
+  contract.withdraw(Withdrawal { reason: "Sent twice", partner }, amendments_read: 0)
   contract
 }
 

@@ -6,6 +6,7 @@ import server/verbs { Verbs }
 import ./access { Seat }
 import ./contract { Withdrawal }
 import ./findings
+import ./reading { Count }
 import ./ruling { Reason }
 import ./state { State, database }
 
@@ -13,7 +14,7 @@ pub fn add_routes(edit router: http.Router<Text>) {
   router.write("POST /matters/:matter/contracts/:reference/withdraw", withdraw)
 }
 
-data NewWithdrawal is Json { reason: Reason }
+data NewWithdrawal is Json { reason: Reason, amendments_read: Count = 0 }
 data Withdrawn is Json { reference: Text, reason: Text, partner: Text }
 
 fn withdraw(
@@ -25,17 +26,19 @@ fn withdraw(
 ) -> Response {
   database.write(request, caller, (state, tx) => {
     seat = access.seat_for(state, matter, tx.user_id, :manage)
-    withdraw_contract(edit state, seat, reference, new.reason)
+    withdraw_contract(edit state, seat, reference, new)
     http.json_of(200, Withdrawn { reference, reason: new.reason, partner: seat.lawyer })
   })
 }
 
-fn withdraw_contract(edit state: State, seat: Seat, reference: Str, reason: Reason) {
-  // It takes just the waiting contracts in which nothing was found, so it never hides a clause.
+fn withdraw_contract(edit state: State, seat: Seat, reference: Str, new: NewWithdrawal) {
+  // It takes just the waiting contracts in which nothing was found, and whose amendments the
+  // partner has read, so it never hides a clause or an amendment.
   claim if (old state).is_valid() {
     at: (Text, Text) = (seat.matter, reference)
     succeeds
       == ((old state).contracts.row(at)?.place is some(:waiting)
+        and (old state).contracts.row(at)?.amendments.size == new.amendments_read
         and not any question: Text { findings.was_found(old state, at, question) })
   }
 
@@ -54,6 +57,6 @@ fn withdraw_contract(edit state: State, seat: Seat, reference: Str, reason: Reas
     fail error.conflict("a clause was found in that contract", code: "has_findings")
   }
 
-  contract.withdraw(Withdrawal { reason, partner: seat.lawyer })
+  contract.withdraw(Withdrawal { reason: new.reason, partner: seat.lawyer }, new.amendments_read)
   state.contracts.put(key, contract)
 }
