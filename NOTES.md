@@ -32,6 +32,7 @@ stay listed.
 14. Only a partner withdraws a contract, and only while it's waiting.
 15. A withdrawn contract is never batched, and never counts in coverage's `total` or percentage.
 16. A withdrawal never removes or alters a filed text.
+17. No withdrawal covers an amendment that its partner didn't say they'd read.
 
 ## Other rules
 - A document can't be changed or removed once it's filed, and nor can a checklist. A reference is

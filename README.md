@@ -89,7 +89,7 @@ has `error` and `message`. Send an `idempotency-key` header to make a write safe
 | `GET M/team/:lawyer/record` | that lawyer, senior, partner | Their sampling level and record |
 | `POST M/documents` | partner | Files a contract, or with `amends`, an amendment |
 | `GET M/documents/:reference`, `GET M/contracts` | team | A text, and the contracts with their amendments |
-| `POST M/contracts/:reference/withdraw` | partner | Takes a `reason`, and takes a waiting contract out of the review |
+| `POST M/contracts/:reference/withdraw` | partner | Takes `reason` and `amendments_read`, and takes a waiting contract out of the review |
 | `POST M/batches` | partner | Cuts the waiting contracts into batches of `size`. Repeat while `still_waiting` isn't 0 |
 | `GET M/batches`, `GET B` | team | `?status=` is `open`, `in_review`, `in_check`, `accepted`, `in_screening` or `screened` |
 | `POST B/claim` | reviewer | Takes an open batch |
@@ -109,10 +109,14 @@ has `error` and `message`. Send an `idempotency-key` header to make a write safe
 ## Withdrawing a contract
 
 A partner can withdraw a contract that was filed by mistake, while it's waiting for a batch. That
-can't be undone. The reply has `reference`, `reason` and `partner`. An amendment's reference gets
-404, like an unknown one. Then comes 409 `withdrawn` if it already is, and `not_waiting` if it's in
-a batch or accepted. A contract that waits again after an amendment gets 409 `has_findings` if it
-has any, even dismissed ones, since a found clause has to stay on show.
+can't be undone. The reply has `reference`, `reason`, `partner` and `amendments`, which lists the
+references that went with the contract, in filing order.
+
+An amendment's reference gets 404, like an unknown one. Then comes 409 `withdrawn` if it already is,
+and `not_waiting` if it's in a batch or accepted. A contract that waits again after an amendment
+gets 409 `has_findings` if it has any, even dismissed ones, since a found clause has to stay on
+show. Last comes 409 `wrong_amendments`, unless `amendments_read` is the number that the contract
+has. As in answers, it's 0 if it's left out, and a negative one gets 400.
 
 A withdrawn contract is never batched, and isn't in the list of contracts or the findings. Coverage
 counts it in `contracts.withdrawn`, and not in `total`. Its documents can still be read, and each

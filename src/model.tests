@@ -146,16 +146,27 @@ fn Model.amend(edit self, reference: Str) {
   expect @deal.file("{reference}-{contract.amendments}", amends: reference).status() == 201
 }
 
-fn Model.withdraw(edit self, reference: Str) {
-  (contract, reply) = (@contracts[reference], @deal.withdraw(reference))
+// What a partner says that they've read, which is usually right.
+fn ModelContract.draw_amendments_read(self, edit rng: Rng) -> Int {
+  if rng.below(3) == 0 { rng.below(@amendments + 2) } else { @amendments }
+}
+
+fn Model.withdraw(edit self, reference: Str, edit rng: Rng) {
+  contract = @contracts[reference]
+  amendments_read = contract.draw_amendments_read(edit rng)
+  reply = @deal.withdraw(reference, amendments: amendments_read)
   if contract.is_withdrawn {
     expect reply.text_at("error") == "withdrawn"
   } else if not contract.is_waiting() {
     expect reply.text_at("error") == "not_waiting"
   } else if questions.any(question => not contract.findings(reference, question).is_empty()) {
     expect reply.text_at("error") == "has_findings"
+  } else if amendments_read != contract.amendments {
+    expect reply.text_at("error") == "wrong_amendments"
   } else {
     expect reply.status() == 200
+    expect json.decode<List<Text>>(reply.json_at("amendments"))
+      == List.filled_by(contract.amendments, at => "{reference}-{at + 1}")
     @contracts[reference].is_withdrawn = true
     @file(1)  // so that the deal doesn't run out of contracts
   }
@@ -331,7 +342,7 @@ fn Model.step(edit self, edit rng: Rng) {
     }
     7..=10 => if not @batches.is_empty() { @screen(rng.below(@batches.size), edit rng) }
     11..=14 => @rule(rng.choice(@contracts.keys()) else return, edit rng)
-    15..=16 => @withdraw(rng.choice(@contracts.keys()) else return)
+    15..=16 => @withdraw(rng.choice(@contracts.keys()) else return, edit rng)
     else => if not @batches.is_empty() {
       at = rng.below(@batches.size)
       if @batches[at].round is none { @review(at, edit rng) } else { @check(at, edit rng) }

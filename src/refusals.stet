@@ -1,4 +1,4 @@
-// What a client is told when a step in a batch is refused.
+// What a client is told when a step in the review is refused.
 import error
 import ./batch { Refusal }
 import ./reading { Reading }
@@ -23,7 +23,11 @@ pub fn to_error(refusal: Refusal) -> error.Error {
 
 pub fn check_reading(reading: Reading, checklist: [Question], amendments: Int) {
   error.check(reading.completes(checklist), "answer each question once", code: "incomplete")
-  if reading.amendments_read != amendments {
+  check_amendments(reading.amendments_read, amendments)
+}
+
+pub fn check_amendments(amendments_read: Int, amendments: Int) {
+  if amendments_read != amendments {
     fail error.conflict("amendments_read has to be {amendments}", code: "wrong_amendments")
   }
 }

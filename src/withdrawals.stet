@@ -7,6 +7,7 @@ import ./access { Seat }
 import ./contract { Withdrawal }
 import ./findings
 import ./reading { Count }
+import ./refusals
 import ./ruling { Reason }
 import ./state { State, database }
 
@@ -15,7 +16,7 @@ pub fn add_routes(edit router: http.Router<Text>) {
 }
 
 data NewWithdrawal is Json { reason: Reason, amendments_read: Count = 0 }
-data Withdrawn is Json { reference: Text, reason: Text, partner: Text }
+data Withdrawn is Json { reference: Text, reason: Text, partner: Text, amendments: List<Text> }
 
 fn withdraw(
   caller: SignedIn<Text>,
@@ -27,7 +28,8 @@ fn withdraw(
   database.write(request, caller, (state, tx) => {
     seat = access.seat_for(state, matter, tx.user_id, :manage)
     withdraw_contract(edit state, seat, reference, new)
-    http.json_of(200, Withdrawn { reference, reason: new.reason, partner: seat.lawyer })
+    amendments = state.contract(seat.key(reference)).amendments
+    http.json_of(200, Withdrawn { reference, reason: new.reason, partner: seat.lawyer, amendments })
   })
 }
 
@@ -57,6 +59,7 @@ fn withdraw_contract(edit state: State, seat: Seat, reference: Str, new: NewWith
     fail error.conflict("a clause was found in that contract", code: "has_findings")
   }
 
+  refusals.check_amendments(new.amendments_read, contract.amendments.size)
   contract.withdraw(Withdrawal { reason: new.reason, partner: seat.lawyer }, new.amendments_read)
   state.contracts.put(key, contract)
 }

@@ -15,7 +15,7 @@ test "a withdrawn copy isn't listed, batched or counted" {
     reply = deal.withdraw("lease-copy", "Same as lease")
     expect reply.status() == 200
     expect reply.body
-      == "\{\"reference\":\"lease-copy\",\"reason\":\"Same as lease\",\"partner\":\"{deal.pat.id}\"}"
+      == "\{\"reference\":\"lease-copy\",\"reason\":\"Same as lease\",\"partner\":\"{deal.pat.id}\",\"amendments\":[]}"
     expect deal.contracts() == ["lease", "supply"]
     deal.expect_counts([
       ("contracts.total", 2),
@@ -50,7 +50,7 @@ test "a contract is withdrawn once, with its amendments, and they stay on file" 
     _ = deal.file("lease")
     _ = deal.file("rider", amends: "lease")
     expect deal.withdraw("rider").status() == 404
-    expect deal.withdraw("lease", "Another company's").status() == 200
+    expect deal.withdraw("lease", "Another company's", amendments: 1).status() == 200
     deal.expect_counts([
       ("contracts.total", 0),
       ("contracts.percent_checked", 0),
@@ -95,7 +95,7 @@ test "a withdrawn contract's references stay in use, and it takes no amendment" 
     deal = open_deal()
     _ = deal.file("lease")
     _ = deal.file("rider", amends: "lease")
-    expect deal.withdraw("lease").status() == 200
+    expect deal.withdraw("lease", amendments: 1).status() == 200
     for reference in ["lease", "rider"] {
       expect_conflict(deal.file(reference), "taken")
       expect_conflict(deal.file("side-letter", amends: reference), "withdrawn")
@@ -152,7 +152,7 @@ test "a contract that waits again after its review is withdrawn only if it has n
     if by_reviewer != by_senior { expect deal.screen(batch).text_at("status") == "screened" }
     _ = deal.file("rider", amends: "c0")
 
-    (shown, reply) = (deal.findings(), deal.withdraw("c0"))
+    (shown, reply) = (deal.findings(), deal.withdraw("c0", amendments: 1))
     is_found = by_reviewer or by_senior
     if is_found { expect_conflict(reply, "has_findings") } else { expect reply.status() == 200 }
     expect shown.size == Int(is_found) and deal.findings() == shown
@@ -180,7 +180,7 @@ test "a dismissed clause still stops a withdrawal, and its ruling outlasts a lat
     deal.rae.review(batch)
     expect deal.sam.check(batch, "lease", amendments: 1).text_at("verdict") == "accepted"
     _ = deal.file("rider-2", amends: "lease")
-    expect deal.withdraw("lease").status() == 200
+    expect deal.withdraw("lease", amendments: 2).status() == 200
 
     expect deal.findings().is_empty()
     expect_conflict(deal.rule("lease", "confirmed"), "not_accepted")
@@ -238,7 +238,7 @@ test "of two withdrawals and a batch that race for a contract, only one gets it"
   })
 }
 
-test "an amendment that races with a withdrawal is refused, or goes with its contract" {
+test "an amendment that races with a withdrawal is refused, or stops it" {
   with_server(() => {
     deal = open_deal()
     _ = deal.file("lease")
@@ -248,12 +248,12 @@ test "an amendment that races with a withdrawal is refused, or goes with its con
     }))
 
     late = deal.rae.client.get("{deal.path}/documents/late")
-    if statuses == [200, 201] {
-      expect late.text_at("withdrawal.reason") == "Sent twice"
+    if statuses == [409, 201] {
+      expect late.status() == 200 and not late.contains("withdrawal")
+      deal.expect_counts([("contracts.total", 1), ("contracts.withdrawn", 0)])
     } else {
       expect statuses == [200, 409] and late.status() == 404
+      deal.expect_counts([("contracts.total", 0), ("contracts.withdrawn", 1)])
     }
-
-    deal.expect_counts([("contracts.total", 0), ("contracts.withdrawn", 1)])
   })
 }

@@ -124,7 +124,10 @@ try:
     file(pat, matter, "a", longest)
     in_parallel(lambda n: file(pat, matter, f"a{n}".ljust(64, "x"), "More.", amends="a"), range(200))
     in_parallel(lambda reference: file(pat, matter, reference, "A copy."), copies + ["last"])
-    in_parallel(lambda it: call(pat, "POST", f"{matter}/contracts/{it}/withdraw", mistake), ["a"] + copies)
+    in_parallel(lambda it: call(pat, "POST", f"{matter}/contracts/{it}/withdraw", mistake), copies)
+    for _ in range(2):  # The longest reply is kept for a retry.
+        withdrawn = call(pat, "POST", f"{matter}/contracts/a/withdraw", {**mistake, "amendments_read": 200}, key="a")
+        assert len(withdrawn["amendments"]) == 200
 
     document = call(pat, "GET", f"{matter}/documents/a")
     assert (document["text"], document["withdrawal"]["reason"]) == (longest, mistake["reason"])
