@@ -1,11 +1,7 @@
 # Notes
 
 ## Open questions
-Should a partner be able to withdraw a contract that has findings? A contract that's amended after
-its review waits again, with its findings still on show. Withdrawing it would take them off the list
-for good, which rule 8 forbids. So for now that gets 409 `has_findings`, even if every clause was
-dismissed. To allow it, either rule 8 needs an exception, or a withdrawn contract's findings have to
-stay listed.
+None.
 
 ## Rules that must always hold
 1. A contract and its amendments always travel together. No contract counts as accepted while it
@@ -33,6 +29,7 @@ stay listed.
 15. A withdrawn contract is never batched, and never counts in coverage's `total` or percentage.
 16. A withdrawal never removes or alters a filed text.
 17. No withdrawal covers an amendment that its partner didn't say they'd read.
+18. A contract that has findings can't be withdrawn, even if every clause was dismissed.
 
 ## Other rules
 - A document can't be changed or removed once it's filed, and nor can a checklist. A reference is
