@@ -149,6 +149,34 @@ test "a ruling needs a reason, an accepted contract and a finding" {
   })
 }
 
+test "a ruling doesn't land on an amendment that its partner hasn't read" {
+  with_server(() => {
+    deal = open_deal()
+    _ = deal.file("lease")
+    first = deal.batch_waiting()
+    deal.rae.review(first, found: ["lease"])
+    expect deal.sam.check(first, "lease", found: true).text_at("verdict") == "accepted"
+    _ = deal.file("rider", amends: "lease")
+    expect deal.rule("lease", "dismissed", "Only notice").text_at("error") == "not_accepted"
+
+    (second, remark) = (deal.batch_waiting(), ", and Rider 2: terminates outright")
+    deal.rae.review(second, found: ["lease"], remark: remark)
+    expect deal.sam.check(second, "lease", true, 1, remark).text_at("verdict") == "accepted"
+    wrong_counts: List<Int?> = [none, 0, 2]
+    for count in wrong_counts {
+      stale = deal.rule("lease", "dismissed", "Only notice", amendments: count)
+      expect stale.status() == 409 and stale.text_at("error") == "wrong_amendments"
+    }
+
+    expect deal.rule("lease", "dismissed", amendments: -1).status() == 400
+    expect deal.rule("lease", "dismissed", question: "exclusive").text_at("error") == "no_finding"
+    expect history(deal, "lease").is_empty()
+
+    current = deal.rule("lease", "dismissed", "Only notice", amendments: 1)
+    expect current.status() == 201 and current.int_at("amendments") == 1
+  })
+}
+
 test "a finding that nobody disputes can be ruled on" {
   with_server(() => {
     deal = open_deal()

@@ -194,9 +194,11 @@ pub fn Deal.rule(
   decision: Str,
   reason: Str = "I've read it",
   question: Str = "control",
+  amendments: Int? = none,
 ) -> Reply {
-  body = json.object().put("decision", decision).put("reason", reason).finish()
-  @pat.client.post("{@path}/rulings/{reference}/{question}", body)
+  var body = json.object().put("decision", decision).put("reason", reason)
+  if amendments is some(count) { body = body.put("amendments_read", count) }
+  @pat.client.post("{@path}/rulings/{reference}/{question}", body.finish())
 }
 
 // Each finding, as in "c0: Clause 14 by senior, disputed".
