@@ -7,6 +7,7 @@ import ./access { Seat }
 import ./contract { Contract }
 import ./findings
 import ./paging { Page, Wanted }
+import ./reading { Count }
 import ./ruling { Decision, Reason, Ruling }
 import ./state { State, database }
 
@@ -21,7 +22,7 @@ fn find_contract(state: State, seat: Seat, reference: Str, question: Str) -> Con
   error.found(state.contracts.get(seat.key(reference)))
 }
 
-pub data NewRuling is Json { decision: Decision, reason: Reason }
+pub data NewRuling is Json { decision: Decision, reason: Reason, amendments_read: Count = 0 }
 
 fn rule(
   caller: SignedIn<Text>,
@@ -44,10 +45,12 @@ pub fn add_ruling(
   question: Str,
   new: NewRuling,
 ) -> Ruling {
-  // It's what the partner decided, and it replaces whichever ruling stood before.
+  // It's what the partner decided, about the amendments that they read, and it replaces whichever
+  // ruling stood before.
   claim if succeeds {
     key: (Text, Text) = (seat.matter, reference)
     (result.decision == new.decision and result.reason == new.reason)
+      and result.amendments == new.amendments_read
       and state.last_ruling(key, question) == result
       and state.contracts.row(key)?.amendments.size == result.amendments
   }
@@ -65,7 +68,7 @@ pub fn add_ruling(
     decision: new.decision,
     reason: new.reason,
     partner: seat.lawyer,
-    amendments: contract.amendments.size,
+    amendments: new.amendments_read,
   }
 
   position = state.rulings.count_under((seat.matter, reference, question))
