@@ -28,7 +28,7 @@ None.
 14. Only a partner withdraws a contract, and only while it's waiting.
 15. A withdrawn contract is never batched, and never counts in coverage's `total` or percentage.
 16. A withdrawal never removes or alters a filed text.
-17. No withdrawal covers an amendment that its partner didn't say they'd read.
+17. No ruling or withdrawal covers an amendment that its partner didn't say they'd read.
 18. A contract that has findings can't be withdrawn, even if every clause was dismissed.
 
 ## Other rules

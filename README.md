@@ -101,7 +101,7 @@ has `error` and `message`. Send an `idempotency-key` header to make a write safe
 | `POST B/checks/:reference` | senior | Their answers for a contract that's sampled or in screening |
 | `GET B/checks/:reference` | senior, partner, that round's reviewer | Both sets of answers, once checked |
 | `GET M/findings` | partner | The clauses found, which `?question=` and `?ruling=` narrow |
-| `POST M/rulings/:reference/:question` | partner | Takes `decision` and `reason` |
+| `POST M/rulings/:reference/:question` | partner | Takes `decision`, `reason` and `amendments_read` |
 | `GET M/rulings/:reference/:question` | partner | Every ruling that was made there, oldest first |
 | `GET M/coverage` | partner | How much is accepted and independently checked, and `rulings_needed` |
 | `GET /healthz` | anyone | Whether it's up |
@@ -171,7 +171,8 @@ flags. `is_disputed` says that a senior's check that counts didn't find the clau
 A partner rules that a clause is `confirmed` or `dismissed`, and gives a reason. The reply adds
 `partner` and `amendments`, which is how many the contract has. An unknown contract or question gets
 404. Then comes 409 `not_accepted` unless the contract counts as accepted, and then `no_finding`
-unless that question is in its findings, disputed or not.
+unless that question is in its findings, disputed or not. Last comes `wrong_amendments`, since a
+ruling takes `amendments_read` just as a withdrawal does.
 
 A ruling stands until another replaces it or the contract is amended. Meanwhile it's the `ruling` of
 that question's findings, which are otherwise unchanged. `?ruling=` is `confirmed`, `dismissed` or

@@ -318,11 +318,14 @@ fn Model.rule(edit self, reference: Str, edit rng: Rng) {
   (question, decision) = (questions[rng.below(2)], Decision.all[rng.below(2)])
   edit contract = @contracts[reference]
   reason = "Ruling {contract.rulings.size}"
-  reply = @deal.rule(reference, decision.name, reason, question)
+  amendments_read = contract.draw_amendments_read(edit rng)
+  reply = @deal.rule(reference, decision.name, reason, question, amendments_read)
   if not contract.is_accepted() {
     expect reply.text_at("error") == "not_accepted"
   } else if contract.findings(reference, question).is_empty() {
     expect reply.text_at("error") == "no_finding"
+  } else if amendments_read != contract.amendments {
+    expect reply.text_at("error") == "wrong_amendments"
   } else {
     ruling = Ruling { decision, reason, partner: @deal.pat.id, amendments: contract.amendments }
     expect json.decode<Ruling>(reply.body) == ruling

@@ -8,6 +8,7 @@ import ./contract { Contract }
 import ./findings
 import ./paging { Page, Wanted }
 import ./reading { Count }
+import ./refusals
 import ./ruling { Decision, Reason, Ruling }
 import ./state { State, database }
 
@@ -64,6 +65,7 @@ pub fn add_ruling(
     fail error.conflict("that clause isn't in the contract's findings", code: "no_finding")
   }
 
+  refusals.check_amendments(new.amendments_read, contract.amendments.size)
   ruling = Ruling {
     decision: new.decision,
     reason: new.reason,

@@ -82,7 +82,7 @@ test "a finding shows the ruling that stands, until another replaces it or an am
       start([])
     }
 
-    expect deal.rule(x, "dismissed").int_at("amendments") == 1
+    expect deal.rule(x, "dismissed", amendments: 1).int_at("amendments") == 1
     expect deal.findings("ruling=dismissed") == ["{x}: Clause 14 by senior, dismissed"]
   })
 }
