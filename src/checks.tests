@@ -1,6 +1,7 @@
 import tasks
 import server/scenarios
-import ./scenes { hire, log_in, open_deal, with_server }
+import ./sampling { Record }
+import ./scenes { Deal, hire, log_in, open_deal, with_server }
 
 with scenarios
 
@@ -115,6 +116,40 @@ test "a reviewer's record changes their next plan, and not one that's already fi
     last = deal.new_batch(6, "last")
     deal.rae.review(last)
     expect deal.sample(last).size == 2
+  })
+}
+
+fn raes_record(deal: Deal) -> Record {
+  json.decode<Record>(deal.pat.client.get("{deal.path}/team/{deal.rae.id}/record").body)
+}
+
+test "batches that were submitted ahead don't end tightened sampling" {
+  set_time_limit(2m)
+  with_server(() => {
+    deal = open_deal()
+    ahead = List.filled_by(12, n => deal.new_batch(50, "ahead{n}-"))
+    for batch in ahead { deal.rae.review(batch) }
+    for batch in ahead[..2] {
+      for reference in copy deal.sample(batch)[..2] {
+        expect deal.sam.check(batch, reference, found: true).status() == 201
+      }
+    }
+
+    for batch in ahead[2..] {
+      expect deal.sample(batch).size == 13
+      deal.pass(batch)
+    }
+
+    for streak in 0..5 {
+      expect raes_record(deal)
+        == Record { level: :tightened, streak, accepted: 10 + streak, returned: 2 }
+      batch = deal.new_batch(50, "later{streak}-")
+      deal.rae.review(batch)
+      expect deal.sample(batch).size == 20
+      deal.pass(batch)
+    }
+
+    expect raes_record(deal) == Record { level: :normal, streak: 5, accepted: 15, returned: 2 }
   })
 }
 
