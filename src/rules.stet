@@ -137,6 +137,23 @@ fn records_follow_verdicts(before: State, after: State) -> Bool {
   has_each_verdict and has_no_other_cause and acceptances_add_up and returns_add_up
 }
 
+// A reviewer who is at tightened gets nearer to its end only when a tightened sample is accepted.
+fn is_easing_earned(before: State, after: State) -> Bool {
+  after.records.all_changes(before.records, (reviewer, _, _) => {
+    (earlier, later) = (before.record_of(reviewer), after.record_of(reviewer))
+    earlier.level is not :tightened
+      or (later.level is :tightened and later.streak <= earlier.streak)
+      or accepts_tightened_sample(before, after, reviewer)
+  })
+}
+
+fn accepts_tightened_sample(before: State, after: State, reviewer: Str) -> Bool {
+  not after.batches.all_changes(before.batches, (_, was, now) => {
+    round = newly_accepted(was, now) else return true
+    round.reviewer != reviewer or round.plan.level is not :tightened
+  })
+}
+
 fn acceptances(batch: Batch) -> Int {
   if batch.stage is :accepted(_) { 1 } else { 0 }
 }

@@ -263,6 +263,12 @@ pub State is saved_state.Stored {
     )
     proved require kept_plans
 
+    kept_tightening = tx.keeps_rule(
+      "only tightened samples count toward ending tightened sampling",
+      is_easing_earned(before, after),
+    )
+    proved require kept_tightening
+
     kept_records = tx.keeps_rule(
       "a record changes once for each verdict on its reviewer",
       records_follow_verdicts(before, after),

@@ -228,6 +228,30 @@ test "a record changes once for each verdict on its reviewer" {
   expect broken_after(before, "sam", state => state.records.put("rae", earned)) == rule
 }
 
+test "only tightened samples count toward ending tightened sampling" {
+  rule = "only tightened samples count toward ending tightened sampling"
+  sampled_at = each(sampling.Level.all)
+  var before = answered_state()
+  before.records.put("rae", Record { level: sampled_at })
+  before.submit()
+  last = before.batch().rounds()[0].sample.size - 1
+  for at in 0..last { before.check_sampled(at) }
+
+  for (streak, later) in [
+    (0, Record { level: :tightened, streak: 1, accepted: 1 }),
+    (4, Record { level: :normal, streak: 5, accepted: 1 }),
+  ] {
+    before.records.put("rae", Record { level: :tightened, streak })
+    broken = broken_after(before, "sam", state => {
+      state.check_sampled(last)
+      state.records.put("rae", later)
+    })
+
+    expect broken == if sampled_at is :tightened { "" } else { rule }
+    expect broken_after(before, "sam", state => state.records.put("rae", Record {})) == rule
+  }
+}
+
 test "two verdicts don't share one step of a record" {
   var before = checked_state(2)
   before.batches.put(("m", "twin"), before.batch())
