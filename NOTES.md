@@ -30,6 +30,7 @@ None.
 16. A withdrawal never removes or alters a filed text.
 17. No ruling or withdrawal covers an amendment that its partner didn't say they'd read.
 18. A contract that has findings can't be withdrawn, even if every clause was dismissed.
+19. Only tightened samples count toward ending tightened sampling.
 
 ## Other rules
 - A document can't be changed or removed once it's filed, and nor can a checklist. A reference is
@@ -53,6 +54,7 @@ None.
 - A clause that's found needs a note. Notes aren't compared.
 - The plans, and when they tighten or ease, are those in README.md. The plan comes from the
   reviewer's level at the moment that they submit.
+- A record that an earlier version saved keeps its `streak`, even if easier samples earned it.
 - A reviewer's record follows them across the firm. Any of the firm's partners can read it by adding
   them to a matter, and batches of any size, in any matter, count toward their level in all of them.
 - A fresh sample is drawn from the whole batch, and so may overlap the last one.

@@ -136,7 +136,8 @@ any of them gets 409 `withdrawn`.
 
 A batch that's smaller than its sample is checked in full. A reviewer starts at normal. Two returns
 within five batches tighten their sampling, until five in a row are accepted. Ten in a row reduce
-it, until the next return.
+it, until the next return. While a reviewer is at tightened, an accepted batch whose plan wasn't
+tightened adds to their `accepted`, but leaves `streak` and `level` as they are.
 
 ## Screening
 

@@ -115,7 +115,8 @@ pub fn record_check(
   claim if succeeds and (old state).are_checkers_new() { state.are_checkers_new() }
 
   var batch = error.found(state.batches.get(seat.key(id)))
-  reviewer = batch.round_to_check(seat.lawyer, reference).reviewer
+  round = batch.round_to_check(seat.lawyer, reference)
+  reviewer = round.reviewer
   key = seat.work_key(id, reviewer, reference)
   review = state.review(key)
   refusals.check_reading(reading, state.matter(seat.matter).checklist, review.amendments_read)
@@ -130,7 +131,8 @@ pub fn record_check(
   state.contracts.put(seat.key(reference), contract)
   match verdict {
     :undecided => {}
-    :accepted => state.records.put(reviewer, state.record_of(reviewer).after_acceptance())
+    :accepted =>
+      state.records.put(reviewer, state.record_of(reviewer).after_acceptance(round.plan.level))
     // In screening, the return is already on the reviewer's record.
     :returned => if not is_screening {
       state.records.put(reviewer, state.record_of(reviewer).after_return())

@@ -116,7 +116,7 @@ fn records_follow_verdicts(before: State, after: State) -> Bool {
     record = before.record_of(round.reviewer)
     after.record_of(round.reviewer)
       == if round.verdict() is :accepted {
-        record.after_acceptance()
+        record.after_acceptance(round.plan.level)
       } else {
         record.after_return()
       }

@@ -59,16 +59,22 @@ pub proof fn stricter_is_never_easier(size: BatchSize, easier: Level, stricter: 
   claim plan_for(size, easier).allowed_errors >= plan_for(size, stricter).allowed_errors
 }
 
-// A reviewer's record. `streak` counts the batches accepted since their last return.
+// A reviewer's record. `streak` counts the batches accepted since their last return, apart from
+// those that were accepted on an easier plan while they were at tightened.
 pub data Record { level: Level = :normal, streak: Int = 0, accepted: Int = 0, returned: Int = 0 }
 pub Record is Json
 
 // Five accepted batches in a row end tightened sampling, and ten earn reduced sampling.
-pub fn Record.after_acceptance(self) -> Record {
+// `sampled_at` is the level of the batch's plan, which was fixed when it was submitted.
+pub fn Record.after_acceptance(self, sampled_at: Level) -> Record {
   claim result.level.strictness <= @level.strictness
   claim result.accepted == @accepted + 1 and result.returned == @returned
   claim if result.level != @level {
     result.streak >= if result.level is :reduced { 10 } else { 5 }
+  }
+
+  if @level is :tightened and sampled_at is not :tightened {
+    return Record { ..self, accepted: @accepted + 1 }
   }
 
   streak = @streak + 1

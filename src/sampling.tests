@@ -20,11 +20,12 @@ test "the plans at both ends of each range of sizes" {
   }
 }
 
-// `history` has an A for each accepted batch, and an R for each returned one.
+// `history` has an A for each accepted batch, and an R for each returned one. Each was submitted
+// after the verdict on the one before.
 fn record_after(history: Str) -> Record {
   var record = Record {}
   for c in history.bytes {
-    record = if c == 'A' { record.after_acceptance() } else { record.after_return() }
+    record = if c == 'A' { record.after_acceptance(record.level) } else { record.after_return() }
   }
 
   record
@@ -59,5 +60,29 @@ test "a record agrees with the rules as they're worded" (runs: List<u8>) {
       expect record.level == level
       expect record.accepted == history.count("A") and record.returned == history.count("R")
     }
+  }
+}
+
+type Outcome = accepted(sampled_at: Level) | returned
+
+test "an acceptance counts whatever its plan, unless that's easier than a tightened level" (
+  outcomes: List<Outcome>,
+) {
+  var record = Record {}, counted = "", uncounted = 0
+  for outcome in outcomes {
+    match outcome {
+      :returned => {
+        counted.push('R')
+        record = record.after_return()
+      }
+      :accepted(sampled_at) => {
+        counts = sampled_at is :tightened or record_after(counted).level is not :tightened
+        if counts { counted.push('A') } else { uncounted += 1 }
+        record = record.after_acceptance(sampled_at)
+      }
+    }
+
+    expected = record_after(counted)
+    expect record == Record { ..expected, accepted: expected.accepted + uncounted }
   }
 }

@@ -205,9 +205,9 @@ test "a record changes once for each verdict on its reviewer" {
   rule = "a record changes once for each verdict on its reviewer"
   is_returned = each(false, true)
   before = checked_state(2)
-  (accepted, returned) = (Record {}.after_acceptance(), Record {}.after_return())
+  (accepted, returned) = (Record {}.after_acceptance(:normal), Record {}.after_return())
   (earned, unearned) = if is_returned { (returned, accepted) } else { (accepted, returned) }
-  twice = if is_returned { earned.after_return() } else { earned.after_acceptance() }
+  twice = if is_returned { earned.after_return() } else { earned.after_acceptance(:normal) }
 
   for (rae, rob, broken) in [
     (earned, Record {}, ""),
@@ -542,7 +542,7 @@ test "screening keeps its checks, saves their answers and changes no record" {
 
   for record in [
     before.record_of("rae").after_return(),
-    before.record_of("rae").after_acceptance(),
+    before.record_of("rae").after_acceptance(:normal),
   ] {
     expect "a record changes once for each verdict on its reviewer"
       == broken_after(before, "sam", state => {
