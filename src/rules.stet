@@ -142,7 +142,7 @@ fn is_easing_earned(before: State, after: State) -> Bool {
   after.records.all_changes(before.records, (reviewer, _, _) => {
     (earlier, later) = (before.record_of(reviewer), after.record_of(reviewer))
     earlier.level is not :tightened
-      or (later.level is :tightened and later.streak <= earlier.streak)
+      or (later.level is :tightened and (later.streak == earlier.streak or later.streak == 0))
       or accepts_tightened_sample(before, after, reviewer)
   })
 }

@@ -73,6 +73,12 @@ pub fn Record.after_acceptance(self, sampled_at: Level) -> Record {
     result.streak >= if result.level is :reduced { 10 } else { 5 }
   }
 
+  claim if @level is :tightened and sampled_at is not :tightened {
+    result.level is :tightened and result.streak == @streak
+  } else {
+    result.streak == @streak + 1
+  }
+
   if @level is :tightened and sampled_at is not :tightened {
     return Record { ..self, accepted: @accepted + 1 }
   }
