@@ -1,0 +1,85 @@
+// What partners are shown when lawyers find a clause, and give different notes for it.
+import json
+import server/scenarios
+import ./scenes { Deal, Lawyer, answers, hire, log_in, open_deal, with_server }
+
+with scenarios
+
+fn found_with(note: Str, amendments: Int) -> Text {
+  answers(found: true, amendments: amendments).replace("Clause 14", note)
+}
+
+// Each pair is a contract in the batch, and the note with which the reviewer finds its clause.
+fn submit_notes(reviewer: Lawyer, batch: Str, notes: [(Str, Str)], amendments: Int = 0) {
+  expect reviewer.client.post("{batch}/claim", "").status() == 200
+  for (reference, note) in notes {
+    body = found_with(note, amendments)
+    expect reviewer.client.put("{batch}/answers/{reference}", body).status() == 204
+  }
+
+  expect reviewer.client.post("{batch}/submit", "").status() == 200
+}
+
+// Returns the verdict.
+fn agree(senior: Lawyer, batch: Str, reference: Str, note: Str, amendments: Int = 0) -> Text {
+  outcome = senior.client.post("{batch}/checks/{reference}", found_with(note, amendments))
+  expect outcome.json_at("is_error") == "false"
+  outcome.text_at("verdict")
+}
+
+// Each finding's `other_notes`, as JSON.
+fn other_notes(deal: Deal, query: Str = "") -> List<Text> {
+  page = deal.pat.client.get("{deal.path}/findings?{query}")
+  var lists = List<Text>()
+  for item in 0..page.int_at("items.size") {
+    for at in 0..page.int_at("items.{item}.findings.size") {
+      lists.push(page.json_at("items.{item}.findings.{at}.other_notes"))
+    }
+  }
+
+  lists
+}
+
+test "a senior's note doesn't hide the reviewer's" {
+  with_server(() => {
+    deal = open_deal()
+    for reference in ["lease", "supply"] { _ = deal.file(reference) }
+    batch = deal.batch_waiting()
+    submit_notes(deal.rae, batch, [("lease", "Clause 9: consent"), ("supply", "Clause 2")])
+    expect agree(deal.sam, batch, "lease", "Clause 30: notice") == "undecided"
+    expect agree(deal.sam, batch, "supply", "Clause 2") == "accepted"
+
+    expect deal.pat.client.get("{deal.path}/findings").contains("Clause 9: consent")
+    expect deal.findings() == ["lease: Clause 30: notice by senior", "supply: Clause 2 by senior"]
+    expect other_notes(deal) == [`["Clause 9: consent"]`, "[]"]
+    deal.expect_counts([("batches.errors", 0), ("rulings_needed", 0)])
+
+    expect deal.rule("lease", "dismissed").status() == 201
+    expect other_notes(deal, "question=control&ruling=dismissed") == [`["Clause 9: consent"]`]
+  })
+}
+
+test "other notes come from the answers that count, in the order of the checks" {
+  with_server(() => {
+    deal = open_deal()
+    sue = hire(log_in("admin"), "sue")
+    deal.seat(sue, "senior")
+    _ = deal.file("lease")
+    first = deal.batch_waiting()
+    submit_notes(deal.rae, first, [("lease", "Clause 9")])
+    expect deal.sam.check(first, "lease", remark: "Not there").text_at("verdict") == "returned"
+    submit_notes(deal.rob, first, [("lease", "Clause 12")])
+    expect deal.findings() == ["lease: Clause 9 by reviewer, disputed"]
+    expect other_notes(deal) == ["[]"]
+
+    expect agree(sue, first, "lease", "Clause 30") == "accepted"
+    expect deal.findings() == ["lease: Clause 30 by senior, disputed"]
+    expect other_notes(deal) == [`["Clause 9","Clause 12"]`]
+
+    _ = deal.file("rider", amends: "lease")
+    second = deal.batch_waiting()
+    submit_notes(deal.rae, second, [("lease", "Rider 1")], amendments: 1)
+    expect agree(deal.sam, second, "lease", "Rider 1", amendments: 1) == "accepted"
+    expect deal.findings() == ["lease: Rider 1 by senior"] and other_notes(deal) == ["[]"]
+  })
+}
