@@ -112,7 +112,7 @@ spec fn is_latest_find(readings: [Reading], question: Str, note: Str) -> Bool {
   }
 }
 
-spec fn reports(answers: [Answer], question: Str, note: Str) -> Bool {
+pub spec fn reports(answers: [Answer], question: Str, note: Str) -> Bool {
   any answer in answers {
     answer.found and answer.question == question and answer.note == note
   }

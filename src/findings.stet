@@ -8,7 +8,7 @@ import server/http { Request, SignedIn }
 import server/verbs { Verbs }
 import ./access { Seat }
 import ./contract { Contract }
-import ./counted { Counted, Finding }
+import ./counted { Counted, Finding, reports }
 import ./coverage { BatchCounts, ContractCounts }
 import ./paging { Page, PageSize }
 import ./reading { Reading }
@@ -20,8 +20,9 @@ pub fn add_routes(edit router: http.Router<Text>) {
   router.read("GET /matters/:matter/coverage", show_coverage)
 }
 
-// `ruling` is the one that stands for the finding's contract and question.
-pub data Ruled is Json { finding: format.Flat<Finding>, ruling: Ruling? }
+// For the finding's contract and question, `other_notes` has the notes that no entry has as its
+// own, and `ruling` is the one that stands.
+pub data Ruled is Json { finding: format.Flat<Finding>, other_notes: List<Text>, ruling: Ruling? }
 
 pub data Flagged is Json { reference: Text, title: Text, findings: List<Ruled> }
 
@@ -168,6 +169,7 @@ fn flag(
   if question is some(id) { findings.retain(finding => finding.question == id) }
   var shown = findings.map(finding => Ruled {
     finding: format.Flat(finding),
+    other_notes: [],
     ruling: state.standing_ruling(seat.key(reference), contract, finding.question),
   })
 

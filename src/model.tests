@@ -15,17 +15,21 @@ type Kind = checked_review | check | accepted_review
 
 // Answers that have come to count. `round` numbers the submission that they belong to, and `found`
 // has the questions whose clauses they found.
-data Event { kind: Kind, round: Int, found: List<Text>, amendments: Int }
+data Event { kind: Kind, round: Int, found: List<Text>, note: Text, amendments: Int }
 
 fn Event.by(self) -> Str {
   if @kind is :check { "senior" } else { "reviewer" }
 }
 
-fn Event.note(self) -> Text { "{@by()} in round {@round}" }
+// Half of the notes tell whose they are, and the rest are the same as others, or nearly.
+fn draw_note(by: Str, round: Int, edit rng: Rng) -> Text {
+  if rng.below(2) == 0 { return "{by} in round {round}" }
+  ["Clause 1", "Clause 1", "clause 1", "Clause 1 "][rng.below(4)]
+}
 
 fn Event.body(self) -> Text {
   answers = questions.map(question => {
-    Answer { question, found: @found.has(question), note: @note() }
+    Answer { question, found: @found.has(question), note: @note }
   })
 
   json.encode(Reading { amendments_read: @amendments, answers })
@@ -36,6 +40,7 @@ data Shown {
   question: Text,
   by: Text,
   note: Text,
+  other_notes: List<Text>,
   is_outdated: Bool,
   is_disputed: Bool,
   ruling: Ruling?,
@@ -83,11 +88,17 @@ fn ModelContract.findings(self, reference: Str, question: Str) -> List<Shown> {
   })
 
   if listed.is_empty() and finders.last() is some(review) { listed.push(review) }
+  var other_notes = List<Text>()
+  for event in finders {
+    if not listed.any(it => it.note == event.note) { other_notes.push_unique(event.note) }
+  }
+
   listed.map(event => Shown {
     reference,
     question,
     by: event.by(),
-    note: event.note(),
+    note: event.note,
+    other_notes,
     is_outdated: event.amendments < @amendments,
     is_disputed: checks.any(check => not check.found.has(question)),
     ruling: @standing.get(question),
@@ -204,7 +215,8 @@ fn Model.review(edit self, at: Int, edit rng: Rng) {
     }
 
     amendments = @contracts[reference].amendments
-    review = Event { kind: :checked_review, round: @rounds, found, amendments }
+    note = draw_note("reviewer", @rounds, edit rng)
+    review = Event { kind: :checked_review, round: @rounds, found, note, amendments }
     expect client.put("{batch.path}/answers/{reference}", review.body()).status() == 204
     reviews[reference] = review
   }
@@ -230,7 +242,8 @@ fn Model.check(edit self, at: Int, edit rng: Rng) {
     if review.found.has(question) != differs { found.push(question) }
   }
 
-  (check, is_error) = (Event { ..review, kind: :check, found }, found != review.found)
+  note = draw_note("senior", review.round, edit rng)
+  (check, is_error) = (Event { ..review, kind: :check, found, note }, found != review.found)
   outcome = @deal.sam.client.post("{batch.path}/checks/{reference}", check.body())
   expect outcome.json_at("is_error") == "{is_error}"
 
@@ -369,6 +382,7 @@ fn shown_findings(deal: Deal, question: Str = "", ruling: Str = "") -> List<Show
           question: finding.at("question").text(),
           by: finding.at("by").text(),
           note: finding.at("note").text(),
+          other_notes: finding.at("other_notes").decode<List<Text>>(),
           is_outdated: finding.at("is_outdated").bool(),
           is_disputed: finding.at("is_disputed").bool(),
           ruling: finding.decode<WithRuling>().ruling,

@@ -1,5 +1,4 @@
 // What partners are shown when lawyers find a clause, and give different notes for it.
-import json
 import server/scenarios
 import ./scenes { Deal, Lawyer, answers, hire, log_in, open_deal, with_server }
 

@@ -47,6 +47,42 @@ proof fn latest_work_counts(state: State, key: (Text, Text), contract: Contract)
   }
 }
 
+// Whichever findings a partner asks for, one that's shown comes with every note with which the
+// answers that count found its clause.
+pub proof fn every_note_is_shown(
+  state: State,
+  seat: Seat,
+  key: (Text, Text),
+  contract: Contract,
+  wanted: Wanted,
+  note: Text,
+) {
+  require key.0 == seat.matter and is_saved(state, key, contract)
+
+  claim if flag(state, seat, key.1, contract, wanted.question, wanted.ruling) is some(flagged) {
+    every ruled in flagged.findings {
+      question = ruled.finding.value.question
+      if was_noted(state, key, question, note) {
+        ruled.other_notes.has(note) or flagged.has_note(question, note)
+      }
+    }
+  }
+}
+
+spec fn was_noted(state: State, key: (Text, Text), question: Str, note: Str) -> Bool {
+  any work: WorkKey {
+    counts(state, key, work)
+      and ((state.reviews.row(work) is some(review) and reports(review.answers, question, note))
+        or (state.checks.row(work) is some(check) and reports(check.answers, question, note)))
+  }
+}
+
+spec fn Flagged.has_note(self, question: Str, note: Str) -> Bool {
+  any ruled in @findings {
+    ruled.finding.value.question == question and ruled.finding.value.note == note
+  }
+}
+
 // Once a clause is in a contract's findings, its question stays there through any number of
 // changes, until checked or accepted answers cover more amendments than any did before.
 pub proof fn a_found_clause_stays(
