@@ -31,6 +31,7 @@ None.
 17. No ruling or withdrawal covers an amendment that its partner didn't say they'd read.
 18. A contract that has findings can't be withdrawn, even if every clause was dismissed.
 19. Only tightened samples count toward ending tightened sampling.
+20. Every note that counts for a found clause is shown.
 
 ## Other rules
 - A document can't be changed or removed once it's filed, and nor can a checklist. A reference is
@@ -51,7 +52,7 @@ None.
   amended afterward. Its findings stay on show meanwhile, marked `is_outdated`.
 - An error is a sampled contract on which the senior differs from the reviewer on at least one
   question. It counts once.
-- A clause that's found needs a note. Notes aren't compared.
+- A clause that's found needs a note. A note on one that isn't found is never in the findings.
 - The plans, and when they tighten or ease, are those in README.md. The plan comes from the
   reviewer's level at the moment that they submit.
 - A record that an earlier version saved keeps its `streak`, even if easier samples earned it.

@@ -167,6 +167,12 @@ Seniors' entries come first. A finding has `question`, `note`, `by` (`senior` or
 flags. `is_disputed` says that a senior's check that counts didn't find the clause, and
 `is_outdated` that the contract has been amended since.
 
+A finding also has `other_notes`, which may be empty. It has each different note with which the
+answers that count found that clause, except any that's already the `note` of an entry for that
+contract and question. They're in the order of the checks, with a reviewer's before that of the
+senior who checked it. Notes are the same only if they're identical, and different ones make no
+error or dispute.
+
 ## Rulings
 
 A partner rules that a clause is `confirmed` or `dismissed`, and gives a reason. The reply adds

@@ -22,7 +22,7 @@ pub data Counted {
   checked: List<Reading>,
   unchecked: Reading?,
   is_outdated: Bool,
-}
+} where checks.size == checked.size
 
 pub fn Counted.findings(self) -> List<Finding> {
   claim every finding: Finding { result.has(finding) == @lists(finding) }
@@ -53,6 +53,49 @@ pub spec fn Counted.has_found(self, question: Str) -> Bool {
   (any check in @checks { check.says(question, found: true) })
     or (any review in @checked { review.says(question, found: true) })
     or (@unchecked is some(accepted) and accepted.says(question, found: true))
+}
+
+// Each different note with which the clause was found, unless one of `findings` has it for that
+// question. They're in the order of the checks, with a reviewer's before their senior's.
+pub fn Counted.other_notes(self, question: Str, findings: [Finding]) -> List<Text> {
+  claim every note: Text {
+    result.has(note)
+      == (@has_noted(question, note)
+        and not any finding in findings { finding.question == question and finding.note == note })
+  }
+
+  var notes = List<Text>()
+  for at, check in @checks {
+    invariant every note: Text {
+      notes.has(note) == any done in 0..at {
+        reports(@checked[done].answers, question, note)
+          or reports(@checks[done].answers, question, note)
+      }
+    }
+
+    add_note(edit notes, @checked[at], question)
+    add_note(edit notes, check, question)
+  }
+
+  if @unchecked is some(review) { add_note(edit notes, review, question) }
+  notes.retain(note => not findings.any(it => it.question == question and it.note == note))
+  notes
+}
+
+fn add_note(edit notes: List<Text>, reading: Reading, question: Str) {
+  claim every note: Text {
+    notes.has(note) == ((old notes).has(note) or reports(reading.answers, question, note))
+  }
+
+  for answer in reading.answers {
+    if answer.found and answer.question == question { notes.push_unique(answer.note) }
+  }
+}
+
+pub spec fn Counted.has_noted(self, question: Str, note: Str) -> Bool {
+  (any check in @checks { reports(check.answers, question, note) })
+    or (any review in @checked { reports(review.answers, question, note) })
+    or (@unchecked is some(accepted) and reports(accepted.answers, question, note))
 }
 
 // A senior found the clause, or it's in accepted answers that no senior checked.

@@ -28,12 +28,23 @@ pub data Flagged is Json { reference: Text, title: Text, findings: List<Ruled> }
 
 pub type RulingFilter = confirmed | dismissed | needed
 
-fn Ruled.matches(self, filter: RulingFilter) -> Bool {
-  match filter {
-    :confirmed => @ruling?.decision is some(:confirmed)
-    :dismissed => @ruling?.decision is some(:dismissed)
-    :needed => @finding.value.is_disputed and @ruling is none
+fn RulingFilter.matches(self, finding: Finding, ruling: Ruling?) -> Bool {
+  match self {
+    :confirmed => ruling?.decision is some(:confirmed)
+    :dismissed => ruling?.decision is some(:dismissed)
+    :needed => finding.is_disputed and ruling is none
   }
+}
+
+// A question's findings are all kept or all dropped, since they share a dispute and a ruling.
+fn RulingFilter.narrow(
+  self,
+  edit findings: List<Finding>,
+  state: State,
+  key: (Text, Text),
+  contract: Contract,
+) {
+  findings.retain(it => @matches(it, state.standing_ruling(key, contract, it.question)))
 }
 
 // The keys of the checks that count, oldest first. A contract only joins another batch after an
@@ -143,14 +154,26 @@ fn flag(
   question: Reference?,
   filter: RulingFilter? = none,
 ) -> Flagged? {
-  claim every ruled: Ruled {
-    finding = ruled.finding.value
-    (result is some(flagged) and flagged.findings.has(ruled))
+  claim every finding: Finding, ruling: Ruling? {
+    (result is some(flagged) and any ruled in flagged.findings {
+      ruled.finding.value == finding and ruled.ruling == ruling
+    })
       == (counted_for(state, (seat.matter, reference), contract).lists(finding)
-        and ruled.ruling
-          == state.standing_ruling((seat.matter, reference), contract, finding.question)
+        and ruling == state.standing_ruling((seat.matter, reference), contract, finding.question)
         and (question is none or question == finding.question)
-        and (if filter is some(wanted) { ruled.matches(wanted) }))
+        and (if filter is some(wanted) { wanted.matches(finding, ruling) }))
+  }
+
+  // An entry's other notes are just the ones that count, and that no entry has as its own.
+  claim if result is some(flagged) {
+    every ruled in flagged.findings {
+      id = ruled.finding.value.question
+      every note: Text {
+        ruled.other_notes.has(note)
+          == (counted_for(state, (seat.matter, reference), contract).has_noted(id, note)
+            and not flagged.has_note(id, note))
+      }
+    }
   }
 
   // No ruling takes a finding off the full list.
@@ -165,15 +188,19 @@ fn flag(
     flagged.reference == reference and not flagged.findings.is_empty()
   }
 
-  var findings = counted_for(state, seat.key(reference), contract).findings()
+  counted = counted_for(state, seat.key(reference), contract)
+  var findings = counted.findings()
   if question is some(id) { findings.retain(finding => finding.question == id) }
-  var shown = findings.map(finding => Ruled {
+  if filter is some(wanted) {
+    wanted.narrow(edit findings, state, seat.key(reference), contract)
+  }
+
+  shown = findings.map(finding => Ruled {
     finding: format.Flat(finding),
-    other_notes: [],
+    other_notes: counted.other_notes(finding.question, findings),
     ruling: state.standing_ruling(seat.key(reference), contract, finding.question),
   })
 
-  if filter is some(wanted) { shown.retain(ruled => ruled.matches(wanted)) }
   if shown.is_empty() { return none }
   Flagged { reference, title: contract.title, findings: shown }
 }
@@ -212,10 +239,11 @@ pub fn page_for(state: State, viewer: Str, matter: Str, wanted: Wanted) -> Page<
 fn count_rulings_needed(state: State, seat: Seat) -> Int {
   var count = 0
   for row in state.contracts.all().under(seat.matter) {
-    contract = row.value()
+    (key, contract) = (row.key(), row.value())
     if contract.check is none { continue }  // Only a check can dispute a clause.
-    flagged = flag(state, seat, row.key().1, contract, none, :needed) else continue
-    count += Set.of(flagged.findings.map(ruled => ruled.finding.value.question)).size
+    var findings = counted_for(state, key, contract).findings()
+    RulingFilter.needed.narrow(edit findings, state, key, contract)
+    count += Set.of(findings.map(finding => finding.question)).size
   }
 
   count

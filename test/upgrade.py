@@ -17,7 +17,7 @@ try:
     pat = log_in("pat")
     matter = "/matters/" + call(pat, "GET", "/matters")["items"][0]["id"]
     finding = {"question": "control", "note": "Clause 14", "by": "senior", "is_outdated": False, "is_disputed": True}
-    lease = {"reference": "lease", "title": "Lease", "findings": [finding]}
+    lease = {"reference": "lease", "title": "Lease", "findings": [{**finding, "other_notes": []}]}
     assert call(pat, "GET", f"{matter}/findings")["items"] == [lease]
     counts = call(pat, "GET", f"{matter}/coverage")["contracts"]
     assert (counts["total"], counts["independently_checked"]) == (1, 1)
