@@ -13,7 +13,7 @@ import ./coverage { BatchCounts, ContractCounts }
 import ./paging { Page, PageSize }
 import ./reading { Reading }
 import ./ruling { Ruling }
-import ./state { Reference, State, WorkKey, database }
+import ./state { Reference, RulingKey, State, WorkKey, database }
 
 pub fn add_routes(edit router: http.Router<Text>) {
   router.read("GET /matters/:matter/findings", list)

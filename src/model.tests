@@ -76,10 +76,28 @@ fn ModelContract.is_checked(self) -> Bool {
 
 fn ModelContract.most_covered(self) -> Int { @history.map(event => event.amendments).max() else 0 }
 
+fn ModelContract.last_confirmation(self, question: Str) -> Ruling? {
+  @rulings.last_where(it => it.0 == question and it.1.decision is :confirmed).map(it => it.1)
+}
+
 fn ModelContract.findings(self, reference: Str, question: Str) -> List<Shown> {
   counted = @history.filter(event => event.amendments == @most_covered())
   checks = counted.filter(event => event.kind is :check)
   finders = counted.filter(event => event.found.has(question))
+  if finders.is_empty() and @last_confirmation(question) is some(confirmation) {
+    return [
+      Shown {
+        reference,
+        question,
+        by: "partner",
+        note: confirmation.reason,
+        other_notes: [],
+        is_outdated: confirmation.amendments < @amendments,
+        is_disputed: true,
+        ruling: @standing.get(question),
+      },
+    ]
+  }
 
   var listed = List<Event>()
   if finders.last_where(event => event.kind is :check) is some(check) { listed.push(check) }
@@ -397,7 +415,9 @@ fn shown_findings(deal: Deal, question: Str = "", ruling: Str = "") -> List<Show
 // This doesn't go by the model's findings, so it holds whichever answers are chosen to be listed.
 fn Model.expect_no_clause_lost(self, earlier: Model, was_shown: [Shown], shown: [Shown]) {
   lost = was_shown.filter(was => {
-    @contracts[was.reference].most_covered() == earlier.contracts[was.reference].most_covered()
+    contract = @contracts[was.reference]
+    (contract.most_covered() == earlier.contracts[was.reference].most_covered()
+        or contract.last_confirmation(was.question) is not none)
       and not shown.any(now => now.reference == was.reference and now.question == was.question)
   })
 
@@ -405,7 +425,7 @@ fn Model.expect_no_clause_lost(self, earlier: Model, was_shown: [Shown], shown: 
 }
 
 fn Model.compare_findings(self, shown: [Shown]) {
-  expect shown.map(it => (it.reference, it.by != "senior")).is_sorted()
+  expect shown.map(it => (it.reference, it.by != "senior", it.by == "partner")).is_sorted()
   for question in questions {
     expected = @contracts.keys().flat_map(it => @contracts[it].findings(it, question))
     expect shown.filter(it => it.question == question) == expected

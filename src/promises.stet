@@ -47,6 +47,18 @@ proof fn latest_work_counts(state: State, key: (Text, Text), contract: Contract)
   }
 }
 
+// Whatever anyone has answered or ruled since, a clause that a partner confirmed is in the full
+// list. `State.rules` proves that the ruling is kept, and that the contract is never withdrawn.
+pub proof fn a_confirmed_clause_stays(state: State, seat: Seat, at: RulingKey, contract: Contract) {
+  require at.0 == seat.matter and is_saved(state, (at.0, at.1), contract)
+  require state.rulings.row(at)?.decision is some(:confirmed)
+    and contract.place is not :withdrawn(_)
+
+  claim if flag(state, seat, at.1, contract, none) returns entry {
+    entry is some(flagged) and flagged.has_question(at.2)
+  }
+}
+
 // Whichever findings a partner asks for, one that's shown comes with every note with which the
 // answers that count found its clause.
 pub proof fn every_note_is_shown(

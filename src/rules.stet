@@ -427,3 +427,18 @@ fn partners_withdraw_waiting(before: State, after: State, user: Str) -> Bool {
       and before.seats.get((matter, user)) is some(:partner)
   })
 }
+
+// A withdrawn contract isn't in the findings.
+fn keeps_confirmed(before: State, after: State) -> Bool {
+  after.contracts.all_changes(before.contracts, (key, _, now) => {
+    now?.place is not some(:withdrawn(_)) or not has_confirmation(after, key)
+  })
+}
+
+fn has_confirmation(state: State, key: (Text, Text)) -> Bool {
+  claim result == any at: RulingKey {
+    (at.0 == key.0 and at.1 == key.1) and state.rulings.row(at)?.decision is some(:confirmed)
+  }
+
+  state.rulings.all().under(key).values().any(ruling => ruling.decision is :confirmed)
+}

@@ -365,5 +365,11 @@ pub State is saved_state.Stored {
       partners_withdraw_waiting(before, after, user),
     )
     proved require kept_withdrawals
+
+    kept_confirmed = tx.keeps_rule(
+      "a contract with a confirmed clause is never withdrawn",
+      keeps_confirmed(before, after),
+    )
+    proved require kept_confirmed
   }
 }

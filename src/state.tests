@@ -5,6 +5,7 @@ import ./checks
 import ./contract { Withdrawal }
 import ./reading { Answer }
 import ./reviews
+import ./ruling { Decision }
 import ./screening
 
 // Pat is the partner on matter m, and Rae is a reviewer. The lease has one amendment, and is in
@@ -636,4 +637,20 @@ test "a partner withdraws a contract in their own name, while it's waiting" {
       state.contracts.put(("m", reference), withdrawn_by(partner))
     })
   }
+}
+
+test "a contract with a confirmed clause is never withdrawn" {
+  rule = "a contract with a confirmed clause is never withdrawn"
+  (reference, decision) = (each("loan", "loan-2"), each(Decision.all))
+  var before = starting_state()
+  before.contracts.put(("m", "loan"), Contract("Title"))
+  before.rulings.put(("m", reference, "control", 0), Ruling { ..ruling_by("pat"), decision })
+  before.rulings.put(("m", reference, "control", 1), Ruling {
+    ..ruling_by("pat"),
+    decision: :dismissed,
+  })
+
+  broken =
+    broken_after(before, "pat", state => state.contracts.put(("m", "loan"), withdrawn_by("pat")))
+  expect broken == if reference == "loan" and decision is :confirmed { rule } else { "" }
 }
