@@ -32,6 +32,8 @@ None.
 18. A contract that has findings can't be withdrawn, even if every clause was dismissed.
 19. Only tightened samples count toward ending tightened sampling.
 20. Every note that counts for a found clause is shown.
+21. A clause that a partner has confirmed never leaves the full list of findings. The only exception
+    is in a contract that an earlier version let be withdrawn.
 
 ## Other rules
 - A document can't be changed or removed once it's filed, and nor can a checklist. A reference is
@@ -73,6 +75,7 @@ None.
   or its batch was screened.
 - A disputed clause counts as needing a ruling even while its contract isn't accepted, though it
   can't be given one until then.
+- A contract's entries by `partner` are in the order of their questions' ids.
 - An empty `?ruling=` narrows nothing, like an empty `?question=` or `?status=`.
 - A matter always has a partner, and one can't step down or leave unless another can sign in. Its
   partners may give any lawyer any role in it.

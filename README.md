@@ -161,11 +161,21 @@ cover the most amendments count, since an amendment can remove a clause. For eac
 findings list:
 - the answer of the latest senior who found the clause;
 - the accepted reviewer's, if they found it and no senior checked those answers;
-- if there's neither, that of the latest reviewer who found it.
+- if there's neither, that of the latest reviewer who found it;
+- if none of them found it, but any ruling on it was ever `confirmed`, one entry by `partner`.
 
-Seniors' entries come first. A finding has `question`, `note`, `by` (`senior` or `reviewer`) and two
-flags. `is_disputed` says that a senior's check that counts didn't find the clause, and
-`is_outdated` that the contract has been amended since.
+So a confirmed clause stays listed for good, even if it's dismissed later. **A clause that nobody
+confirmed can still go.** If the answers that cover a new amendment miss it, it leaves the findings
+without notice, even when no senior checked them.
+
+Seniors' entries come first, then reviewers', and then partners'. A finding has `question`, `note`,
+`by` (`senior`, `reviewer` or `partner`) and two flags. `is_disputed` says that a senior's check
+that counts didn't find the clause, and `is_outdated` that the contract has been amended since.
+
+A partner's entry has the latest confirmation's reason as its `note`. It's always disputed, and is
+outdated if the contract has been amended since that confirmation. It's like any other finding for
+rulings, filters, `rulings_needed` and `has_findings`. Confirmations that an earlier version saved
+count too, but a contract that's already withdrawn stays out.
 
 A finding also has `other_notes`, which may be empty. It has each different note with which the
 answers that count found that clause, except any that's already the `note` of an entry for that

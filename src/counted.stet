@@ -2,10 +2,10 @@
 import json { Json }
 import ./reading { Answer, Reading }
 
-pub type Source = reviewer | senior
+pub type Source = reviewer | senior | partner
 
 // `is_outdated` says that the contract has been amended since, and `is_disputed` that a senior
-// didn't find the clause in the same documents.
+// didn't find the clause in the same documents. A partner's entry is always disputed.
 pub data Finding is Json {
   question: Text,
   note: Text,
@@ -46,6 +46,7 @@ pub spec fn Counted.lists(self, finding: Finding) -> Bool {
       :senior => is_latest_find(@checks, question, note)
       :reviewer => (@unchecked is some(review) and reports(review.answers, question, note))
         or (is_latest_find(@checked, question, note) and not @is_upheld(question))
+      :partner => false
     }
 }
 

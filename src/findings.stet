@@ -7,6 +7,7 @@ import json { Json }
 import server/http { Request, SignedIn }
 import server/verbs { Verbs }
 import ./access { Seat }
+import ./confirmations
 import ./contract { Contract }
 import ./counted { Counted, Finding, reports }
 import ./coverage { BatchCounts, ContractCounts }
@@ -131,18 +132,45 @@ fn counted_for(state: State, key: (Text, Text), contract: Contract) -> Counted {
   }
 }
 
-pub fn has_finding(state: State, key: (Text, Text), contract: Contract, question: Str) -> Bool {
-  claim if is_saved(state, key, contract) { result == was_found(state, key, question) }
+// The entries from the answers that count, and then one for each confirmed clause that they miss.
+fn findings_for(
+  state: State,
+  key: (Text, Text),
+  contract: Contract,
+  counted: Counted,
+) -> List<Finding> {
+  claim every finding: Finding {
+    result.has(finding) == is_listed(state, key, contract, counted, finding)
+  }
 
-  counted_for(state, key, contract).findings().any(finding => finding.question == question)
+  claim every question: Text {
+    result.any(finding => finding.question == question)
+      == (counted.has_found(question) or confirmations.is_kept(state, key, contract, question))
+  }
+
+  found = counted.findings()
+  var missed = confirmations.entries_for(state, key, contract)
+  missed.retain(entry => not found.any(finding => finding.question == entry.question))
+  found + missed
+}
+
+pub fn has_finding(state: State, key: (Text, Text), contract: Contract, question: Str) -> Bool {
+  claim if is_saved(state, key, contract) { result == is_on_show(state, key, contract, question) }
+
+  findings = findings_for(state, key, contract, counted_for(state, key, contract))
+  findings.any(finding => finding.question == question)
 }
 
 pub fn has_any_finding(state: State, key: (Text, Text), contract: Contract) -> Bool {
   claim if is_saved(state, key, contract) {
-    result == any question: Text { was_found(state, key, question) }
+    result == any question: Text { is_on_show(state, key, contract, question) }
   }
 
-  not counted_for(state, key, contract).findings().is_empty()
+  claim every question: Text {
+    if confirmations.is_kept(state, key, contract, question) { result }
+  }
+
+  not findings_for(state, key, contract, counted_for(state, key, contract)).is_empty()
 }
 
 // A contract's entry in the list, if it has any findings once `question` and `filter` narrow them.
@@ -155,11 +183,12 @@ fn flag(
   filter: RulingFilter? = none,
 ) -> Flagged? {
   claim every finding: Finding, ruling: Ruling? {
+    key: (Text, Text) = (seat.matter, reference)
     (result is some(flagged) and any ruled in flagged.findings {
       ruled.finding.value == finding and ruled.ruling == ruling
     })
-      == (counted_for(state, (seat.matter, reference), contract).lists(finding)
-        and ruling == state.standing_ruling((seat.matter, reference), contract, finding.question)
+      == (is_listed(state, key, contract, counted_for(state, key, contract), finding)
+        and ruling == state.standing_ruling(key, contract, finding.question)
         and (question is none or question == finding.question)
         and (if filter is some(wanted) { wanted.matches(finding, ruling) }))
   }
@@ -180,7 +209,8 @@ fn flag(
   claim if is_saved(state, (seat.matter, reference), contract) and filter is none {
     every id: Text {
       (result is some(flagged) and flagged.has_question(id))
-        == (was_found(state, (seat.matter, reference), id) and (question is none or question == id))
+        == (is_on_show(state, (seat.matter, reference), contract, id)
+          and (question is none or question == id))
     }
   }
 
@@ -189,7 +219,7 @@ fn flag(
   }
 
   counted = counted_for(state, seat.key(reference), contract)
-  var findings = counted.findings()
+  var findings = findings_for(state, seat.key(reference), contract, counted)
   if question is some(id) { findings.retain(finding => finding.question == id) }
   if filter is some(wanted) {
     wanted.narrow(edit findings, state, seat.key(reference), contract)
@@ -240,8 +270,10 @@ fn count_rulings_needed(state: State, seat: Seat) -> Int {
   var count = 0
   for row in state.contracts.all().under(seat.matter) {
     (key, contract) = (row.key(), row.value())
-    if contract.check is none { continue }  // Only a check can dispute a clause.
-    var findings = counted_for(state, key, contract).findings()
+
+    // A dispute needs a senior's check or a partner's confirmation.
+    if contract.check is none and state.rulings.count_under(key) == 0 { continue }
+    var findings = findings_for(state, key, contract, counted_for(state, key, contract))
     RulingFilter.needed.narrow(edit findings, state, key, contract)
     count += Set.of(findings.map(finding => finding.question)).size
   }

@@ -1,4 +1,5 @@
-// What partners can rely on in the findings, in terms of all the saved answers. Nothing here runs.
+// What partners can rely on in the findings, in terms of the saved answers and rulings. Nothing
+// here runs.
 part of findings
 
 // These answers for the contract are checked or accepted, and no others cover more amendments.
@@ -17,12 +18,29 @@ spec fn covered(state: State, work: WorkKey) -> Int {
 }
 
 // A reviewer or a senior found the clause, in answers that count.
-pub spec fn was_found(state: State, key: (Text, Text), question: Str) -> Bool {
+spec fn was_found(state: State, key: (Text, Text), question: Str) -> Bool {
   any work: WorkKey {
     counts(state, key, work)
       and ((state.reviews.row(work) is some(review) and review.says(question, found: true))
         or (state.checks.row(work) is some(check) and check.says(question, found: true)))
   }
+}
+
+// The clause was found in answers that count, or a partner's confirmation keeps it.
+pub spec fn is_on_show(state: State, key: (Text, Text), contract: Contract, question: Str) -> Bool {
+  was_found(state, key, question) or confirmations.is_kept(state, key, contract, question)
+}
+
+spec fn is_listed(
+  state: State,
+  key: (Text, Text),
+  contract: Contract,
+  counted: Counted,
+  finding: Finding,
+) -> Bool {
+  counted.lists(finding)
+    or (confirmations.is_entry(state, key, contract, finding)
+      and not counted.has_found(finding.question))
 }
 
 spec fn Flagged.has_question(self, question: Str) -> Bool {
@@ -95,8 +113,8 @@ spec fn Flagged.has_note(self, question: Str, note: Str) -> Bool {
   }
 }
 
-// Once a clause is in a contract's findings, its question stays there through any number of
-// changes, until checked or accepted answers cover more amendments than any did before.
+// Once answers put a clause in a contract's findings, its question stays there through any number
+// of changes, until checked or accepted answers cover more amendments than any did before.
 pub proof fn a_found_clause_stays(
   before: State,
   after: State,
@@ -108,7 +126,7 @@ pub proof fn a_found_clause_stays(
 ) {
   require key.0 == seat.matter and is_saved(before, key, was) and is_saved(after, key, now)
   require after.keeps_work_of(before)
-  require flag(before, seat, key.1, was, none) is some(shown) and shown.has_question(question)
+  require was_found(before, key, question)
 
   claim if flag(after, seat, key.1, now, none) returns entry {
     (entry is some(still) and still.has_question(question)) or covers_more(before, after, key)
@@ -117,8 +135,6 @@ pub proof fn a_found_clause_stays(
   prove every work: WorkKey {
     if counts(before, key, work) { counts(after, key, work) or covers_more(before, after, key) }
   }
-
-  prove was_found(before, key, question)
 }
 
 spec fn covers_more(before: State, after: State, key: (Text, Text)) -> Bool {

@@ -34,14 +34,14 @@ fn withdraw(
 }
 
 fn withdraw_contract(edit state: State, seat: Seat, reference: Str, new: NewWithdrawal) {
-  // It takes just the waiting contracts in which nothing was found, and whose amendments the
-  // partner has read, so it never hides a clause or an amendment.
+  // It takes just the waiting contracts in which nothing was found or confirmed, and whose
+  // amendments the partner has read, so it never hides a clause or an amendment.
   claim if (old state).is_valid() {
     at: (Text, Text) = (seat.matter, reference)
     succeeds
-      == ((old state).contracts.row(at)?.place is some(:waiting)
-        and (old state).contracts.row(at)?.amendments.size == new.amendments_read
-        and not any question: Text { findings.was_found(old state, at, question) })
+      == ((old state).contracts.row(at) is some(was)
+        and (was.place is :waiting and was.amendments.size == new.amendments_read)
+        and not any question: Text { findings.is_on_show(old state, at, was, question) })
   }
 
   key = seat.key(reference)
