@@ -20,26 +20,26 @@ def file(partner, matter, reference, text, **more):
     call(partner, "POST", f"{matter}/documents", document)
 
 
-def answers(entry, is_found=True):
+def answers(entry, is_found=True, initial="s"):
+    """Each note ends with `initial`, so that different lawyers' notes differ."""
     letter = ESCAPED if entry["amendments"] else "n"
-    found = [{"question": id, "found": is_found, "note": letter * 2_000} for id in QUESTIONS]
+    found = [{"question": id, "found": is_found, "note": letter * 1_999 + initial} for id in QUESTIONS]
     return {"amendments_read": len(entry["amendments"]), "answers": found}
 
 
-def count_findings(partner, matter, ruling=""):
-    """Counts them by whether they're disputed."""
+def count_findings(partner, matter, ruling="", by=lambda finding: finding["is_disputed"]):
     counts, cursor = Counter(), ""
     while cursor is not None:
         page = call(partner, "GET", f"{matter}/findings?ruling={ruling}&limit=200&from={cursor}")
-        counts.update(finding["is_disputed"] for item in page["items"] for finding in item["findings"])
+        counts.update(by(finding) for item in page["items"] for finding in item["findings"])
         cursor = page["next"]
     return counts
 
 
-def review(reviewer, batch):
+def review(reviewer, batch, is_found=True):
     call(reviewer, "POST", f"{batch}/claim")
     entries = call(reviewer, "GET", batch)["contracts"]
-    in_parallel(lambda e: call(reviewer, "PUT", f"{batch}/answers/{e['reference']}", answers(e)), entries)
+    in_parallel(lambda e: call(reviewer, "PUT", f"{batch}/answers/{e['reference']}", answers(e, is_found, "r")), entries)
     call(reviewer, "POST", f"{batch}/submit")
 
 
@@ -83,6 +83,7 @@ try:
     outcomes = in_parallel(lambda e: call(sam, "POST", f"{batch}/checks/{e['reference']}", answers(e)), sample)
     assert sorted(outcome["verdict"] for outcome in outcomes) == ["accepted"] + ["undecided"] * 49
     assert count_findings(pat, matter) == {True: 6 * 100, False: 494 * 100}
+    assert count_findings(pat, matter, by=lambda it: len(it["other_notes"])) == {1: 50 * 100, 0: 450 * 100}
     counts = call(pat, "GET", f"{matter}/coverage")["contracts"]
     assert (counts["total"], counts["accepted"], counts["independently_checked"]) == (CONTRACTS, 500, 50)
 
@@ -99,6 +100,7 @@ try:
 
     rulings = f"{matter}/rulings/{left[0]['reference']}"
     dismissal = {"decision": "dismissed", "reason": ESCAPED * 2_000}
+    in_parallel(lambda id: call(pat, "POST", f"{rulings}/{id}", {**dismissal, "decision": "confirmed"}), QUESTIONS)
     in_parallel(lambda id: call(pat, "POST", f"{rulings}/{id}", dismissal), QUESTIONS + QUESTIONS[:1] * 200)
 
     server.kill()
@@ -106,7 +108,7 @@ try:
     server = start()
     page = call(pat, "GET", f"{rulings}/{QUESTIONS[0]}?limit=200")
     rest = call(pat, "GET", f"{rulings}/{QUESTIONS[0]}?limit=200&from={page['next']}")
-    assert len(page["items"] + rest["items"]) == 201
+    assert len(page["items"] + rest["items"]) == 202
     assert count_findings(pat, matter, "dismissed") == {True: 100}
     assert count_findings(pat, matter, "needed") == {True: 505 * 100}
     coverage = call(pat, "GET", f"{matter}/coverage")
@@ -117,6 +119,15 @@ try:
     file(pat, matter, "late", "More.", amends=left[0]["reference"])
     status, text = send(pat, "POST", f"{matter}/contracts/{left[0]['reference']}/withdraw", mistake)
     assert status == 409 and b"has_findings" in text
+
+    # Its next review finds nothing, which leaves a partner's entry for every question.
+    batch = f"{matter}/batches/" + call(pat, "POST", f"{matter}/batches", {"size": 500})["batches"][0]["id"]
+    review(rae, batch, is_found=False)
+    sample = call(sam, "GET", f"{batch}/rounds")["rounds"][0]["sample"]
+    in_parallel(lambda e: call(sam, "POST", f"{batch}/checks/{e['reference']}", answers(e, is_found=False)), sample)
+    assert count_findings(pat, matter, "needed", by=lambda it: it["by"])["partner"] == 100
+    call(pat, "POST", f"{rulings}/{QUESTIONS[0]}", {**dismissal, "amendments_read": 1})
+    assert call(pat, "GET", f"{matter}/coverage")["rulings_needed"] == 505 * 100 + 99
 
     # In another matter, every contract but the last is withdrawn.
     matter = "/matters/" + call(pat, "POST", "/matters", {"name": "Copies", "checklist": checklist})["id"]
