@@ -213,6 +213,8 @@ every change, which is refused if it fails.
 - A check is made once, by a senior who isn't that round's reviewer. It's an error just when the two
   saved sets of answers differ, and both cover the whole checklist.
 - A reviewer's record takes one step for each verdict on their work, and changes in no other way.
+  While they're at tightened, only an accepted tightened sample adds to their streak or eases their
+  level.
 - A contract is accepted only when its batch is accepted or screened, and all its amendments were
   read.
 - A contract keeps track of its latest check and its latest accepted answers, from which its
@@ -223,7 +225,8 @@ every change, which is refused if it fails.
 - A ruling is never changed or removed. It's made by one of the matter's partners in their own name,
   on an accepted contract, and records how many amendments that has.
 - A contract is withdrawn only by one of the matter's partners in their own name, while it's
-  waiting. It never changes again, and no new batch has it.
+  waiting. It never changes again, and no new batch has it. One with a confirmed clause isn't
+  withdrawn.
 
 **Proved of the decisions,** for every input:
 - A sample has the planned number of different contracts, all from its batch, and starts with no
@@ -236,8 +239,9 @@ every change, which is refused if it fails.
 - Nobody who ever submitted a batch can check it.
 - A batch in screening is screened exactly when each contract has a check of the last round's
   answers.
-- A partner's withdrawal is allowed exactly when the contract is waiting, and no clause was found in
-  the answers that count for it.
+- A partner's withdrawal is allowed exactly when the contract is waiting, no clause was found in the
+  answers that count for it or ever confirmed, and `amendments_read` is the number that it has.
+- A ruling is made only if its `amendments_read` is the number that the contract has.
 - The rank that's chosen for a new admin is above that of every account it's compared with. That
   this lets them manage all earlier admins, and no later one, is only tested.
 - Every plan samples at least 6% of the batch, and fails a sample that's a sixth wrong. A stricter
@@ -245,9 +249,15 @@ every change, which is refused if it fails.
   tightens one.
 
 **Proved of what people are told:**
-- A contract's findings come from all the saved answers that count and from no others, so a
-  reviewer's show only once they're checked or accepted. The entries and both flags are as described
-  above. Their order, that none is repeated, and whose note counts as the latest are only tested.
+- A contract's findings come from its confirmations and all the saved answers that count, and from
+  no others, so a reviewer's show only once they're checked or accepted. The entries and both flags
+  are as described above. Their order, that none is repeated, and which senior's or reviewer's note
+  counts as the latest are only tested.
+- A clause that a partner confirmed is in its contract's full findings, whatever was answered or
+  ruled since, unless an earlier version let that contract be withdrawn.
+- Under any filter, a finding comes with every note with which the answers that count found its
+  clause. `other_notes` has just those that no entry for its question has as its `note`. Their
+  order, and that none is repeated, are only tested.
 - Once a clause is in a contract's findings, no route takes its question off them, until checked or
   accepted answers cover more amendments. So no ruling takes a finding off the full list.
 - A finding's `ruling` is the last one on its contract and question, and is left out once the
@@ -285,7 +295,8 @@ every change, which is refused if it fails.
 - The order of the refusals to screen or to rule, that a ruling needs a finding, what each value of
   `?ruling=` means, `rulings_needed`, a history's order and the entries in `screening`.
 - Which refusal a withdrawal gets, that a withdrawn contract stays out of the list of contracts and
-  gains no findings later, and that its documents show `withdrawal`.
+  gains no findings later, that its reply names its amendments, and that its documents show
+  `withdrawal`.
 - The numbers in the table, when levels switch, and the counts of batches, checks and errors.
 - Who may open a matter, manage accounts or release a batch. A plain model follows random restarts
   and changes to accounts.
@@ -296,7 +307,8 @@ every change, which is refused if it fails.
 - That rights can be taken away when memory is full, which test/full.py tries on the built server.
 - That data from an earlier version shows its disputed clauses, and that a new admin can shut out
   its admins, which test/upgrade.py tries. test/upgrade_screening.py screens a batch in such data,
-  and test/upgrade_withdrawal.py withdraws a contract.
+  test/upgrade_withdrawal.py withdraws a contract, and test/upgrade_confirmed.py gets back a
+  confirmed clause.
 - The largest sizes. test/largest.py takes the built server through 5,200 contracts, with the
   largest document, checklist and batch, and screens such a batch. It then withdraws as many in
   another matter.

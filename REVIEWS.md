@@ -1,5 +1,8 @@
 # Reviews
 
+The owner has decided every case in the two reviews below. Cases 1 and 2 of the first, and 1 to 3 of
+the second, have been fixed. The owner accepts the behavior in all the others.
+
 ## 2027-01-08, at 90d2279
 **No bug was found.**
 
