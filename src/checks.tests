@@ -1,7 +1,7 @@
 import tasks
 import server/scenarios
 import ./sampling { Record }
-import ./scenes { Deal, hire, log_in, open_deal, with_server }
+import ./scenes { Deal, expect_conflict, open_deal, with_server }
 
 with scenarios
 
@@ -50,16 +50,14 @@ test "a senior who checked a returned batch can't review it, even after a change
   with_server(() => {
     deal = open_deal()
     (batch, other) = (deal.new_batch(2), deal.new_batch(1, "other"))
-    sue = hire(log_in("admin"), "sue")
-    deal.seat(sue, "senior")
+    sue = deal.add_senior("sue")
     deal.rae.review(batch)
     expect sue.check(batch, "c0").text_at("verdict") == "undecided"
     expect deal.sam.check(batch, "c1", found: true).text_at("verdict") == "returned"
 
     for senior in [deal.sam, sue] {
       deal.seat(senior, "reviewer")
-      refusal = senior.client.post("{batch}/claim", "")
-      expect refusal.status() == 409 and refusal.text_at("error") == "checked_by_you"
+      expect_conflict(senior.client.post("{batch}/claim", ""), "checked_by_you")
     }
 
     deal.sam.review(other)
@@ -156,8 +154,7 @@ test "batches that were submitted ahead don't end tightened sampling" {
 test "when two seniors find errors at once, the batch is returned once" {
   with_server(() => {
     deal = open_deal()
-    seniors = [deal.sam, hire(log_in("admin"), "sue")]
-    deal.seat(seniors[1], "senior")
+    seniors = [deal.sam, deal.add_senior("sue")]
     batch = deal.new_batch(2)
     deal.rae.review(batch)
     statuses = simulate(only: [], () => {

@@ -1,6 +1,6 @@
 // What partners are shown of a clause that one of them confirmed, once later answers miss it.
 import server/scenarios { kill, start }
-import ./scenes { Deal, hire, log_in, open_deal, with_server }
+import ./scenes { Deal, expect_conflict, open_deal, with_server }
 
 with scenarios
 
@@ -27,8 +27,7 @@ fn confirm_and_amend(deal: Deal) {
 
 // Rob finds nothing in the four, and nor does Sue in her sample of three.
 fn miss_the_clause(deal: Deal) {
-  (sue, batch) = (hire(log_in("admin"), "sue"), deal.batch_waiting())
-  deal.seat(sue, "senior")
+  (sue, batch) = (deal.add_senior("sue"), deal.batch_waiting())
   deal.rob.review(batch)
   verdicts = deal.sample(batch).map(it => sue.check(batch, it, amendments: 1).text_at("verdict"))
   expect verdicts == ["undecided", "undecided", "accepted"]
@@ -72,7 +71,7 @@ test "a partner's entry takes rulings, and stops a withdrawal" {
     expect deal.file("c1-letter", amends: "c1").status() == 201
     deal.expect_counts([("rulings_needed", 3)])
     for refusal in [deal.withdraw("c1", amendments: 2), deal.withdraw("c1")] {
-      expect refusal.status() == 409 and refusal.text_at("error") == "has_findings"
+      expect_conflict(refusal, "has_findings")
     }
   })
 }

@@ -1,19 +1,13 @@
 // What partners are shown when the lawyers who read a contract disagree about a clause.
 import server/scenarios { kill, start }
-import ./scenes { Deal, Lawyer, hire, log_in, open_deal, with_server }
+import ./scenes { Deal, open_deal, with_server }
 
 with scenarios
-
-fn add_senior(deal: Deal, name: Str) -> Lawyer {
-  senior = hire(log_in("admin"), name)
-  deal.seat(senior, "senior")
-  senior
-}
 
 test "a clause that a senior found stays on show when the next reviewer and senior miss it" {
   with_server(() => {
     deal = open_deal()
-    (sue, batch) = (add_senior(deal, "sue"), deal.new_batch(1))
+    (sue, batch) = (deal.add_senior("sue"), deal.new_batch(1))
     deal.rae.review(batch)
     expect deal.sam.check(batch, "c0", found: true).text_at("verdict") == "returned"
     expect deal.findings() == ["c0: Clause 14 by senior"]
@@ -34,7 +28,7 @@ test "a clause that a senior found stays on show when the next reviewer and seni
 test "a senior's miss disputes a clause, even one that a later senior finds" {
   with_server(() => {
     deal = open_deal()
-    (sue, batch) = (add_senior(deal, "sue"), deal.new_batch(1))
+    (sue, batch) = (deal.add_senior("sue"), deal.new_batch(1))
     deal.rae.review(batch, found: ["c0"])
     expect deal.sam.check(batch, "c0").text_at("verdict") == "returned"
     expect deal.findings() == ["c0: Clause 14 by reviewer, disputed"]
@@ -89,7 +83,7 @@ test "of a returned batch's answers, only those that were checked are shown" {
 test "a disputed clause goes once checked answers cover an amendment without it" {
   with_server(() => {
     deal = open_deal()
-    (sue, batch) = (add_senior(deal, "sue"), deal.new_batch(1))
+    (sue, batch) = (deal.add_senior("sue"), deal.new_batch(1))
     deal.rae.review(batch, found: ["c0"])
     expect deal.sam.check(batch, "c0").text_at("verdict") == "returned"
     expect deal.file("rider", amends: "c0").status() == 201

@@ -5,7 +5,7 @@ import random { Rng }
 import server/scenarios { kill, start }
 import ./reading { Answer, Reading }
 import ./ruling { Decision, Ruling }
-import ./scenes { Deal, Lawyer, hire, log_in, open_deal, with_server }
+import ./scenes { Deal, Lawyer, expect_conflict, hire, log_in, open_deal, with_server }
 
 with scenarios
 
@@ -330,7 +330,7 @@ fn Model.screen(edit self, at: Int, edit rng: Rng) {
   }
 
   if refusal != "" {
-    expect reply.status() == 409 and reply.text_at("error") == refusal
+    expect_conflict(reply, refusal)
     return
   }
 

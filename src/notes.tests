@@ -1,6 +1,6 @@
 // What partners are shown when lawyers find a clause, and give different notes for it.
 import server/scenarios
-import ./scenes { Deal, Lawyer, answers, hire, log_in, open_deal, with_server }
+import ./scenes { Deal, Lawyer, answers, open_deal, with_server }
 
 with scenarios
 
@@ -61,8 +61,7 @@ test "a senior's note doesn't hide the reviewer's" {
 test "other notes come from the answers that count, in the order of the checks" {
   with_server(() => {
     deal = open_deal()
-    sue = hire(log_in("admin"), "sue")
-    deal.seat(sue, "senior")
+    sue = deal.add_senior("sue")
     _ = deal.file("lease")
     first = deal.batch_waiting()
     submit_notes(deal.rae, first, [("lease", "Clause 9")])

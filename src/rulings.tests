@@ -1,6 +1,6 @@
 import tasks
 import server/scenarios { kill, start }
-import ./scenes { Deal, hire, log_in, open_deal, with_server }
+import ./scenes { Deal, expect_conflict, hire, log_in, open_deal, with_server }
 
 with scenarios
 
@@ -131,14 +131,12 @@ test "a ruling needs a reason, an accepted contract and a finding" {
 
     expect deal.screen(batch).status() == 200
     for question in ["control", "exclusive"] {
-      early = deal.rule(x, "confirmed", question: question)
-      expect early.status() == 409 and early.text_at("error") == "not_accepted"
+      expect_conflict(deal.rule(x, "confirmed", question: question), "not_accepted")
     }
 
     for reference in order[1..] { _ = deal.sam.check(batch, reference, found: true) }
     expect deal.rule(order[1], "confirmed").text_at("error") == "not_accepted"
-    clean = deal.rule(x, "confirmed", question: "exclusive")
-    expect clean.status() == 409 and clean.text_at("error") == "no_finding"
+    expect_conflict(deal.rule(x, "confirmed", question: "exclusive"), "no_finding")
     for reason in ["", " \n", "é".repeat(1_000) + "x"] {
       expect deal.rule(x, "confirmed", reason).status() == 400
     }
@@ -164,8 +162,10 @@ test "a ruling doesn't land on an amendment that its partner hasn't read" {
     expect deal.sam.check(second, "lease", true, 1, remark).text_at("verdict") == "accepted"
     wrong_counts: List<Int?> = [none, 0, 2]
     for count in wrong_counts {
-      stale = deal.rule("lease", "dismissed", "Only notice", amendments: count)
-      expect stale.status() == 409 and stale.text_at("error") == "wrong_amendments"
+      expect_conflict(
+        deal.rule("lease", "dismissed", "Only notice", amendments: count),
+        "wrong_amendments",
+      )
     }
 
     expect deal.rule("lease", "dismissed", amendments: -1).status() == 400

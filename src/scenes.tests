@@ -57,6 +57,16 @@ pub fn Deal.seat(self, lawyer: Lawyer, role: Str) {
   expect @pat.client.put("{@path}/team/{lawyer.id}", body).status() == 200
 }
 
+pub fn Deal.add_senior(self, name: Str) -> Lawyer {
+  senior = hire(log_in("admin"), name)
+  @seat(senior, "senior")
+  senior
+}
+
+pub fn expect_conflict(reply: Reply, code: Str) {
+  expect reply.status() == 409 and reply.text_at("error") == code
+}
+
 pub fn Deal.file(self, reference: Str, amends: Str? = none) -> Reply {
   var body = json.object().put("reference", reference).put("title", "The {reference} agreement")
   if amends is some(amended) { body = body.put("amends", amended) }

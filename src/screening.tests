@@ -1,6 +1,6 @@
 import tasks
 import server/scenarios { kill, start }
-import ./scenes { Deal, hire, log_in, open_deal, with_server }
+import ./scenes { expect_conflict, log_in, open_deal, with_server }
 
 with scenarios
 
@@ -67,22 +67,16 @@ test "seniors finish a batch that its only reviewer had returned" {
   })
 }
 
-fn refusal_to_screen(deal: Deal, batch: Str) -> Text {
-  reply = deal.screen(batch)
-  expect reply.status() == 409
-  reply.text_at("error")
-}
-
 test "a partner screens a returned batch only when no reviewer can take it" {
   with_server(() => {
     deal = open_deal()
     (admin, rob, batch) = (log_in("admin"), "/lawyers/{deal.rob.id}", deal.new_batch(4))
-    expect refusal_to_screen(deal, batch) == "not_returned"
+    expect_conflict(deal.screen(batch), "not_returned")
     deal.rae.review(batch, found: ["c0", "c1", "c2", "c3"])
     expect deal.sam.check(batch, deal.sample(batch)[0]).text_at("verdict") == "returned"
-    expect refusal_to_screen(deal, batch) == "can_be_claimed"
+    expect_conflict(deal.screen(batch), "can_be_claimed")
     expect deal.rob.client.post("{batch}/claim", "").status() == 200
-    expect refusal_to_screen(deal, batch) == "not_open"
+    expect_conflict(deal.screen(batch), "not_open")
 
     expect deal.pat.client.post("{batch}/release", "").status() == 200
     expect admin.patch(rob, `{"is_disabled":true}`).status() == 200
@@ -92,10 +86,9 @@ test "a partner screens a returned batch only when no reviewer can take it" {
 
     expect deal.screen("{deal.path}/batches/unknown").status() == 404
     expect deal.screen(batch).status() == 200
-    expect refusal_to_screen(deal, batch) == "not_open"
+    expect_conflict(deal.screen(batch), "not_open")
     expect admin.patch(rob, `{"is_disabled":false}`).status() == 200
-    claim_reply = log_in("rob").post("{batch}/claim", "")
-    expect claim_reply.status() == 409 and claim_reply.text_at("error") == "not_open"
+    expect_conflict(log_in("rob").post("{batch}/claim", ""), "not_open")
   })
 }
 
@@ -136,8 +129,7 @@ test "a contract that's amended before, during or after screening waits for anot
     if amended_at == 1 { expect deal.file("rider", amends: amended).status() == 201 }
     expect deal.screening(batch).all(entry => entry.amendments.is_empty())
 
-    refusal = deal.sam.check(batch, amended, found: true, amendments: 1)
-    expect refusal.status() == 409 and refusal.text_at("error") == "wrong_amendments"
+    expect_conflict(deal.sam.check(batch, amended, found: true, amendments: 1), "wrong_amendments")
     for reference in order[1..] {
       expect deal.sam.check(batch, reference, true).status() == 201
     }
@@ -162,8 +154,7 @@ test "screening is blind, and nobody screens their own work" {
     deal = open_deal()
     (batch, order) = deal.return_four()
     expect deal.screen(batch).status() == 200
-    again = deal.sam.check(batch, order[0])
-    expect again.status() == 409 and again.text_at("error") == "already_checked"
+    expect_conflict(deal.sam.check(batch, order[0]), "already_checked")
     for reference in order[1..] {
       expect deal.sam.client.get("{batch}/checks/{reference}").int_at("checks.size") == 0
     }
@@ -226,8 +217,7 @@ test "a new reviewer's claim and a partner's screening never both get the batch"
 test "seniors who race each other and an amendment check each contract once" {
   with_server(() => {
     deal = open_deal()
-    seniors = [deal.sam, hire(log_in("admin"), "sue")]
-    deal.seat(seniors[1], "senior")
+    seniors = [deal.sam, deal.add_senior("sue")]
     (batch, order) = deal.return_four()
     expect deal.screen(batch).status() == 200
     statuses = simulate(only: [], () => tasks.map_index(3, at => {

@@ -1,5 +1,5 @@
 import server/scenarios { anonymous, as_user }
-import ./scenes { answers, hire, log_in, open_deal, with_server }
+import ./scenes { answers, expect_conflict, hire, log_in, open_deal, with_server }
 
 with scenarios
 
@@ -44,7 +44,7 @@ test "a partner can't leave a matter to one whose account is disabled" {
 
     seat = "{deal.path}/team/{pat.id}"
     for refusal in [pat.client.put(seat, `{"role":"senior"}`), pat.client.delete(seat)] {
-      expect refusal.status() == 409 and refusal.text_at("error") == "last_partner"
+      expect_conflict(refusal, "last_partner")
     }
 
     expect admin.patch("/lawyers/{sam.id}", `{"is_disabled":false}`).status() == 200

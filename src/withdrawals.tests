@@ -1,12 +1,8 @@
 import tasks
-import server/scenarios { Reply, kill, start }
-import ./scenes { Deal, hire, log_in, new_matter, open_deal, with_server }
+import server/scenarios { kill, start }
+import ./scenes { Deal, expect_conflict, hire, log_in, new_matter, open_deal, with_server }
 
 with scenarios
-
-fn expect_conflict(reply: Reply, code: Str) {
-  expect reply.status() == 409 and reply.text_at("error") == code
-}
 
 test "a withdrawn copy isn't listed, batched or counted" {
   with_server(() => {
