@@ -4,24 +4,9 @@ import ./scenes { Deal, Lawyer, answers, open_deal, with_server }
 
 with scenarios
 
-fn found_with(note: Str, amendments: Int) -> Text {
-  answers(found: true, amendments: amendments).replace("Clause 14", note)
-}
-
-// Each pair is a contract in the batch, and the note with which the reviewer finds its clause.
-fn submit_notes(reviewer: Lawyer, batch: Str, notes: [(Str, Str)], amendments: Int = 0) {
-  expect reviewer.client.post("{batch}/claim", "").status() == 200
-  for (reference, note) in notes {
-    body = found_with(note, amendments)
-    expect reviewer.client.put("{batch}/answers/{reference}", body).status() == 204
-  }
-
-  expect reviewer.client.post("{batch}/submit", "").status() == 200
-}
-
 // Returns the verdict.
 fn agree(senior: Lawyer, batch: Str, reference: Str, note: Str, amendments: Int = 0) -> Text {
-  outcome = senior.client.post("{batch}/checks/{reference}", found_with(note, amendments))
+  outcome = senior.client.post("{batch}/checks/{reference}", answers(true, amendments, note: note))
   expect outcome.json_at("is_error") == "false"
   outcome.text_at("verdict")
 }
@@ -44,7 +29,13 @@ test "a senior's note doesn't hide the reviewer's" {
     deal = open_deal()
     for reference in ["lease", "supply"] { _ = deal.file(reference) }
     batch = deal.batch_waiting()
-    submit_notes(deal.rae, batch, [("lease", "Clause 9: consent"), ("supply", "Clause 2")])
+    deal.rae.review_with(batch, (reference, _) => {
+      answers(
+        found: true,
+        note: if reference == "lease" { "Clause 9: consent" } else { "Clause 2" },
+      )
+    })
+
     expect agree(deal.sam, batch, "lease", "Clause 30: notice") == "undecided"
     expect agree(deal.sam, batch, "supply", "Clause 2") == "accepted"
 
@@ -64,9 +55,9 @@ test "other notes come from the answers that count, in the order of the checks" 
     sue = deal.add_senior("sue")
     _ = deal.file("lease")
     first = deal.batch_waiting()
-    submit_notes(deal.rae, first, [("lease", "Clause 9")])
+    deal.rae.review(first, found: ["lease"], note: "Clause 9")
     expect deal.sam.check(first, "lease", remark: "Not there").text_at("verdict") == "returned"
-    submit_notes(deal.rob, first, [("lease", "Clause 12")])
+    deal.rob.review(first, found: ["lease"], note: "Clause 12")
     expect deal.findings() == ["lease: Clause 9 by reviewer, disputed"]
     expect other_notes(deal) == ["[]"]
 
@@ -76,7 +67,7 @@ test "other notes come from the answers that count, in the order of the checks" 
 
     _ = deal.file("rider", amends: "lease")
     second = deal.batch_waiting()
-    submit_notes(deal.rae, second, [("lease", "Rider 1")], amendments: 1)
+    deal.rae.review(second, found: ["lease"], note: "Rider 1")
     expect agree(deal.sam, second, "lease", "Rider 1", amendments: 1) == "accepted"
     expect deal.findings() == ["lease: Rider 1 by senior"] and other_notes(deal) == ["[]"]
   })

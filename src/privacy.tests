@@ -61,16 +61,6 @@ fn told(size: Int, viewer: fn(Deal) -> TestClient, play: fn(Deal, Str)) -> List<
   lines
 }
 
-// Rae claims the batch, gives each contract these answers and submits it.
-fn review_with(deal: Deal, batch: Str, body: Str) {
-  rae = deal.rae.client
-  for n in 0..rae.post("{batch}/claim", "").int_at("size") {
-    expect rae.put("{batch}/answers/c{n}", body).status() == 204
-  }
-
-  expect rae.post("{batch}/submit", "").status() == 200
-}
-
 type Viewer = pat | sam | rae | rob
 
 fn Viewer.client(self, deal: Deal) -> TestClient {
@@ -85,7 +75,11 @@ fn Viewer.client(self, deal: Deal) -> TestClient {
 test "nobody else can tell what a reviewer found until it's checked" {
   viewer = each(Viewer.all)
   worlds = [two_clauses, answers()].map(body => {
-    told(1, deal => viewer.client(deal), (deal, batch) => review_with(deal, batch, body))
+    told(
+      1,
+      deal => viewer.client(deal),
+      (deal, batch) => deal.rae.review_with(batch, (_, _) => body),
+    )
   })
 
   expect (worlds[0] == worlds[1]) == (viewer is not :rae)
@@ -107,11 +101,12 @@ test "nobody else can tell what a reviewer found while it waits to be screened" 
       (deal, batch) => {
         deal.rob.review(batch)
         _ = deal.sam.check(batch, "c0", found: true)
-        rae = deal.rae.client
-        _ = rae.post("{batch}/claim", "")
-        _ = rae.put("{batch}/answers/c0", answers())
-        _ = rae.put("{batch}/answers/c1", body)
-        _ = rae.post("{batch}/submit", "")
+        deal.rae.review_with(batch, (reference, _) => if reference == "c0" {
+          answers()
+        } else {
+          body
+        })
+
         _ = deal.sam.check(batch, "c0", found: true)
         expect deal.screen(batch).text_at("status") == "in_screening"
       },
@@ -127,7 +122,7 @@ test "a check that's refused doesn't tell what the reviewer found" {
     with_server(() => {
       deal = open_deal()
       batch = deal.new_batch(1)
-      review_with(deal, batch, body)
+      deal.rae.review_with(batch, (_, _) => body)
       attempts = [
         `{"answers":[{"question":"control","found":false}]}`,
         answers(amendments: 1),
@@ -151,7 +146,7 @@ test "the next reviewer can't tell why a batch was returned" {
       deal => viewer.client(deal),
       (deal, batch) => {
         // Rae either reported clauses that aren't there, or missed one in the second contract.
-        review_with(deal, batch, if is_missed { answers() } else { two_clauses })
+        deal.rae.review_with(batch, (_, _) => if is_missed { answers() } else { two_clauses })
         _ = deal.sam.check(batch, "c0")
         _ = deal.sam.check(batch, "c1", found: true)
         expect deal.rob.client.post("{batch}/claim", "").text_at("returned_from.0") == deal.rae.id
@@ -186,7 +181,7 @@ test "nobody outside a matter can tell its answers, its verdicts or its reviewer
       1,
       deal => outsider.client(deal),
       (deal, batch) => {
-        review_with(deal, batch, body)
+        deal.rae.review_with(batch, (_, _) => body)
         expect deal.sam.check(batch, "c0").status() == 201
       },
     )

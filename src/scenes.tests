@@ -106,30 +106,45 @@ pub fn Deal.new_batch(self, size: Int, prefix: Str = "c") -> Text {
   @batch_waiting()
 }
 
-// Answers to the checklist. `found` is whether there's a change of control clause, and `remark` is
-// added to both notes.
-pub fn answers(found: Bool = false, amendments: Int = 0, remark: Str = "") -> Text {
-  control = Answer {
-    question: "control",
-    found,
-    note: if found { "Clause 14{remark}" } else { remark },
-  }
-
+// Answers to the checklist. `found` is whether there's a change of control clause, and `note` is
+// where it is. `remark` is added to both questions' notes.
+pub fn answers(
+  found: Bool = false,
+  amendments: Int = 0,
+  remark: Str = "",
+  note: Str = "Clause 14",
+) -> Text {
+  control = Answer { question: "control", found, note: if found { note + remark } else { remark } }
   exclusive = Answer { question: "exclusive", found: false, note: remark }
   json.encode(Reading { amendments_read: amendments, answers: [control, exclusive] })
 }
 
-// Claims and submits a batch, finding a clause in the contracts that are listed in `found`.
-pub fn Lawyer.review(self, batch: Str, found: [Str] = [], remark: Str = "") {
+// Claims a batch, answers it and submits it. `answers_for` is given each contract's reference and
+// how many amendments it has.
+pub fn Lawyer.review_with(self, batch: Str, answers_for: fn(Str, Int) -> Text) {
   expect @client.post("{batch}/claim", "").status() == 200
   shown = @client.get(batch)
   for at in 0..shown.int_at("size") {
     reference = shown.text_at("contracts.{at}.reference")
-    body = answers(found.has(reference), shown.int_at("contracts.{at}.amendments.size"), remark)
+    body = answers_for(reference, shown.int_at("contracts.{at}.amendments.size"))
     expect @client.put("{batch}/answers/{reference}", body).status() == 204
   }
 
-  expect @client.post("{batch}/submit", "").text_at("status") == "in_check"
+  submitted = @client.post("{batch}/submit", "")
+  expect submitted.status() == 200 and submitted.text_at("status") == "in_check"
+}
+
+// Reviews a batch, finding a clause in the contracts that are listed in `found`.
+pub fn Lawyer.review(
+  self,
+  batch: Str,
+  found: [Str] = [],
+  remark: Str = "",
+  note: Str = "Clause 14",
+) {
+  @review_with(batch, (reference, amendments) => {
+    answers(found.has(reference), amendments, remark, note)
+  })
 }
 
 // The sample of the batch's latest round.
@@ -161,13 +176,7 @@ pub fn Deal.pass(self, batch: Str) {
 pub fn Deal.return_four(self) -> (Text, List<Text>) {
   expect @pat.client.delete("{@path}/team/{@rob.id}").status() == 204
   (batch, all) = (@new_batch(4), List.filled_by(4, n => "c{n}"))
-  expect @rae.client.post("{batch}/claim", "").status() == 200
-  for reference in all {
-    body = answers(found: true).replace("Clause 14", "Clause 9")
-    expect @rae.client.put("{batch}/answers/{reference}", body).status() == 204
-  }
-
-  expect @rae.client.post("{batch}/submit", "").status() == 200
+  @rae.review(batch, found: all.map(reference => reference[..]), note: "Clause 9")
   first = @sample(batch)[0]
   expect @sam.check(batch, first).text_at("verdict") == "returned"
   (batch, all.sorted_by(reference => reference != first))
