@@ -63,6 +63,8 @@ test "a clause that the senior missed stays on show in an accepted batch" {
       some(_) => "{reference}: Clause 14 by senior"
       none => "{reference}: Clause 14 by reviewer"
     })
+
+    expect deal.pat.client.get("{deal.path}/findings").int_at("items.size") == 26
   })
 }
 

@@ -3,27 +3,18 @@ import ./scenes { Deal, open_deal, with_server }
 
 with scenarios
 
-// Each finding, as in "c0 by senior".
-fn findings(deal: Deal) -> List<Text> {
-  page = json.decode<Page<Flagged>>(deal.pat.client.get("{deal.path}/findings").body)
-  page.items.flat_map(item => item.findings.map(ruled => {
-    finding = ruled.finding.value
-    "{item.reference} by {finding.by.name}{if finding.is_outdated { ", outdated" } else { "" }}"
-  }))
-}
-
 test "partners see a reviewer's findings once the batch is accepted" {
   with_server(() => {
     deal = open_deal()
     batch = deal.new_batch(4)
     all: List<Str> = ["c0", "c1", "c2", "c3"]
     deal.rae.review(batch, found: all)
-    expect findings(deal).is_empty()
+    expect deal.findings().is_empty()
 
     sample = deal.sample(batch)
     for reference in sample { _ = deal.sam.check(batch, reference, found: true) }
-    expect findings(deal)
-      == all.map(c => "{c} by {if sample.has(c) { "senior" } else { "reviewer" }}")
+    expect deal.findings()
+      == all.map(c => "{c}: Clause 14 by {if sample.has(c) { "senior" } else { "reviewer" }}")
 
     (pat, path) = (deal.pat.client, "{deal.path}/findings")
     first = pat.get("{path}?question=control&limit=3")
@@ -42,12 +33,12 @@ test "what a senior found isn't lost when the next reviewer misses it too" {
     deal.rae.review(batch)
     missed = deal.sample(batch)[0]
     expect deal.sam.check(batch, missed, found: true).text_at("verdict") == "returned"
-    expect findings(deal) == ["{missed} by senior"]
+    expect deal.findings() == ["{missed}: Clause 14 by senior"]
 
     deal.rob.review(batch)
     expect not deal.sample(batch).has(missed)  // A scene's random numbers repeat.
     deal.pass(batch)
-    expect findings(deal) == ["{missed} by senior"]
+    expect deal.findings() == ["{missed}: Clause 14 by senior"]
   })
 }
 
@@ -61,7 +52,7 @@ test "an amendment during or after the check sends its whole contract to another
     expect not deal.sam.client.get("{first}/rounds").contains("during")
     for reference in deal.sample(first) { _ = deal.sam.check(first, reference, reference == "c0") }
     _ = deal.file("after", amends: "c1")
-    expect findings(deal) == ["c0 by senior, outdated"]
+    expect deal.findings() == ["c0: Clause 14 by senior, outdated"]
 
     second = deal.batch_waiting()
     shown = deal.rae.client.get(second)
@@ -71,7 +62,7 @@ test "an amendment during or after the check sends its whole contract to another
 
     deal.rae.review(second, found: ["c1"])
     for reference in ["c0", "c1"] { _ = deal.sam.check(second, reference, reference == "c1", 1) }
-    expect findings(deal) == ["c1 by senior"]
+    expect deal.findings() == ["c1: Clause 14 by senior"]
   })
 }
 

@@ -1,11 +1,11 @@
 // Takes the server and a plain model through the same random deal, and compares what a partner is
 // told after each step. The model keeps each contract's whole history, and follows NOTES.md.
-import json { Json }
+import json
 import random { Rng }
 import server/scenarios { kill, start }
 import ./reading { Answer, Reading }
 import ./ruling { Decision, Ruling }
-import ./scenes { Deal, Lawyer, expect_conflict, hire, log_in, open_deal, with_server }
+import ./scenes { Deal, Lawyer, Shown, expect_conflict, hire, log_in, open_deal, with_server }
 
 with scenarios
 
@@ -33,17 +33,6 @@ fn Event.body(self) -> Text {
   })
 
   json.encode(Reading { amendments_read: @amendments, answers })
-}
-
-data Shown {
-  reference: Text,
-  question: Text,
-  by: Text,
-  note: Text,
-  other_notes: List<Text>,
-  is_outdated: Bool,
-  is_disputed: Bool,
-  ruling: Ruling?,
 }
 
 // The value of `?ruling=` that lists it, if any does.
@@ -384,34 +373,6 @@ fn Model.step(edit self, edit rng: Rng) {
   }
 }
 
-data WithRuling is Json { ruling: Ruling? }
-
-// Reads all the pages, which are short so that there are several.
-fn shown_findings(deal: Deal, question: Str = "", ruling: Str = "") -> List<Shown> {
-  var shown = List<Shown>(), from = ""
-  loop {
-    query = "limit=4&from={from}&question={question}&ruling={ruling}"
-    reply = deal.pat.client.get("{deal.path}/findings?{query}")
-    page = json.parse(reply.body)
-    for item in page.at("items").items() {
-      for finding in item.at("findings").items() {
-        shown.push(Shown {
-          reference: item.at("reference").text(),
-          question: finding.at("question").text(),
-          by: finding.at("by").text(),
-          note: finding.at("note").text(),
-          other_notes: finding.at("other_notes").decode<List<Text>>(),
-          is_outdated: finding.at("is_outdated").bool(),
-          is_disputed: finding.at("is_disputed").bool(),
-          ruling: finding.decode<WithRuling>().ruling,
-        })
-      }
-    }
-
-    from = page.at("next").opt_text() else return shown
-  }
-}
-
 // This doesn't go by the model's findings, so it holds whichever answers are chosen to be listed.
 fn Model.expect_no_clause_lost(self, earlier: Model, was_shown: [Shown], shown: [Shown]) {
   lost = was_shown.filter(was => {
@@ -429,13 +390,13 @@ fn Model.compare_findings(self, shown: [Shown]) {
   for question in questions {
     expected = @contracts.keys().flat_map(it => @contracts[it].findings(it, question))
     expect shown.filter(it => it.question == question) == expected
-    expect shown_findings(@deal, question) == expected
+    expect @deal.shown_findings("question={question}") == expected
   }
 }
 
 fn Model.compare_rulings(self, shown: [Shown], question: Str) {
   for filter in ["confirmed", "dismissed", "needed"] {
-    expect shown_findings(@deal, question, filter)
+    expect @deal.shown_findings("question={question}&ruling={filter}")
       == shown.filter(it => it.filter() == filter and (question == "" or it.question == question))
   }
 
@@ -503,7 +464,7 @@ test "the server agrees with a plain model of a deal" (seed: Seed) {
     for _ in 0..225 {
       (earlier, was_shown) = (model, shown)
       model.step(edit rng)
-      shown = shown_findings(deal)
+      shown = deal.shown_findings("question=&ruling=")
       model.expect_no_clause_lost(earlier, was_shown, shown)
       model.compare_findings(shown)
       model.compare_rulings(shown, ["", "control", "exclusive"][rng.below(3)])

@@ -1,4 +1,5 @@
 // What partners are shown when lawyers find a clause, and give different notes for it.
+import json
 import server/scenarios
 import ./scenes { Deal, Lawyer, answers, open_deal, with_server }
 
@@ -13,15 +14,7 @@ fn agree(senior: Lawyer, batch: Str, reference: Str, note: Str, amendments: Int 
 
 // Each finding's `other_notes`, as JSON.
 fn other_notes(deal: Deal, query: Str = "") -> List<Text> {
-  page = deal.pat.client.get("{deal.path}/findings?{query}")
-  var lists = List<Text>()
-  for item in 0..page.int_at("items.size") {
-    for at in 0..page.int_at("items.{item}.findings.size") {
-      lists.push(page.json_at("items.{item}.findings.{at}.other_notes"))
-    }
-  }
-
-  lists
+  deal.shown_findings(query).map(finding => json.encode(finding.other_notes))
 }
 
 test "a senior's note doesn't hide the reviewer's" {

@@ -15,15 +15,8 @@ fn screen_four(deal: Deal) -> (Text, Text) {
   (order[0], order[3])
 }
 
-// Reads all the pages, which are short so that there are several.
 fn history(deal: Deal, reference: Str) -> List<Ruling> {
-  var rulings = List<Ruling>(), from = ""
-  loop {
-    reply = deal.pat.client.get("{deal.path}/rulings/{reference}/control?limit=5&from={from}")
-    page = json.decode<Page<Ruling>>(reply.body)
-    rulings += page.items
-    from = page.next else return rulings
-  }
+  deal.read_all("rulings/{reference}/control?limit=5", item => item.decode<Ruling>())
 }
 
 test "every ruling is kept, oldest first" {

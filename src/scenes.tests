@@ -4,6 +4,7 @@ import json { Json }
 import server/scenarios { Reply, TestClient, anonymous, as_user }
 import ./main
 import ./reading { Answer, Reading }
+import ./ruling { Ruling }
 
 pub fn with_server(scene: fn()) {
   scenarios.run(main.main, settings: ["ADMIN_NAME=admin", "ADMIN_PASSWORD=admin password"], scene)
@@ -84,14 +85,20 @@ pub fn Deal.withdraw(
   @pat.client.post("{@path}/contracts/{reference}/withdraw", body.finish())
 }
 
-// The references in the list of contracts. Its pages are short so that there are several.
-pub fn Deal.contracts(self) -> List<Text> {
-  var references = List<Text>(), from = ""
+// Reads every page of one of the matter's lists, as its partner. `list` is a path with a query, and
+// the callers give it a small `limit` so that there are several pages.
+pub fn Deal.read_all<T: Owned>(self, list: Str, read_item: fn(json.Node) -> T) -> List<T> {
+  var items = List<T>(), from = ""
   loop {
-    page = json.parse(@pat.client.get("{@path}/contracts?limit=2&from={from}").body)
-    for item in page.at("items").items() { references.push(item.at("reference").text()) }
-    from = page.at("next").opt_text() else return references
+    page = json.parse(@pat.client.get("{@path}/{list}&from={from}").body)
+    for item in page.at("items").items() { items.push(read_item(item)) }
+    from = page.at("next").opt_text() else return items
   }
+}
+
+// The references in the list of contracts.
+pub fn Deal.contracts(self) -> List<Text> {
+  @read_all("contracts?limit=2", item => item.at("reference").text())
 }
 
 // Batches all the waiting contracts together, and returns the batch's path.
@@ -220,22 +227,46 @@ pub fn Deal.rule(
   @pat.client.post("{@path}/rulings/{reference}/{question}", body.finish())
 }
 
+// A finding as a client reads it, with its contract's reference.
+pub data Shown {
+  reference: Text,
+  question: Text,
+  by: Text,
+  note: Text,
+  other_notes: List<Text>,
+  is_outdated: Bool,
+  is_disputed: Bool,
+  ruling: Ruling?,
+}
+
+data WithRuling is Json { ruling: Ruling? }
+
+pub fn Deal.shown_findings(self, query: Str = "") -> List<Shown> {
+  by_contract = @read_all("findings?limit=4&{query}", item => {
+    item.at("findings").items().map(finding => Shown {
+      reference: item.at("reference").text(),
+      question: finding.at("question").text(),
+      by: finding.at("by").text(),
+      note: finding.at("note").text(),
+      other_notes: finding.at("other_notes").decode<List<Text>>(),
+      is_outdated: finding.at("is_outdated").bool(),
+      is_disputed: finding.at("is_disputed").bool(),
+      ruling: finding.decode<WithRuling>().ruling,
+    })
+  })
+
+  by_contract.flat_map(findings => findings)
+}
+
 // Each finding, as in "c0: Clause 14 by senior, disputed".
 pub fn Deal.findings(self, query: Str = "") -> List<Text> {
-  page = @pat.client.get("{@path}/findings?{query}")
-  var lines = List<Text>()
-  for item in json.parse(page.body).at("items").items() {
-    for finding in item.at("findings").items() {
-      (note, by) = (finding.at("note").text(), finding.at("by").text())
-      var line = "{item.at("reference").text()}: {note} by {by}"
-      if finding.at("is_disputed").bool() { line += ", disputed" }
-      if finding.at("is_outdated").bool() { line += ", outdated" }
-      if finding.at("ruling").at("decision").opt_text() is some(decision) { line += ", {decision}" }
-      lines.push(line)
-    }
-  }
-
-  lines
+  @shown_findings(query).map(finding => {
+    var line = "{finding.reference}: {finding.note} by {finding.by}"
+    if finding.is_disputed { line += ", disputed" }
+    if finding.is_outdated { line += ", outdated" }
+    if finding.ruling is some(ruling) { line += ", {ruling.decision.name}" }
+    line
+  })
 }
 
 // Each pair is a path in the matter's coverage, and the number that should be there.
