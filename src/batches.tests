@@ -1,6 +1,6 @@
 import tasks
 import server/scenarios
-import ./scenes { open_deal, with_server }
+import ./scenes { answers, expect_conflict, open_deal, with_server }
 
 with scenarios
 
@@ -51,5 +51,30 @@ test "a batch is released by its reviewer or a partner" {
     }
 
     expect deal.pat.client.post("{batch}/release", "").status() == 409
+  })
+}
+
+test "a claim outlasts its reviewer's seat, and their drafts outlast its release" {
+  with_server(() => {
+    deal = open_deal()
+    for reference in ["lease", "supply"] { _ = deal.file(reference) }
+    (pat, rae, batch) = (deal.pat.client, deal.rae.client, deal.batch_waiting())
+    expect rae.post("{batch}/claim", "").status() == 200
+    expect rae.put("{batch}/answers/lease", answers(found: true)).status() == 204
+
+    expect pat.delete("{deal.path}/team/{deal.rae.id}").status() == 204
+    expect pat.get(batch).text_at("status") == "in_review"
+    expect_conflict(deal.rob.client.post("{batch}/claim", ""), "not_open")
+
+    expect pat.post("{batch}/release", "").status() == 200
+    deal.seat(deal.rae, "reviewer")
+    expect rae.post("{batch}/claim", "").status() == 200
+    shown = rae.get(batch)
+    for at, reference in ["lease", "supply"] {
+      expect shown.text_at("contracts.{at}.reference") == reference
+      expect shown.json_at("contracts.{at}.is_answered") == "{reference == "lease"}"
+    }
+
+    expect rae.get("{batch}/answers/lease").text_at("answers.0.note") == "Clause 14"
   })
 }

@@ -1,7 +1,7 @@
 import tasks
 import server/scenarios
 import ./sampling { Record }
-import ./scenes { Deal, expect_conflict, open_deal, with_server }
+import ./scenes { Deal, expect_conflict, new_matter, open_deal, with_server }
 
 with scenarios
 
@@ -65,6 +65,19 @@ test "a senior who checked a returned batch can't review it, even after a change
   })
 }
 
+test "a senior who only read a batch's checks can review it, and is then shown none of them" {
+  with_server(() => {
+    deal = open_deal()
+    (sue, batch) = (deal.add_senior("sue"), deal.return_lease())
+    expect sue.client.get("{batch}/checks/lease").int_at("checks.size") == 1
+
+    deal.seat(sue, "reviewer")
+    expect sue.client.post("{batch}/claim", "").status() == 200
+    expect sue.client.get("{batch}/checks/lease").int_at("checks.size") == 0
+    expect sue.client.get("{batch}/rounds").int_at("rounds.size") == 0
+  })
+}
+
 test "answers are compared only after the check, and the next reviewer never sees them" {
   with_server(() => {
     deal = open_deal()
@@ -119,6 +132,28 @@ test "a reviewer's record changes their next plan, and not one that's already fi
 
 fn raes_record(deal: Deal) -> Record {
   json.decode<Record>(deal.pat.client.get("{deal.path}/team/{deal.rae.id}/record").body)
+}
+
+test "a reviewer has one record across all their matters" {
+  with_server(() => {
+    first = open_deal()
+    deals = [first, first.open_matter(new_matter("Beta"))]
+    for deal in deals {
+      batch = deal.new_batch(1)
+      deal.rae.review(batch)
+      expect deal.sam.check(batch, "c0", found: true).text_at("verdict") == "returned"
+    }
+
+    for deal in deals {
+      expect raes_record(deal) == Record { level: :tightened, streak: 0, accepted: 0, returned: 2 }
+    }
+
+    next = first.new_batch(6, "next")
+    first.rae.review(next)
+    expect first.pat.client.get("{next}/rounds").json_at("rounds.0.plan")
+      == `{"level":"tightened","sample_size":5,"allowed_errors":0}`
+    expect first.sample(next).size == 5
+  })
 }
 
 test "batches that were submitted ahead don't end tightened sampling" {

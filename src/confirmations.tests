@@ -95,3 +95,31 @@ test "a partner's entry comes last, and gives way when answers that count find t
       == ["c0: Clause 2 by senior, disputed", "c0: Clause 14 by reviewer, disputed"]
   })
 }
+
+test "a contract's entries by partner are in the order of their questions' ids" {
+  with_server(() => {
+    matter = `{"name":"Beta","checklist":[{"id":"exclusive","text":"Exclusive?"},{"id":"control","text":"Control?"}]}`
+    both = `{"answers":[{"question":"exclusive","found":true,"note":"Clause 2"},{"question":"control","found":true,"note":"Clause 9"}]}`
+    deal = open_deal().open_matter(matter)
+    _ = deal.file("lease")
+    first = deal.batch_waiting()
+    deal.rae.review_with(first, (_, _) => both)
+    expect deal.sam.client.post("{first}/checks/lease", both).text_at("verdict") == "accepted"
+    expect deal.rule("lease", "confirmed", "Sole supplier", "exclusive").status() == 201
+    expect deal.rule("lease", "confirmed", "Consent needed", "control").status() == 201
+
+    _ = deal.file("rider", amends: "lease")
+    second = deal.batch_waiting()
+    deal.rae.review(second)
+    expect deal.sam.check(second, "lease", amendments: 1).text_at("verdict") == "accepted"
+
+    shown = deal.shown_findings()
+    expect shown.map(it => "{it.reference}: {it.note} for {it.question} by {it.by}") == [
+      "lease: Consent needed for control by partner",
+      "lease: Sole supplier for exclusive by partner",
+    ]
+
+    expect deal.shown_findings("question=exclusive") == [shown[1]]
+    deal.expect_counts([("rulings_needed", 2)])
+  })
+}

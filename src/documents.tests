@@ -1,5 +1,6 @@
+import json
 import server/scenarios
-import ./scenes { open_deal, with_server }
+import ./scenes { answers, open_deal, with_server }
 
 with scenarios
 
@@ -36,5 +37,35 @@ test "a contract takes 200 amendments" {
     _ = deal.file("lease")
     for n in 0..200 { expect deal.file("a{n}", amends: "lease").status() == 201 }
     expect deal.file("one-more", amends: "lease").text_at("error") == "too_many_amendments"
+  })
+}
+
+test "a reference's case matters, and references, titles, notes and pages stop at their limits" {
+  with_server(() => {
+    deal = open_deal()
+    (pat, rae) = (deal.pat.client, deal.rae.client)
+    for reference in ["lease", "Lease", "a".repeat(64)] {
+      expect deal.file(reference).status() == 201
+    }
+
+    expect deal.file("a".repeat(65)).status() == 400
+    for (extra, status) in [("", 201), ("x", 400)] {
+      title = "é".repeat(250) + extra
+      body =
+        json.object().put("reference", "loan{extra}").put("title", title).put("text", "A loan.")
+      expect pat.post("{deal.path}/documents", body.finish()).status() == status
+    }
+
+    batch = deal.batch_waiting()
+    expect rae.post("{batch}/claim", "").status() == 200
+    for (extra, status) in [("", 204), ("x", 400)] {
+      // `answers` builds a Note, which can't be too long.
+      body = answers(found: true, note: "é".repeat(1_000)).replace("é\"", "é{extra}\"")
+      expect rae.put("{batch}/answers/lease", body).status() == status
+    }
+
+    for (limit, status) in [(200, 200), (201, 400), (0, 400)] {
+      expect pat.get("{deal.path}/contracts?limit={limit}").status() == status
+    }
   })
 }

@@ -38,18 +38,23 @@ pub data Deal { path: Text, pat: Lawyer, sam: Lawyer, rae: Lawyer, rob: Lawyer }
 pub fn open_deal(prefix: Str = "") -> Deal {
   admin = log_in("admin")
   pat = hire(admin, "{prefix}pat", is_partner: true)
-  id = pat.client.post("/matters", new_matter("{prefix} Acme")).text_at("id")
-  deal = Deal {
-    path: "/matters/{id}",
+  team = Deal {
+    path: "",
     pat,
     sam: hire(admin, "{prefix}sam"),
     rae: hire(admin, "{prefix}rae"),
     rob: hire(admin, "{prefix}rob"),
   }
 
-  deal.seat(deal.sam, "senior")
-  deal.seat(deal.rae, "reviewer")
-  deal.seat(deal.rob, "reviewer")
+  team.open_matter(new_matter("{prefix} Acme"))
+}
+
+// Has Pat open a matter, and give the same lawyers the same roles in it.
+pub fn Deal.open_matter(self, body: Str) -> Deal {
+  deal = Deal { ..self, path: "/matters/{@pat.client.post("/matters", body).text_at("id")}" }
+  deal.seat(@sam, "senior")
+  deal.seat(@rae, "reviewer")
+  deal.seat(@rob, "reviewer")
   deal
 }
 

@@ -1,5 +1,5 @@
 import server/scenarios { anonymous, as_user }
-import ./scenes { answers, expect_conflict, hire, log_in, open_deal, with_server }
+import ./scenes { answers, expect_conflict, hire, log_in, new_matter, open_deal, with_server }
 
 with scenarios
 
@@ -32,6 +32,19 @@ test "only a matter's partners change its team, and the last one can't leave" {
 
     deal.seat(sam, "partner")
     expect pat.client.delete("{deal.path}/team/{pat.id}").status() == 204
+  })
+}
+
+test "a lawyer who stops being a partner of the firm is still a partner of their matters" {
+  with_server(() => {
+    deal = open_deal()
+    pat = deal.pat.client
+    expect log_in("admin").patch("/lawyers/{deal.pat.id}", `{"is_partner":false}`).status() == 200
+    expect pat.post("/matters", new_matter("Beta")).status() == 403
+    expect pat.get("/lawyers").status() == 403
+
+    expect pat.get("{deal.path}/findings").status() == 200
+    expect pat.put("{deal.path}/team/{deal.rob.id}", `{"role":"partner"}`).status() == 200
   })
 }
 
