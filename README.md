@@ -306,7 +306,7 @@ every change, which is refused if it fails.
 - That races, crashes and a failing disk lose nothing that was acknowledged.
 - That rights can be taken away when memory is full, which test/full.py tries on the built server.
 - That data from an earlier version shows its disputed clauses, and that a new admin can shut out
-  its admins, which test/upgrade.py tries. test/upgrade_screening.py screens a batch in such data,
+  its admins, which test/upgrade_disputes.py tries. test/upgrade_screening.py screens a batch in such data,
   test/upgrade_withdrawal.py withdraws a contract, and test/upgrade_confirmed.py gets back a
   confirmed clause.
 - The largest sizes. test/largest.py takes the built server through 5,200 contracts, with the

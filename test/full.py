@@ -2,7 +2,7 @@
 """Fills the built server's memory, and then takes rights away in each way that there is."""
 import itertools
 
-from client import call, hire, log_in, send, start
+from client import Server, call, hire, log_in, open_matter, send
 
 references = (f"d{n}" for n in itertools.count())
 
@@ -17,11 +17,10 @@ def fill(partner, matter):
         size = min(size * 2, 50_000) if status == 201 else size // 8
 
 
-server = start(STET_MEMORY="200M")
-try:
+with Server(STET_MEMORY="200M") as server:
     admin = log_in("admin")
     checklist = [{"id": "control", "text": "Change of control?"}]
-    matter = "/matters/" + call(admin, "POST", "/matters", {"name": "Acme", "checklist": checklist})["id"]
+    matter = open_matter(admin, "Acme", checklist)
 
     # The admin's own small writes would use up the store's reserve, so Pat does the filing.
     pat = hire(admin, matter, "pat", "partner")
@@ -43,11 +42,8 @@ try:
         assert send(tokens[name], "GET", f"{matter}/findings")[0] == refusal, name
 
     fill(pat, matter)
-    server.terminate()
-    server.wait()
-    server = start(STET_MEMORY="200M", ADMIN_NAME="ada", ADMIN_PASSWORD="ada password")
+    server.stop()
+    server.start(ADMIN_NAME="ada", ADMIN_PASSWORD="ada password")
     fill(pat, matter)
     call(log_in("ada"), "PATCH", f"/lawyers/{ids['admin']}", {"is_disabled": True})
     assert send(admin, "GET", "/lawyers")[0] == 401
-finally:
-    server.kill()

@@ -3,7 +3,7 @@
 from collections import Counter
 from concurrent.futures import ThreadPoolExecutor
 
-from client import call, hire, log_in, send, start
+from client import Server, call, hire, log_in, open_matter, send
 
 CONTRACTS = 5_200
 QUESTIONS = [f"q{n}".ljust(64, "x") for n in range(100)]
@@ -49,11 +49,10 @@ def send_back(senior, batch):
     assert outcome["verdict"] == "returned"
 
 
-server = start()
-try:
+with Server() as server:
     pat = log_in("admin")
     checklist = [{"id": id, "text": ESCAPED * 500} for id in QUESTIONS]
-    matter = "/matters/" + call(pat, "POST", "/matters", {"name": "Acme", "checklist": checklist})["id"]
+    matter = open_matter(pat, "Acme", checklist)
     rae, sam = hire(pat, matter, "rae", "reviewer"), hire(pat, matter, "sam", "senior")
 
     longest = "é" * 2_000_000  # This is 4 MB, and three times that once it's escaped.
@@ -72,9 +71,7 @@ try:
     review(rae, batch)
     rounds = call(sam, "GET", f"{batch}/rounds")
 
-    server.kill()
-    server.wait()
-    server = start()
+    server.kill_and_restart()
     assert call(sam, "GET", f"{batch}/rounds") == rounds
     assert call(sam, "GET", f"{matter}/documents/a")["text"] == longest
     assert call(sam, "GET", f"{matter}/documents/escaped")["text"] == ESCAPED * 4_000_000
@@ -103,9 +100,7 @@ try:
     in_parallel(lambda id: call(pat, "POST", f"{rulings}/{id}", {**dismissal, "decision": "confirmed"}), QUESTIONS)
     in_parallel(lambda id: call(pat, "POST", f"{rulings}/{id}", dismissal), QUESTIONS + QUESTIONS[:1] * 200)
 
-    server.kill()
-    server.wait()
-    server = start()
+    server.kill_and_restart()
     page = call(pat, "GET", f"{rulings}/{QUESTIONS[0]}?limit=200")
     rest = call(pat, "GET", f"{rulings}/{QUESTIONS[0]}?limit=200&from={page['next']}")
     assert len(page["items"] + rest["items"]) == 202
@@ -130,7 +125,7 @@ try:
     assert call(pat, "GET", f"{matter}/coverage")["rulings_needed"] == 505 * 100 + 99
 
     # In another matter, every contract but the last is withdrawn.
-    matter = "/matters/" + call(pat, "POST", "/matters", {"name": "Copies", "checklist": checklist})["id"]
+    matter = open_matter(pat, "Copies", checklist)
     copies = [f"c{n}".ljust(64, "x") for n in range(2, CONTRACTS)]
     file(pat, matter, "a", longest)
     in_parallel(lambda n: file(pat, matter, f"a{n}".ljust(64, "x"), "More.", amends="a"), range(200))
@@ -150,7 +145,4 @@ try:
     counts = call(pat, "GET", f"{matter}/coverage")["contracts"]
     assert (counts["total"], counts["withdrawn"]) == (1, CONTRACTS - 1)
 
-    server.terminate()
-    assert server.wait(30) == 0
-finally:
-    server.kill()
+    server.stop()

@@ -4,18 +4,10 @@
 In that data, Rae is the only reviewer. She found `control` in each of c0 to c3, and Sam then found
 nothing in c1, which returned the batch.
 """
-import pathlib
-import tarfile
+from client import call, log_in, upgraded
 
-from client import call, log_in, start
-
-with tarfile.open(pathlib.Path(__file__).with_name("returned_data.tar.gz")) as archive:
-    archive.extractall()
-
-server = start()
-try:
-    pat, sam = log_in("pat"), log_in("sam")
-    matter = "/matters/" + call(pat, "GET", "/matters")["items"][0]["id"]
+with upgraded(__file__) as (server, pat, matter):
+    sam = log_in("sam")
     summary = call(pat, "GET", f"{matter}/batches")["items"][0]
     batch = f"{matter}/batches/{summary['id']}"
     [returned] = call(sam, "GET", f"{batch}/rounds")["rounds"]
@@ -28,9 +20,7 @@ try:
         answers = {"answers": [control, {"question": "assignment", "found": False}]}
         outcome = call(sam, "POST", f"{batch}/checks/{reference}", answers)
         assert outcome == {"is_error": not found, "verdict": "returned"}
-        server.kill()
-        server.wait()
-        server = start()
+        server.kill_and_restart()
 
     assert call(pat, "GET", batch)["status"] == "screened"
     [screened] = call(sam, "GET", f"{batch}/rounds")["rounds"]
@@ -48,5 +38,3 @@ try:
 
     call(pat, "POST", f"{matter}/rulings/c1/control", {"decision": "confirmed", "reason": "It's there"})
     assert call(pat, "GET", f"{matter}/coverage")["rulings_needed"] == 1
-finally:
-    server.kill()

@@ -3,32 +3,19 @@
 
 In that data, Pat has filed lease and supply, and both are waiting.
 """
-import pathlib
-import tarfile
+from client import call, upgraded
 
-from client import call, log_in, start
-
-with tarfile.open(pathlib.Path(__file__).with_name("waiting_data.tar.gz")) as archive:
-    archive.extractall()
-
-server = start()
-try:
-    pat = log_in("pat")
-    matter = "/matters/" + call(pat, "GET", "/matters")["items"][0]["id"]
+with upgraded(__file__) as (server, pat, matter):
     counts = call(pat, "GET", f"{matter}/coverage")["contracts"]
     assert (counts["total"], counts["withdrawn"]) == (2, 0)
     supply = {"reference": "supply", "contract": "supply", "title": "Supply", "text": "The text of supply."}
     assert call(pat, "GET", f"{matter}/documents/supply") == supply
 
     partner = call(pat, "POST", f"{matter}/contracts/supply/withdraw", {"reason": "Sent twice"})["partner"]
-    server.kill()
-    server.wait()
-    server = start()
+    server.kill_and_restart()
 
     withdrawal = {"reason": "Sent twice", "partner": partner}
     assert call(pat, "GET", f"{matter}/documents/supply") == {**supply, "withdrawal": withdrawal}
     [batch] = call(pat, "POST", f"{matter}/batches", {"size": 50})["batches"]
     entries = call(pat, "GET", f"{matter}/batches/{batch['id']}")["contracts"]
     assert [entry["reference"] for entry in entries] == ["lease"]
-finally:
-    server.kill()

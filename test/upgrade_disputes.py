@@ -4,18 +4,9 @@
 In that data, Rae found nothing in the lease and Sam found `control`. Rob and Sue then found nothing,
 and the batch was accepted. The server was started as admin, and then as ada.
 """
-import pathlib
-import tarfile
+from client import call, log_in, send, upgraded
 
-from client import call, log_in, send, start
-
-with tarfile.open(pathlib.Path(__file__).with_name("old_data.tar.gz")) as archive:
-    archive.extractall()
-
-server = start(ADMIN_NAME="bea", ADMIN_PASSWORD="bea password")
-try:
-    pat = log_in("pat")
-    matter = "/matters/" + call(pat, "GET", "/matters")["items"][0]["id"]
+with upgraded(__file__, ADMIN_NAME="bea", ADMIN_PASSWORD="bea password") as (_, pat, matter):
     finding = {"question": "control", "note": "Clause 14", "by": "senior", "is_outdated": False, "is_disputed": True}
     lease = {"reference": "lease", "title": "Lease", "findings": [{**finding, "other_notes": []}]}
     assert call(pat, "GET", f"{matter}/findings")["items"] == [lease]
@@ -31,5 +22,3 @@ try:
     for name in ["admin", "ada"]:
         call(tokens["bea"], "PATCH", paths[name], {"is_disabled": True})
         assert send(tokens[name], "GET", "/lawyers")[0] == 401
-finally:
-    server.kill()
