@@ -5,8 +5,9 @@ import server/http { Created, Reply, Request, Response, SignedIn }
 import server/verbs { Verbs }
 import ./access
 import ./contract { Contract, Withdrawal, max_amendments }
+import ./names { Reference, Title }
 import ./paging { Page, Wanted }
-import ./state { Document, DocumentText, Reference, Title, database }
+import ./state { Document, DocumentText, database }
 
 pub fn add_routes(edit router: http.Router<Text>) {
   // JSON's escapes can make a text of 4 MB six times as long.

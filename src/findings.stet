@@ -11,10 +11,11 @@ import ./confirmations
 import ./contract { Contract }
 import ./counted { Counted, Finding, reports }
 import ./coverage { BatchCounts, ContractCounts }
+import ./names { Reference }
 import ./paging { Page, PageSize }
 import ./reading { Reading }
 import ./ruling { Ruling }
-import ./state { Reference, RulingKey, State, WorkKey, database }
+import ./state { RulingKey, State, WorkKey, database }
 
 pub fn add_routes(edit router: http.Router<Text>) {
   router.read("GET /matters/:matter/findings", list)

@@ -5,8 +5,10 @@ import server/http { Created, Reply, Request, Response, SignedIn }
 import server/verbs { Verbs }
 import ./access
 import ./accounts { FirmPartner }
+import ./checklist { Checklist, Question }
+import ./names { Title }
 import ./paging { Page, Wanted }
-import ./state { Checklist, Matter, Question, Role, Title, database }
+import ./state { Matter, Role, database }
 
 pub fn add_routes(edit router: http.Router<Text>) {
   router.write("POST /matters", open)

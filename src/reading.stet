@@ -1,6 +1,7 @@
 // One lawyer's answers to the checklist, for one contract with its amendments.
 import json { Json }
-import ./state { Question, Reference }
+import ./checklist { Question }
+import ./names { Reference }
 
 pub type Note = Text where it.size <= 2_000
 pub type Count = Int where it >= 0

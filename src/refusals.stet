@@ -1,8 +1,8 @@
 // What a client is told when a step in the review is refused.
 import error
 import ./batch { Refusal }
+import ./checklist { Question }
 import ./reading { Reading }
-import ./state { Question }
 
 pub fn to_error(refusal: Refusal) -> error.Error {
   match refusal {

@@ -6,29 +6,13 @@ import server/members { Members }
 import server/saved_state { Tx }
 import server/store
 import ./batch { Batch }
+import ./checklist { Checklist }
 import ./contract { Contract, Work }
+import ./names { Title }
 import ./reading { Reading }
 import ./round { Check, Round }
 import ./ruling { Ruling }
 import ./sampling { Record }
-
-pub type Title = Text where 1 <= it.size <= 500 and not it.is_blank()
-
-// A name that the client chooses for something, and which is safe to put in a path.
-pub type Reference = Text
-  where is_reference(it), "must be 1 to 64 letters, digits or any of -_. and not begin with a dot"
-
-const reference_chars =
-  ascii_set_where(c => c is 'a'..='z' | 'A'..='Z' | '0'..='9' | '-' | '_' | '.')
-
-fn is_reference(text: Str) -> Bool {
-  1 <= text.size <= 64 and not text.starts_with(".") and text.bytes.all(c => reference_chars.has(c))
-}
-
-// Asks whether a contract has one kind of troublesome clause.
-pub data Question is Json { id: Reference, text: Title }
-
-pub type Checklist = List<Question> where 1 <= it.size <= 100, "must have 1 to 100 questions"
 
 // One purchase of a company.
 pub data Matter { name: Title, checklist: Checklist }

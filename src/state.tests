@@ -1,6 +1,7 @@
 // These tests break each rule in `State.rules` on purpose. The routes never do, so nothing else
 // would notice if a rule were weakened.
 import ./access
+import ./checklist { Question }
 import ./checks
 import ./contract { Withdrawal }
 import ./reading { Answer }
