@@ -1,6 +1,6 @@
 // The entries that keep a confirmed clause in the findings, once the answers that count miss it.
 import ./contract { Contract }
-import ./counted { Finding }
+import ./finding { Finding }
 import ./state { RulingKey, State }
 
 // An entry for each of the contract's questions that was ever confirmed, in the order of their ids.

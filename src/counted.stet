@@ -1,18 +1,6 @@
 // The answers that count for one contract, and the findings that they add up to.
-import json { Json }
+import ./finding { Finding, Source }
 import ./reading { Answer, Reading }
-
-pub type Source = reviewer | senior | partner
-
-// `is_outdated` says that the contract has been amended since, and `is_disputed` that a senior
-// didn't find the clause in the same documents. A partner's entry is always disputed.
-pub data Finding is Json {
-  question: Text,
-  note: Text,
-  by: Source,
-  is_outdated: Bool,
-  is_disputed: Bool,
-}
 
 // They all cover the same documents. `checks` has the seniors' answers, oldest first, and `checked`
 // has the reviewers' answers that those checked. `unchecked` has the accepted answers, if no senior

@@ -2,69 +2,6 @@
 // here runs.
 part of findings
 
-// These answers for the contract are checked or accepted, and no others cover more amendments.
-spec fn counts(state: State, key: (Text, Text), work: WorkKey) -> Bool {
-  is_on_record(state, key, work) and every other: WorkKey {
-    if is_on_record(state, key, other) { covered(state, other) <= covered(state, work) }
-  }
-}
-
-spec fn is_on_record(state: State, key: (Text, Text), work: WorkKey) -> Bool {
-  work.0 == key.0 and work.3 == key.1 and state.is_checked_or_accepted(work)
-}
-
-spec fn covered(state: State, work: WorkKey) -> Int {
-  state.reviews.row(work)?.amendments_read else 0
-}
-
-// A reviewer or a senior found the clause, in answers that count.
-spec fn was_found(state: State, key: (Text, Text), question: Str) -> Bool {
-  any work: WorkKey {
-    counts(state, key, work)
-      and ((state.reviews.row(work) is some(review) and review.says(question, found: true))
-        or (state.checks.row(work) is some(check) and check.says(question, found: true)))
-  }
-}
-
-// The clause was found in answers that count, or a partner's confirmation keeps it.
-pub spec fn is_on_show(state: State, key: (Text, Text), contract: Contract, question: Str) -> Bool {
-  was_found(state, key, question) or confirmations.is_kept(state, key, contract, question)
-}
-
-spec fn is_listed(
-  state: State,
-  key: (Text, Text),
-  contract: Contract,
-  counted: Counted,
-  finding: Finding,
-) -> Bool {
-  counted.lists(finding)
-    or (confirmations.is_entry(state, key, contract, finding)
-      and not counted.has_found(finding.question))
-}
-
-spec fn Flagged.has_question(self, question: Str) -> Bool {
-  any ruled in @findings { ruled.finding.value.question == question }
-}
-
-spec fn is_saved(state: State, key: (Text, Text), contract: Contract) -> Bool {
-  state.is_valid() and state.contracts.row(key) == contract
-}
-
-proof fn latest_work_counts(state: State, key: (Text, Text), contract: Contract) {
-  require is_saved(state, key, contract)
-  claim every work: WorkKey {
-    counts(state, key, work)
-      == (is_on_record(state, key, work)
-        and contract.latest_work()?.amendments_read == covered(state, work))
-  }
-
-  prove if contract.latest_work() is some(latest) {
-    is_on_record(state, key, (key.0, latest.batch, latest.reviewer, key.1))
-      and covered(state, (key.0, latest.batch, latest.reviewer, key.1)) == latest.amendments_read
-  }
-}
-
 // Whatever anyone has answered or ruled since, a clause that a partner confirmed is in the full
 // list. `State.rules` proves that the ruling is kept, and that the contract is never withdrawn.
 pub proof fn a_confirmed_clause_stays(state: State, seat: Seat, at: RulingKey, contract: Contract) {
@@ -75,6 +12,10 @@ pub proof fn a_confirmed_clause_stays(state: State, seat: Seat, at: RulingKey, c
   claim if flag(state, seat, at.1, contract, none) returns entry {
     entry is some(flagged) and flagged.has_question(at.2)
   }
+}
+
+spec fn Flagged.has_question(self, question: Str) -> Bool {
+  any ruled in @findings { ruled.finding.value.question == question }
 }
 
 // Whichever findings a partner asks for, one that's shown comes with every note with which the

@@ -5,7 +5,7 @@ import server/http { Created, Reply, Request, Response, SignedIn }
 import server/verbs { Verbs }
 import ./access { Seat }
 import ./contract { Contract }
-import ./findings
+import ./gathering
 import ./paging { Page, Wanted }
 import ./reading { Count }
 import ./refusals
@@ -61,7 +61,7 @@ pub fn add_ruling(
     fail error.conflict("that contract doesn't count as accepted", code: "not_accepted")
   }
 
-  if not findings.has_finding(state, seat.key(reference), contract, question) {
+  if not gathering.has_finding(state, seat.key(reference), contract, question) {
     fail error.conflict("that clause isn't in the contract's findings", code: "no_finding")
   }
 

@@ -5,7 +5,7 @@ import server/http { Request, Response, SignedIn }
 import server/verbs { Verbs }
 import ./access { Seat }
 import ./contract { Withdrawal }
-import ./findings
+import ./gathering
 import ./reading { Count }
 import ./refusals
 import ./ruling { Reason }
@@ -41,7 +41,7 @@ fn withdraw_contract(edit state: State, seat: Seat, reference: Str, new: NewWith
     succeeds
       == ((old state).contracts.row(at) is some(was)
         and (was.place is :waiting and was.amendments.size == new.amendments_read)
-        and not any question: Text { findings.is_on_show(old state, at, was, question) })
+        and not any question: Text { gathering.is_on_show(old state, at, was, question) })
   }
 
   key = seat.key(reference)
@@ -55,7 +55,7 @@ fn withdraw_contract(edit state: State, seat: Seat, reference: Str, new: NewWith
   }
 
   // A contract that's amended after its review waits again, and what was found has to stay on show.
-  if findings.has_any_finding(state, key, contract) {
+  if gathering.has_any_finding(state, key, contract) {
     fail error.conflict("a clause was found in that contract", code: "has_findings")
   }
 
