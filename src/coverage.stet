@@ -1,8 +1,32 @@
-// How much of a matter has been reviewed, and how much of that was independently checked.
+// The route that tells partners how much of a matter has been reviewed, and how much of that was
+// independently checked.
 import json { Json }
+import server/http { Request, SignedIn }
+import server/verbs { Verbs }
+import ./access
 import ./batch { Batch }
 import ./contract { Contract }
-import ./state { State }
+import ./gathering { RulingFilter }
+import ./state { State, database }
+
+pub fn add_routes(edit router: http.Router<Text>) {
+  router.read("GET /matters/:matter/coverage", show)
+}
+
+pub data Coverage is Json { contracts: ContractCounts, batches: BatchCounts, rulings_needed: Int }
+
+fn show(caller: SignedIn<Text>, request: Request, matter: Str) -> Coverage {
+  database.read(request, state => coverage_for(state, caller.id, matter))
+}
+
+pub fn coverage_for(state: State, viewer: Str, matter: Str) -> Coverage {
+  seat = access.seat_for(state, matter, viewer, :see_findings)
+  Coverage {
+    contracts: count_in_matter(state, seat.matter),
+    batches: count_batches(state, seat.matter),
+    rulings_needed: count_rulings_needed(state, seat.matter),
+  }
+}
 
 // `total` leaves out the contracts that were withdrawn. The percentage is of that total, and is
 // rounded down.
@@ -16,7 +40,7 @@ pub data ContractCounts is Json {
   withdrawn: Int,
 }
 
-pub fn count_in_matter(state: State, matter: Str) -> ContractCounts {
+fn count_in_matter(state: State, matter: Str) -> ContractCounts {
   claim result.total + result.withdrawn == contracts_in(state, matter).size
   claim result.withdrawn
     == contracts_in(state, matter).count(((_, contract)) => contract.place is :withdrawn(_))
@@ -114,7 +138,7 @@ pub data BatchCounts is Json {
   errors: Int = 0,
 }
 
-pub fn count_batches(state: State, matter: Str) -> BatchCounts {
+fn count_batches(state: State, matter: Str) -> BatchCounts {
   var counts = BatchCounts {}
   for row in state.batches.all().under(matter) { counts.add(row.value()) }
   counts
@@ -135,4 +159,20 @@ fn BatchCounts.add(edit self, batch: Batch) {
     @checks += round.checks.size
     @errors += round.errors()
   }
+}
+
+// A question can have two findings in one contract, which need only one ruling.
+fn count_rulings_needed(state: State, matter: Str) -> Int {
+  var count = 0
+  for row in state.contracts.all().under(matter) {
+    (key, contract) = (row.key(), row.value())
+
+    // A dispute needs a senior's check or a partner's confirmation.
+    if contract.check is none and state.rulings.count_under(key) == 0 { continue }
+    var findings = gathering.findings_for(state, key, contract)
+    RulingFilter.needed.narrow(edit findings, state, key, contract)
+    count += Set.of(findings.map(finding => finding.question)).size
+  }
+
+  count
 }

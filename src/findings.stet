@@ -1,4 +1,4 @@
-// The routes that tell partners what has been found, and how much was checked.
+// The route that tells partners what has been found.
 part promises
 
 import error
@@ -9,7 +9,6 @@ import server/verbs { Verbs }
 import ./access { Seat }
 import ./contract { Contract }
 import ./counted { reports }
-import ./coverage { BatchCounts, ContractCounts }
 import ./finding { Finding }
 import ./gathering {
   RulingFilter, counted_for, counts, covered, is_listed, is_on_record, is_on_show, is_saved,
@@ -22,7 +21,6 @@ import ./state { RulingKey, State, WorkKey, database }
 
 pub fn add_routes(edit router: http.Router<Text>) {
   router.read("GET /matters/:matter/findings", list)
-  router.read("GET /matters/:matter/coverage", show_coverage)
 }
 
 // For the finding's contract and question, `other_notes` has the notes that no entry has as its
@@ -121,35 +119,4 @@ pub fn page_for(state: State, viewer: Str, matter: Str, wanted: Wanted) -> Page<
   })
 
   Page { items: page.items, next: page.next }
-}
-
-// A question can have two findings in one contract, which need only one ruling.
-fn count_rulings_needed(state: State, seat: Seat) -> Int {
-  var count = 0
-  for row in state.contracts.all().under(seat.matter) {
-    (key, contract) = (row.key(), row.value())
-
-    // A dispute needs a senior's check or a partner's confirmation.
-    if contract.check is none and state.rulings.count_under(key) == 0 { continue }
-    var findings = gathering.findings_for(state, key, contract)
-    RulingFilter.needed.narrow(edit findings, state, key, contract)
-    count += Set.of(findings.map(finding => finding.question)).size
-  }
-
-  count
-}
-
-pub data Coverage is Json { contracts: ContractCounts, batches: BatchCounts, rulings_needed: Int }
-
-fn show_coverage(caller: SignedIn<Text>, request: Request, matter: Str) -> Coverage {
-  database.read(request, state => coverage_for(state, caller.id, matter))
-}
-
-pub fn coverage_for(state: State, viewer: Str, matter: Str) -> Coverage {
-  seat = access.seat_for(state, matter, viewer, :see_findings)
-  Coverage {
-    contracts: coverage.count_in_matter(state, seat.matter),
-    batches: coverage.count_batches(state, seat.matter),
-    rulings_needed: count_rulings_needed(state, seat),
-  }
 }

@@ -12,6 +12,7 @@ import server/saved_state
 import ./accounts
 import ./batches
 import ./checks
+import ./coverage
 import ./documents
 import ./findings
 import ./matters
@@ -41,6 +42,7 @@ fn add_routes(edit router: http.Router<Text>) {
   checks.add_routes(edit router)
   screening.add_routes(edit router)
   findings.add_routes(edit router)
+  coverage.add_routes(edit router)
   rulings.add_routes(edit router)
   router.health("/healthz", () => true)
 }

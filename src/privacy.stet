@@ -2,7 +2,8 @@
 import error
 import ./batches { Detail }
 import ./checks { Comparisons, Rounds }
-import ./findings { Coverage, Flagged }
+import ./coverage { Coverage }
+import ./findings { Flagged }
 import ./paging { Page }
 import ./reading { Answer, Reading }
 import ./reviews
@@ -35,7 +36,7 @@ fn reply_to(state: State, viewer: Str, matter: Str, get: Get) -> Outcome {
     :own_answers(id, reference) =>
       :own_answers(reviews.own_answers_for(state, viewer, matter, id, reference))
     :findings(wanted) => :findings(findings.page_for(state, viewer, matter, wanted))
-    :coverage => :coverage(findings.coverage_for(state, viewer, matter))
+    :coverage => :coverage(coverage.coverage_for(state, viewer, matter))
   }
 }
 
