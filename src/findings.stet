@@ -25,24 +25,28 @@ pub fn add_routes(edit router: http.Router<Text>) {
 
 // For the finding's contract and question, `other_notes` has the notes that no entry has as its
 // own, and `ruling` is the one that stands.
-pub data Ruled is Json { finding: format.Flat<Finding>, other_notes: List<Text>, ruling: Ruling? }
+pub data FindingView is Json {
+  finding: format.Flat<Finding>,
+  other_notes: List<Text>,
+  ruling: Ruling?,
+}
 
-pub data Flagged is Json { reference: Text, title: Text, findings: List<Ruled> }
+// One item in the list.
+pub data ContractFindings is Json { reference: Text, title: Text, findings: List<FindingView> }
 
-// A contract's entry in the list, if it has any findings once `question` and `filter` narrow them.
-fn flag(
+// A contract's item in the list, if it has any findings once `question` and `filter` narrow them.
+fn item_for(
   state: State,
   seat: Seat,
   reference: Str,
   contract: Contract,
   question: Reference?,
   filter: RulingFilter? = none,
-) -> Flagged? {
+) -> ContractFindings? {
   claim every finding: Finding, ruling: Ruling? {
     key: (Text, Text) = (seat.matter, reference)
-    (result is some(flagged) and any ruled in flagged.findings {
-      ruled.finding.value == finding and ruled.ruling == ruling
-    })
+    (result is some(item)
+        and any view in item.findings { view.finding.value == finding and view.ruling == ruling })
       == (is_listed(state, key, contract, counted_for(state, key, contract), finding)
         and ruling == state.standing_ruling(key, contract, finding.question)
         and (question is none or question == finding.question)
@@ -50,13 +54,13 @@ fn flag(
   }
 
   // An entry's other notes are just the ones that count, and that no entry has as its own.
-  claim if result is some(flagged) {
-    every ruled in flagged.findings {
-      id = ruled.finding.value.question
+  claim if result is some(item) {
+    every view in item.findings {
+      id = view.finding.value.question
       every note: Text {
-        ruled.other_notes.has(note)
+        view.other_notes.has(note)
           == (counted_for(state, (seat.matter, reference), contract).has_noted(id, note)
-            and not flagged.has_note(id, note))
+            and not item.has_note(id, note))
       }
     }
   }
@@ -64,15 +68,13 @@ fn flag(
   // No ruling takes a finding off the full list.
   claim if is_saved(state, (seat.matter, reference), contract) and filter is none {
     every id: Text {
-      (result is some(flagged) and flagged.has_question(id))
+      (result is some(item) and item.has_question(id))
         == (is_on_show(state, (seat.matter, reference), contract, id)
           and (question is none or question == id))
     }
   }
 
-  claim if result is some(flagged) {
-    flagged.reference == reference and not flagged.findings.is_empty()
-  }
+  claim if result is some(item) { item.reference == reference and not item.findings.is_empty() }
 
   counted = counted_for(state, seat.key(reference), contract)
   var findings = gathering.findings_from(state, seat.key(reference), contract, counted)
@@ -81,14 +83,14 @@ fn flag(
     wanted.narrow(edit findings, state, seat.key(reference), contract)
   }
 
-  shown = findings.map(finding => Ruled {
+  shown = findings.map(finding => FindingView {
     finding: format.Flat(finding),
     other_notes: counted.other_notes(finding.question, findings),
     ruling: state.standing_ruling(seat.key(reference), contract, finding.question),
   })
 
   if shown.is_empty() { return none }
-  Flagged { reference, title: contract.title, findings: shown }
+  ContractFindings { reference, title: contract.title, findings: shown }
 }
 
 pub data Wanted is http.Query {
@@ -98,11 +100,16 @@ pub data Wanted is http.Query {
   limit: PageSize = 50,
 }
 
-fn list(caller: SignedIn<Text>, request: Request, matter: Str, wanted: Wanted) -> Page<Flagged> {
+fn list(
+  caller: SignedIn<Text>,
+  request: Request,
+  matter: Str,
+  wanted: Wanted,
+) -> Page<ContractFindings> {
   database.read(request, state => page_for(state, caller.id, matter, wanted))
 }
 
-pub fn page_for(state: State, viewer: Str, matter: Str, wanted: Wanted) -> Page<Flagged> {
+pub fn page_for(state: State, viewer: Str, matter: Str, wanted: Wanted) -> Page<ContractFindings> {
   seat = access.seat_for(state, matter, viewer, :see_findings)
 
   // A misspelled question would otherwise look like a clean result.
@@ -114,8 +121,8 @@ pub fn page_for(state: State, viewer: Str, matter: Str, wanted: Wanted) -> Page<
   }
 
   rows = state.contracts.all().under(seat.matter)
-  page = rows.page<Flagged>(wanted.from, wanted.limit, ((_, reference), contract) => {
-    flag(state, seat, reference, contract, wanted.question, wanted.ruling)
+  page = rows.page<ContractFindings>(wanted.from, wanted.limit, ((_, reference), contract) => {
+    item_for(state, seat, reference, contract, wanted.question, wanted.ruling)
   })
 
   Page { items: page.items, next: page.next }

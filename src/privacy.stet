@@ -3,7 +3,7 @@ import error
 import ./batches { Detail }
 import ./checks { Comparisons, Rounds }
 import ./coverage { Coverage }
-import ./findings { Flagged }
+import ./findings { ContractFindings }
 import ./paging { Page }
 import ./reading { Answer, Reading }
 import ./reviews
@@ -23,7 +23,7 @@ type Outcome =
   | rounds(Rounds)
   | comparisons(Comparisons)
   | own_answers(Reading)
-  | findings(Page<Flagged>)
+  | findings(Page<ContractFindings>)
   | coverage(Coverage)
   | refused(error.Error)
 

@@ -9,13 +9,13 @@ pub proof fn a_confirmed_clause_stays(state: State, seat: Seat, at: RulingKey, c
   require state.rulings.row(at)?.decision is some(:confirmed)
     and contract.place is not :withdrawn(_)
 
-  claim if flag(state, seat, at.1, contract, none) returns entry {
-    entry is some(flagged) and flagged.has_question(at.2)
+  claim if item_for(state, seat, at.1, contract, none) returns listed {
+    listed is some(item) and item.has_question(at.2)
   }
 }
 
-spec fn Flagged.has_question(self, question: Str) -> Bool {
-  any ruled in @findings { ruled.finding.value.question == question }
+spec fn ContractFindings.has_question(self, question: Str) -> Bool {
+  any view in @findings { view.finding.value.question == question }
 }
 
 // Whichever findings a partner asks for, one that's shown comes with every note with which the
@@ -30,11 +30,11 @@ pub proof fn every_note_is_shown(
 ) {
   require key.0 == seat.matter and is_saved(state, key, contract)
 
-  claim if flag(state, seat, key.1, contract, wanted.question, wanted.ruling) is some(flagged) {
-    every ruled in flagged.findings {
-      question = ruled.finding.value.question
+  claim if item_for(state, seat, key.1, contract, wanted.question, wanted.ruling) is some(item) {
+    every view in item.findings {
+      question = view.finding.value.question
       if was_noted(state, key, question, note) {
-        ruled.other_notes.has(note) or flagged.has_note(question, note)
+        view.other_notes.has(note) or item.has_note(question, note)
       }
     }
   }
@@ -48,9 +48,9 @@ spec fn was_noted(state: State, key: (Text, Text), question: Str, note: Str) -> 
   }
 }
 
-spec fn Flagged.has_note(self, question: Str, note: Str) -> Bool {
-  any ruled in @findings {
-    ruled.finding.value.question == question and ruled.finding.value.note == note
+spec fn ContractFindings.has_note(self, question: Str, note: Str) -> Bool {
+  any view in @findings {
+    view.finding.value.question == question and view.finding.value.note == note
   }
 }
 
@@ -69,8 +69,8 @@ pub proof fn a_found_clause_stays(
   require after.keeps_work_of(before)
   require was_found(before, key, question)
 
-  claim if flag(after, seat, key.1, now, none) returns entry {
-    (entry is some(still) and still.has_question(question)) or covers_more(before, after, key)
+  claim if item_for(after, seat, key.1, now, none) returns listed {
+    (listed is some(still) and still.has_question(question)) or covers_more(before, after, key)
   }
 
   prove every work: WorkKey {
@@ -102,7 +102,7 @@ pub proof fn clean_means_nothing_found(
   contract: Contract,
 ) {
   require state.is_valid() and key.0 == seat.matter and state.contracts.row(key) == contract
-  require contract.place is :accepted and flag(state, seat, key.1, contract, none) is none
+  require contract.place is :accepted and item_for(state, seat, key.1, contract, none) is none
 
   claim contract.review is some(work)
     and state.batches.row((key.0, work.batch)) is some(batch)
