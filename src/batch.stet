@@ -18,6 +18,10 @@ pub type Stage =
   | in_screening
   | screened
 
+// Nothing more happens to a batch that's accepted or screened. The claims and the store's rules go
+// by this, and the routes by `accepted_reviewer`, so that one slip can't change both.
+pub fn Stage.is_finished(self) -> Bool { self is :accepted(_) | :screened }
+
 pub type Refusal =
   | not_open
   | not_in_review
@@ -63,7 +67,7 @@ pub type Batch {
   claim every method { @contracts == old @contracts }
   claim every method { @returned.first_items(old @returned.size) == old @returned }
   claim every method {
-    if old @stage is :accepted(_) | :screened { self == old self }
+    if old @stage.is_finished() { self == old self }
   }
   claim every method {
     if old @stage is :in_screening {
@@ -106,6 +110,8 @@ pub fn Batch.screens(self, reviewer: Str) -> Bool {
 
 // The reviewer whose answers its contracts are accepted with, once it's accepted or screened.
 pub fn Batch.accepted_reviewer(self) -> Text? {
+  claim (result is not none) == @stage.is_finished()
+
   match @stage {
     :accepted(round) => round.reviewer
     :screened => @returned.last()?.reviewer

@@ -67,7 +67,7 @@ pub spec fn State.are_contracts_in_order(self) -> Bool {
 pub spec fn State.are_rounds_in_order(self) -> Bool {
   every key: (Text, Text) {
     if @batches.row(key) is some(batch)
-        and batch.stage is not :accepted(_) | :screened
+        and not batch.stage.is_finished()
         and batch.latest_round() is some(round) {
       every reference in batch.contracts {
         @contracts.row((key.0, reference)) is some(contract)
@@ -117,14 +117,13 @@ pub spec fn adds_check(before: State, after: State, key: WorkKey) -> Bool {
     and (every other: WorkKey { after.reviews.row(other) == before.reviews.row(other) })
     and every other: (Text, Text) {
       if other.0 == key.0
-          and (other.1 == key.3
-            or (now.stage is :accepted(_) | :screened and was.contracts.has(other.1))) {
+          and (other.1 == key.3 or (now.stage.is_finished() and was.contracts.has(other.1))) {
         takes_work(
           before,
           after,
           (key.0, key.1, key.2, other.1),
           other.1 == key.3,
-          now.stage is :accepted(_) | :screened,
+          now.stage.is_finished(),
         )
       } else {
         after.contracts.row(other) == before.contracts.row(other)

@@ -106,7 +106,7 @@ pub proof fn clean_means_nothing_found(
 
   claim contract.review is some(work)
     and state.batches.row((key.0, work.batch)) is some(batch)
-    and batch.stage is :accepted(_) | :screened
+    and batch.stage.is_finished()
     and batch.latest_round() is some(round)
     and (if batch.stage is :screened or round.sample.has(key.1) {
       state.checks.row((key.0, work.batch, round.reviewer, key.1))

@@ -275,7 +275,7 @@ fn shows_new_findings(before: State, after: State) -> Bool {
   )
 
   shows_checks and after.batches.all_changes(before.batches, ((matter, id), was, now) => {
-    if was?.stage is some(:accepted(_) | :screened) { return true }
+    if was?.stage.is_finished() == true { return true }
     reviewer = now?.accepted_reviewer() else return true
     now is some(batch) and batch.contracts.all(reference => {
       after.contracts.get((matter, reference))?.review is some(work)

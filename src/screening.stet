@@ -4,10 +4,10 @@ import error
 import server/http { Request, Response, SignedIn }
 import server/members { Members }
 import server/verbs { Verbs }
+import ./acceptance
 import ./access { Seat }
 import ./batch { Batch }
 import ./batches
-import ./checks
 import ./refusals
 import ./state { State, database }
 
@@ -37,10 +37,7 @@ pub fn screen_batch(edit state: State, seat: Seat, id: Str, accounts: Members) -
   batch.screen(state.enabled_reviewers(seat.matter, accounts)) catch e { fail refusals.to_error(e) }
 
   // The last round may have checked every contract already.
-  if batch.accepted_reviewer() is some(reviewer) {
-    checks.accept_contracts(edit state, seat.matter, id, reviewer, batch)
-  }
-
+  acceptance.accept_if_finished(edit state, seat.matter, id, batch)
   state.batches.put(seat.key(id), batch)
   batch
 }

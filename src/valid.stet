@@ -48,7 +48,7 @@ pub proof fn new_state_is_valid() { claim State {}.is_valid() }
 // Until it's accepted or screened, a batch has its contracts to itself, and they carry the checks
 // of its latest round's answers.
 pub spec fn State.holds_contracts(self, key: (Text, Text), batch: Batch) -> Bool {
-  batch.stage is :accepted(_) | :screened or every reference in batch.contracts {
+  batch.stage.is_finished() or every reference in batch.contracts {
     @contracts.row((key.0, reference)) is some(contract)
       and (contract.place is :batched(id) and id == key.1)
       and if batch.latest_round() is some(round)
