@@ -192,6 +192,62 @@ pub fn Batch.submit(edit self, reviewer: Str, level: Level, seed: u64) {
   @stage = :in_check(Round.draw(reviewer, @contracts, level, seed))
 }
 
+// Returns the round that's being checked, if the senior may check `contract` in its sample now.
+pub fn Batch.round_for_sample_check(self, senior: Str, contract: Str) -> Round {
+  :in_check(round) = @stage else fail Refusal.not_in_check
+  if round.reviewer == senior or @was_returned_from(senior) { fail Refusal.own_work }
+  if not round.sample.has(contract) { fail Refusal.not_sampled }
+  if round.has_checked(contract) { fail Refusal.already_checked }
+  round
+}
+
+pub fn Batch.add_sample_check(edit self, check: Check) -> Verdict {
+  // A check is taken just when it's of an unchecked contract in the sample, and by someone who
+  // never submitted this batch.
+  claim succeeds
+    == (old @stage is :in_check(was)
+      and was.sample.has(check.contract)
+      and (every earlier in was.checks { earlier.contract != check.contract })
+      and check.senior != was.reviewer
+      and every past in old @returned { past.reviewer != check.senior })
+
+  claim if fails { self == old self }
+  claim if (old self).has_new_checkers() { @has_new_checkers() }
+
+  // It's added to the same plan and sample, and the verdict decides where the batch goes.
+  claim if succeeds and old @stage is :in_check(was) {
+    match result {
+      :undecided => @stage is :in_check(now) and follows(now, was, check)
+      :accepted => @stage is :accepted(now) and follows(now, was, check)
+      :returned => @stage is :open and @returned.last() is some(now) and follows(now, was, check)
+    }
+  }
+
+  // No other check is added.
+  claim if succeeds {
+    every now in @rounds() {
+      every made in now.checks {
+        (old self).has_check(now.reviewer, made.contract)
+          or (made == check and now.reviewer == (old self).latest_round()?.reviewer)
+      }
+    }
+  }
+
+  var round = @round_for_sample_check(check.senior, check.contract)
+  round.add(check)
+  verdict = round.verdict()
+  match verdict {
+    :undecided => @stage = :in_check(round)
+    :accepted => @stage = :accepted(round)
+    :returned => {
+      @returned.push(round)
+      @stage = :open
+    }
+  }
+
+  verdict
+}
+
 // Hands the last round's answers to the seniors. `reviewers` has all who could ask to claim it.
 pub fn Batch.screen(edit self, reviewers: [Text]) {
   claim succeeds
@@ -231,82 +287,38 @@ fn screening_stage(contracts: [Text], round: Round, screening: [Check]) -> Stage
   if is_done { :screened } else { :in_screening }
 }
 
-// Returns the round whose answers for `contract` the senior may check now.
-pub fn Batch.round_to_check(self, senior: Str, contract: Str) -> Round {
-  if @stage is :in_screening {
-    last = @returned.last() else panic("only a returned batch is screened")
-    if @was_returned_from(senior) { fail Refusal.own_work }
-    if not @contracts.has(contract) { fail Refusal.not_sampled }
-    if @has_check(last.reviewer, contract) { fail Refusal.already_checked }
-    return last
-  }
-
-  :in_check(round) = @stage else fail Refusal.not_in_check
-  if round.reviewer == senior or @was_returned_from(senior) { fail Refusal.own_work }
-  if not round.sample.has(contract) { fail Refusal.not_sampled }
-  if round.has_checked(contract) { fail Refusal.already_checked }
-  round
+// Returns the round that's being screened, if the senior may check its answers for `contract` now.
+pub fn Batch.round_for_screening_check(self, senior: Str, contract: Str) -> Round {
+  if @stage is not :in_screening { fail Refusal.not_in_check }
+  last = @returned.last() else panic("only a returned batch is screened")
+  if @was_returned_from(senior) { fail Refusal.own_work }
+  if not @contracts.has(contract) { fail Refusal.not_sampled }
+  if @has_check(last.reviewer, contract) { fail Refusal.already_checked }
+  last
 }
 
-pub fn Batch.record(edit self, check: Check) -> Verdict {
-  // A check is taken just when it's of an unchecked contract in the sample, or in a batch that's in
-  // screening, and by someone who never submitted this batch.
+// This gives no verdict, since the round already has one.
+pub fn Batch.add_screening_check(edit self, check: Check) {
+  // A check is taken just when it's of an unchecked contract in the batch, and by someone who never
+  // submitted this batch.
   claim succeeds
-    == (match old @stage {
-      :in_check(was) => was.sample.has(check.contract)
-        and (every earlier in was.checks { earlier.contract != check.contract })
-        and check.senior != was.reviewer
-      :in_screening => @contracts.has(check.contract)
-        and @returned.last() is some(last)
-        and not (old self).has_check(last.reviewer, check.contract)
-      else => false
-    } and every past in old @returned { past.reviewer != check.senior })
+    == (old @stage is :in_screening
+      and @contracts.has(check.contract)
+      and @returned.last() is some(last)
+      and not (old self).has_check(last.reviewer, check.contract)
+      and every past in old @returned { past.reviewer != check.senior })
 
   claim if fails { self == old self }
   claim if (old self).has_new_checkers() { @has_new_checkers() }
 
-  // It's added to the same plan and sample, and the verdict decides where the batch goes.
-  claim if succeeds and old @stage is :in_check(was) {
-    match result {
-      :undecided => @stage is :in_check(now) and follows(now, was, check)
-      :accepted => @stage is :accepted(now) and follows(now, was, check)
-      :returned => @stage is :open and @returned.last() is some(now) and follows(now, was, check)
-    }
-  }
-
-  claim if succeeds and old @stage is :in_screening {
-    result is :returned and @screening == old @screening + [check]
-  }
-
-  // No other check is added.
+  // It's kept apart from the rounds, and no other check is added.
   claim if succeeds {
-    every now in @rounds() {
-      every made in now.checks {
-        (old self).has_check(now.reviewer, made.contract)
-          or (made == check and now.reviewer == (old self).latest_round()?.reviewer)
-      }
-    }
+    @screening == old @screening + [check] and @rounds() == (old self).rounds()
   }
 
-  var round = @round_to_check(check.senior, check.contract)
-  if @stage is :in_screening {
-    @screening.push(check)
-    @stage = screening_stage(@contracts, round, @screening)
-    return round.verdict()
-  }
-
-  round.add(check)
-  verdict = round.verdict()
-  match verdict {
-    :undecided => @stage = :in_check(round)
-    :accepted => @stage = :accepted(round)
-    :returned => {
-      @returned.push(round)
-      @stage = :open
-    }
-  }
-
-  verdict
+  round = @round_for_screening_check(check.senior, check.contract)
+  @screening.push(check)
+  @stage = screening_stage(@contracts, round, @screening)
 }
 
 // The round that's being checked, or else the last one to end.

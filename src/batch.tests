@@ -9,7 +9,11 @@ fn submitted_by(reviewer: Str) -> Batch {
 fn Batch.sample(self) -> List<Text> { @rounds().last()?.sample else panic("no round has begun") }
 
 fn Batch.check(edit self, senior: Str, contract: Str, is_error: Bool = false) -> Verdict {
-  @record(Check { contract, senior, is_error })
+  @add_sample_check(Check { contract, senior, is_error })
+}
+
+fn Batch.check_in_screening(edit self, senior: Str, contract: Str, is_error: Bool = false) {
+  @add_screening_check(Check { contract, senior, is_error })
 }
 
 test "a batch is accepted once its whole sample is checked, and that's final" {
@@ -74,17 +78,23 @@ test "screening ends when each contract has a check of the last round's answers"
   (rounds, checked) = (batch.rounds(), batch.sample()[0])
   expect rounds[0].sample[0] != checked
   batch.screen([])
-  expect batch.check("sam", checked) fails :already_checked
-  expect batch.check("sam", "elsewhere") fails :not_sampled
+  expect batch.check_in_screening("sam", checked) fails :already_checked
+  expect batch.check_in_screening("sam", "elsewhere") fails :not_sampled
 
   for contract in batch.contracts.filter(it => it != checked) {
     expect batch.stage == :in_screening
-    for reviewer in ["rae", "rob"] { expect batch.check(reviewer, contract) fails :own_work }
-    expect batch.check("sam", contract, is_error: true) == :returned
+    for reviewer in ["rae", "rob"] {
+      expect batch.check_in_screening(reviewer, contract) fails :own_work
+    }
+
+    expect batch.check("sam", contract) fails :not_in_check
+    batch.check_in_screening("sam", contract, is_error: true)
+    expect batch.rounds()[1].verdict() == :returned
     expect batch.has_check("rob", contract)
     expect batch.has_check("rae", contract) == (contract == rounds[0].sample[0])
   }
 
   expect batch.stage == :screened and batch.rounds() == rounds
+  expect batch.check_in_screening("sam", checked) fails :not_in_check
   expect batch.check("sam", checked) fails :not_in_check
 }

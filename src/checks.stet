@@ -91,7 +91,7 @@ fn check_contract(
 ) -> Response {
   database.write(request, caller, (state, tx) => {
     seat = access.seat_for(state, matter, tx.user_id, :spot_check)
-    outcome = record_check(edit state, seat, id, reference, reading) catch Refusal(e) {
+    outcome = add_check(edit state, seat, id, reference, reading) catch Refusal(e) {
       fail refusals.to_error(e)
     }
 
@@ -99,7 +99,7 @@ fn check_contract(
   })
 }
 
-pub fn record_check(
+pub fn add_check(
   edit state: State,
   seat: Seat,
   id: Str,
@@ -116,35 +116,81 @@ pub fn record_check(
   claim if succeeds and (old state).are_checkers_new() { state.are_checkers_new() }
 
   var batch = error.found(state.batches.get(seat.key(id)))
-  round = batch.round_to_check(seat.lawyer, reference)
-  reviewer = round.reviewer
-  key = seat.work_key(id, reviewer, reference)
-  review = state.review(key)
-  refusals.check_reading(reading, state.matter(seat.matter).checklist, review.amendments_read)
-
-  is_error = reading.differs_from(review)
-  is_screening = batch.stage is :in_screening
-  verdict = batch.record(Check { contract: reference, senior: seat.lawyer, is_error })
-  state.checks.insert(key, reading)
-  work = Work { batch: id, reviewer, amendments_read: review.amendments_read }
-  var contract = state.contract(seat.key(reference))
-  contract.note_check(work)
-  state.contracts.put(seat.key(reference), contract)
-  match verdict {
-    :undecided => {}
-    :accepted =>
-      state.records.put(reviewer, state.record_of(reviewer).after_acceptance(round.plan.level))
-    // In screening, the return is already on the reviewer's record.
-    :returned => if not is_screening {
-      state.records.put(reviewer, state.record_of(reviewer).after_return())
-    }
+  spec key = seat.work_key(id, batch.latest_round()?.reviewer else "", reference)
+  outcome = if batch.stage is :in_screening {
+    check_in_screening(edit state, edit batch, seat, id, reference, reading)
+  } else {
+    check_in_sample(edit state, edit batch, seat, id, reference, reading)
   }
 
   acceptance.accept_if_finished(edit state, seat.matter, id, batch)
   state.batches.put(seat.key(id), batch)
   prove if (old state).are_samples_inside() { adds_check(old state, state, key) }
   proof if (old state).is_valid() { a_check_keeps_order(old state, state, key) }
-  Outcome { is_error, verdict }
+  outcome
+}
+
+// A check of the sample may bring a verdict, which goes on the reviewer's record.
+fn check_in_sample(
+  edit state: State,
+  edit batch: Batch,
+  seat: Seat,
+  id: Str,
+  reference: Str,
+  reading: Reading,
+) -> Outcome {
+  round = batch.round_for_sample_check(seat.lawyer, reference)
+  check = save_answers(edit state, seat, id, round.reviewer, reference, reading)
+  verdict = batch.add_sample_check(check)
+  step_record(edit state, round, verdict)
+  Outcome { is_error: check.is_error, verdict }
+}
+
+// A check in screening leaves the verdict and the reviewer's record as they were at the return.
+fn check_in_screening(
+  edit state: State,
+  edit batch: Batch,
+  seat: Seat,
+  id: Str,
+  reference: Str,
+  reading: Reading,
+) -> Outcome {
+  claim if succeeds { result.verdict is :returned }
+
+  round = batch.round_for_screening_check(seat.lawyer, reference)
+  check = save_answers(edit state, seat, id, round.reviewer, reference, reading)
+  batch.add_screening_check(check)
+  Outcome { is_error: check.is_error, verdict: round.verdict() }
+}
+
+// Saves the senior's answers as the contract's latest check, and compares them with the reviewer's.
+fn save_answers(
+  edit state: State,
+  seat: Seat,
+  id: Str,
+  reviewer: Str,
+  reference: Str,
+  reading: Reading,
+) -> Check {
+  key = seat.work_key(id, reviewer, reference)
+  review = state.review(key)
+  refusals.check_reading(reading, state.matter(seat.matter).checklist, review.amendments_read)
+
+  state.checks.insert(key, reading)
+  var contract = state.contract(seat.key(reference))
+  contract.note_check(Work { batch: id, reviewer, amendments_read: review.amendments_read })
+  state.contracts.put(seat.key(reference), contract)
+  Check { contract: reference, senior: seat.lawyer, is_error: reading.differs_from(review) }
+}
+
+fn step_record(edit state: State, round: Round, verdict: Verdict) {
+  record = match verdict {
+    :undecided => return
+    :accepted => state.record_of(round.reviewer).after_acceptance(round.plan.level)
+    :returned => state.record_of(round.reviewer).after_return()
+  }
+
+  state.records.put(round.reviewer, record)
 }
 
 data Comparison is Json {

@@ -4,7 +4,7 @@ import random
 import server/store
 import ./sampling { Level, Plan, max_batch_size }
 
-// A senior's check of one sampled contract.
+// A senior's check of one contract, in a round's sample or in screening.
 pub data Check { contract: Text, senior: Text, is_error: Bool }
 
 pub type Verdict = undecided | accepted | returned

@@ -95,7 +95,7 @@ fn submitted(level: sampling.Level, seed: u64, checked: Int) -> Batch {
   batch.claim_for("rae")
   batch.submit("rae", level, seed)
   for contract in copy batch.rounds()[0].sample[..checked] {
-    _ = batch.record(round.Check { contract, senior: "sam", is_error: false })
+    _ = batch.add_sample_check(round.Check { contract, senior: "sam", is_error: false })
   }
 
   batch
@@ -175,7 +175,7 @@ fn State.sampled(self, at: Int) -> Text { @batch().rounds()[0].sample[at] }
 
 fn State.check_sampled(edit self, at: Int, found: Bool = false) {
   (seat, reference) = (access.seat_for(self, "m", "sam", :spot_check), @sampled(at))
-  _ = checks.record_check(edit self, seat, "w", reference, reading_of(found))
+  _ = checks.add_check(edit self, seat, "w", reference, reading_of(found))
 }
 
 // The sample has three contracts, and allows no error. Sam has passed the first `checked`.
@@ -477,7 +477,7 @@ fn State.unchecked(self) -> Text {
 
 fn State.screen_next(edit self) {
   (seat, reference) = (access.seat_for(self, "m", "sam", :spot_check), @unchecked())
-  _ = checks.record_check(edit self, seat, "w", reference, reading_of(false))
+  _ = checks.add_check(edit self, seat, "w", reference, reading_of(false))
 }
 
 // Sam has checked `checked` of the three contracts that were left.
