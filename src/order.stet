@@ -33,7 +33,7 @@ pub spec fn State.keeps_work_of(self, earlier: State) -> Bool {
 pub spec fn State.are_checks_recorded(self) -> Bool {
   every key: WorkKey {
     if @checks.row(key) is some(check) {
-      is_in_round(self, key) and @reviews.row(key)?.amendments_read == check.amendments_read
+      is_check_in_batch(self, key) and @reviews.row(key)?.amendments_read == check.amendments_read
     }
   }
 }

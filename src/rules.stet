@@ -183,7 +183,7 @@ fn is_complete(state: State, matter: Str, answers: Reading?) -> Bool {
     and reading.completes(found.checklist)
 }
 
-// A round's check and the senior's answers are saved together, and neither without the other.
+// A batch's check and the senior's answers are saved together, and neither without the other.
 fn are_checks_saved(before: State, after: State, user: Str) -> Bool {
   have_answers = after.batches.all_changes(before.batches, ((matter, id), was, now) => {
     batch = now else return true
@@ -206,7 +206,7 @@ fn are_checks_saved(before: State, after: State, user: Str) -> Bool {
   have_answers
     and after.checks.all_changes(
       before.checks,
-      (key, _, _) => is_in_round(after, key) and not is_in_round(before, key),
+      (key, _, _) => is_check_in_batch(after, key) and not is_check_in_batch(before, key),
     )
 }
 
@@ -231,7 +231,8 @@ fn agrees_with_answers(state: State, key: WorkKey, check: Check) -> Bool {
     and check.is_error == by_senior.differs_from(by_reviewer)
 }
 
-fn is_in_round(state: State, key: WorkKey) -> Bool {
+// Its batch lists the check, in one of its rounds or in its screening.
+fn is_check_in_batch(state: State, key: WorkKey) -> Bool {
   state.batches.read((key.0, key.1), batch => batch.has_check(key.2, key.3)) == true
 }
 
@@ -260,12 +261,12 @@ fn is_check_backed(state: State, key: (Text, Text), contract: Contract) -> Bool 
   work = contract.check else return true
   work_key: WorkKey = (key.0, work.batch, work.reviewer, key.1)
   state.checks.read(work_key, reading => reading.amendments_read) == work.amendments_read
-    and is_in_round(state, work_key)
+    and is_check_in_batch(state, work_key)
 }
 
 // The findings are worked out from a contract's `check` and `review`.
-fn shows_new_findings(before: State, after: State) -> Bool {
-  shows_checks = after.checks.all_changes(
+fn notes_new_work(before: State, after: State) -> Bool {
+  notes_checks = after.checks.all_changes(
     before.checks,
     ((matter, id, reviewer, reference), _, _) => {
       after.contracts.get((matter, reference))?.check is some(work)
@@ -274,7 +275,7 @@ fn shows_new_findings(before: State, after: State) -> Bool {
     },
   )
 
-  shows_checks and after.batches.all_changes(before.batches, ((matter, id), was, now) => {
+  notes_checks and after.batches.all_changes(before.batches, ((matter, id), was, now) => {
     if was?.stage.is_finished() == true { return true }
     reviewer = now?.accepted_reviewer() else return true
     now is some(batch) and batch.contracts.all(reference => {
@@ -287,7 +288,7 @@ fn shows_new_findings(before: State, after: State) -> Bool {
 
 // A review gives way to a new check or a newly accepted review. A check gives way to a new check,
 // or to a newly accepted review of more amendments.
-fn keeps_findings(before: State, after: State) -> Bool {
+fn keeps_latest_work(before: State, after: State) -> Bool {
   after.contracts.all_changes(before.contracts, ((matter, reference), was, now) => {
     earlier = was else return true
     later = now else return false

@@ -279,17 +279,17 @@ pub State is saved_state.Stored {
       proved require if before.is_valid() { after.keeps_work_of(before) }
     }
 
-    kept_shown = tx.keeps_rule(
-      "a check or an acceptance puts its findings on show",
-      shows_new_findings(before, after),
+    kept_new_work = tx.keeps_rule(
+      "a contract notes each new check and accepted review",
+      notes_new_work(before, after),
     )
-    proved require kept_shown
+    proved require kept_new_work
 
-    kept_findings = tx.keeps_rule(
-      "findings stay on show until later work replaces them",
-      keeps_findings(before, after),
+    kept_latest_work = tx.keeps_rule(
+      "a contract keeps its check and review until later work replaces them",
+      keeps_latest_work(before, after),
     )
-    proved require kept_findings
+    proved require kept_latest_work
 
     kept_roles = tx.keeps_rule(
       "only a matter's team changes it, each in their role",

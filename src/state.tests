@@ -346,8 +346,8 @@ test "a contract's review and check are ones that its batch records" {
   }
 }
 
-test "a check or an acceptance puts its findings on show" {
-  rule = "a check or an acceptance puts its findings on show"
+test "a contract notes each new check and accepted review" {
+  rule = "a contract notes each new check and accepted review"
   expect rule == broken_after(checked_state(0), "sam", state => {
     state.check_sampled(0, found: true)
     state.forge(state.sampled(0), none, none)
@@ -359,21 +359,21 @@ test "a check or an acceptance puts its findings on show" {
   })
 }
 
-test "findings stay on show until later work replaces them" {
-  rule = "findings stay on show until later work replaces them"
+test "a contract keeps its check and review until later work replaces them" {
+  rule = "a contract keeps its check and review until later work replaces them"
   (in_check, accepted) = (checked_state(1), checked_state(3))
   expect broken_after(in_check, "sam", state => state.forge(state.sampled(0), none, none)) == rule
   expect broken_after(accepted, "sam", state => state.forge(state.unsampled(), none, none)) == rule
 }
 
-test "a senior's finding outlasts an accepted review of the same documents" {
+test "a senior's check outlasts an accepted review of the same documents" {
   var before = checked_state(2)
   missed = before.unsampled()
   before.forge(missed, Work { batch: "earlier", reviewer: "rob", amendments_read: 0 }, none)
   expect broken_after(before, "sam", state => {
     state.check_sampled(2)
     state.forge(missed, none, Work { batch: "w", reviewer: "rae", amendments_read: 0 })
-  }) == "findings stay on show until later work replaces them"
+  }) == "a contract keeps its check and review until later work replaces them"
 }
 
 test "only a matter's team changes it, each in their role" {
@@ -560,7 +560,7 @@ test "a contract is accepted as screening ends, and no sooner" {
     == "a contract is accepted only with its batch, and when read in full"
 
   cases: List<(Work?, Work?, Str)> = [
-    (work, none, "a check or an acceptance puts its findings on show"),
+    (work, none, "a contract notes each new check and accepted review"),
     (none, work, "a contract's review and check are ones that its batch records"),
   ]
 
