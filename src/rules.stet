@@ -2,16 +2,12 @@
 // made, and reads only the rows that it's about.
 part of state
 
+// ---- Checklists and documents ----
+
 // Otherwise a reviewer and a senior could be answering different questions.
 fn keeps_checklists(before: State, after: State) -> Bool {
   after.matters.all_changes(before.matters, (_, was, now) => {
     was is none or was?.checklist == now?.checklist
-  })
-}
-
-fn partners_change_teams(before: State, after: State, user: Str) -> Bool {
-  after.seats.all_changes(before.seats, ((matter, _), _, _) => {
-    not before.matters.has(matter) or before.seats.get((matter, user)) is some(:partner)
   })
 }
 
@@ -37,6 +33,8 @@ fn keeps_amendments(before: State, after: State) -> Bool {
   })
 }
 
+// ---- Batches and their samples ----
+
 fn keeps_batches(before: State, after: State) -> Bool {
   after.batches.all_changes(before.batches, ((matter, id), was, now) => {
     batch = now else return false
@@ -48,11 +46,16 @@ fn keeps_batches(before: State, after: State) -> Bool {
   })
 }
 
-fn holders_change_answers(before: State, after: State, user: Str) -> Bool {
-  after.reviews.all_changes(before.reviews, ((matter, id, reviewer, _), _, _) => {
-    reviewer == user
-      and before.batches.get((matter, id)) is some(batch)
-      and batch.is_held_by(reviewer)
+fn are_claimants_new(before: State, after: State, user: Str) -> Bool {
+  after.batches.all_changes(before.batches, ((matter, _), was, now) => {
+    batch = now else return true
+    :in_review(reviewer) = batch.stage else return true
+    was?.stage is some(:open)
+      and reviewer == user
+      and before.seats.get((matter, user)) is some(:reviewer)
+      and batch.returned.all(
+        past => past.reviewer != user and past.checks.all(check => check.senior != user)
+      )
   })
 }
 
@@ -76,25 +79,6 @@ fn keeps_rounds(earlier: [Round], later: [Round]) -> Bool {
   true
 }
 
-fn are_checks_independent(before: State, after: State, user: Str) -> Bool {
-  after.checks.all_changes(before.checks, ((matter, _, reviewer, _), was, _) => {
-    was is none and reviewer != user and before.seats.get((matter, user)) is some(:senior)
-  })
-}
-
-fn is_acceptance_earned(before: State, after: State) -> Bool {
-  after.contracts.all_changes(before.contracts, ((matter, reference), _, now) => {
-    contract = now else return true
-    contract.place is not :accepted
-      or (contract.review is some(work)
-        and after.batches.read(
-          (matter, work.batch),
-          batch => batch.accepted_reviewer() == work.reviewer,
-        ) == true
-        and after.is_answered((matter, work.batch, work.reviewer, reference)))
-  })
-}
-
 fn are_rounds_planned(before: State, after: State, user: Str) -> Bool {
   after.batches.all_changes(before.batches, ((matter, id), was, now) => {
     batch = now else return true
@@ -107,6 +91,25 @@ fn are_rounds_planned(before: State, after: State, user: Str) -> Bool {
         and round.plan == sampling.plan_for(batch.contracts.size, before.record_of(user).level)
         and round.checks.is_empty()
         and batch.contracts.all(reference => after.is_answered((matter, id, user, reference))))
+  })
+}
+
+// ---- Reviewers' records ----
+
+// A reviewer who is at tightened gets nearer to its end only when a tightened sample is accepted.
+fn is_easing_earned(before: State, after: State) -> Bool {
+  after.records.all_changes(before.records, (reviewer, _, _) => {
+    (earlier, later) = (before.record_of(reviewer), after.record_of(reviewer))
+    earlier.level is not :tightened
+      or (later.level is :tightened and (later.streak == earlier.streak or later.streak == 0))
+      or accepts_tightened_sample(before, after, reviewer)
+  })
+}
+
+fn accepts_tightened_sample(before: State, after: State, reviewer: Str) -> Bool {
+  not after.batches.all_changes(before.batches, (_, was, now) => {
+    round = newly_accepted(was, now) else return true
+    round.reviewer != reviewer or round.plan.level is not :tightened
   })
 }
 
@@ -137,23 +140,6 @@ fn records_follow_verdicts(before: State, after: State) -> Bool {
   has_each_verdict and has_no_other_cause and acceptances_add_up and returns_add_up
 }
 
-// A reviewer who is at tightened gets nearer to its end only when a tightened sample is accepted.
-fn is_easing_earned(before: State, after: State) -> Bool {
-  after.records.all_changes(before.records, (reviewer, _, _) => {
-    (earlier, later) = (before.record_of(reviewer), after.record_of(reviewer))
-    earlier.level is not :tightened
-      or (later.level is :tightened and (later.streak == earlier.streak or later.streak == 0))
-      or accepts_tightened_sample(before, after, reviewer)
-  })
-}
-
-fn accepts_tightened_sample(before: State, after: State, reviewer: Str) -> Bool {
-  not after.batches.all_changes(before.batches, (_, was, now) => {
-    round = newly_accepted(was, now) else return true
-    round.reviewer != reviewer or round.plan.level is not :tightened
-  })
-}
-
 fn acceptances(batch: Batch) -> Int {
   if batch.stage is :accepted(_) { 1 } else { 0 }
 }
@@ -169,6 +155,22 @@ fn newly_decided(was: Batch?, now: Batch?) -> Round? {
   batch = try now
   if batch.returned.size > (was?.returned.size else 0) { return batch.returned.last() }
   newly_accepted(was, now)
+}
+
+// ---- Answers and their checks ----
+
+fn holders_change_answers(before: State, after: State, user: Str) -> Bool {
+  after.reviews.all_changes(before.reviews, ((matter, id, reviewer, _), _, _) => {
+    reviewer == user
+      and before.batches.get((matter, id)) is some(batch)
+      and batch.is_held_by(reviewer)
+  })
+}
+
+fn are_checks_independent(before: State, after: State, user: Str) -> Bool {
+  after.checks.all_changes(before.checks, ((matter, _, reviewer, _), was, _) => {
+    was is none and reviewer != user and before.seats.get((matter, user)) is some(:senior)
+  })
 }
 
 // A question that one side had left out could never show a difference.
@@ -234,6 +236,60 @@ fn agrees_with_answers(state: State, key: WorkKey, check: Check) -> Bool {
 // Its batch lists the check, in one of its rounds or in its screening.
 fn is_check_in_batch(state: State, key: WorkKey) -> Bool {
   state.batches.read((key.0, key.1), batch => batch.has_check(key.2, key.3)) == true
+}
+
+// ---- Screening ----
+
+fn is_screening_last_resort(before: State, after: State, user: Str, accounts: Members) -> Bool {
+  after.batches.all_changes(before.batches, ((matter, _), was, now) => {
+    if now?.stage is not some(:in_screening | :screened) { return true }
+    earlier = was else return false
+    earlier.stage is :in_screening
+      or (earlier.stage is :open
+        and not earlier.returned.is_empty()
+        and before.seats.get((matter, user)) is some(:partner)
+        and before.enabled_reviewers(matter, accounts).all(reviewer => {
+          earlier.returned.any(
+            past => past.reviewer == reviewer or past.checks.any(check => check.senior == reviewer)
+          )
+        }))
+  })
+}
+
+// Screening can't be undone, so its only end is a batch that's screened.
+fn is_screening_complete(before: State, after: State) -> Bool {
+  after.batches.all_changes(before.batches, (_, was, now) => {
+    if was?.stage is some(:screened) { return false }
+    batch = now else return true
+    if batch.stage is not :screened {
+      return was?.stage is not some(:in_screening) or batch.stage is :in_screening
+    }
+
+    last = batch.returned.last() else return false
+    batch.contracts.all(reference => {
+      last.checks.any(check => is_outside_check(batch, check, reference))
+        or batch.screening.any(check => is_outside_check(batch, check, reference))
+    })
+  })
+}
+
+fn is_outside_check(batch: Batch, check: Check, reference: Str) -> Bool {
+  check.contract == reference and batch.returned.all(past => past.reviewer != check.senior)
+}
+
+// ---- A contract's acceptance, and the work behind its findings ----
+
+fn is_acceptance_earned(before: State, after: State) -> Bool {
+  after.contracts.all_changes(before.contracts, ((matter, reference), _, now) => {
+    contract = now else return true
+    contract.place is not :accepted
+      or (contract.review is some(work)
+        and after.batches.read(
+          (matter, work.batch),
+          batch => batch.accepted_reviewer() == work.reviewer,
+        ) == true
+        and after.is_answered((matter, work.batch, work.reviewer, reference)))
+  })
 }
 
 fn are_contracts_backed(before: State, after: State) -> Bool {
@@ -311,92 +367,7 @@ fn may_accept_review(before: State, after: State, key: (Text, Text)) -> Bool {
       and after.batches.read(key, batch => batch.stage is :screened) == true)
 }
 
-// The seats and the checks have rules of their own.
-fn roles_allow_changes(before: State, after: State, user: Str) -> Bool {
-  after.matters.all_changes(
-    before.matters,
-    (matter, was, _) => was is none or before.seats.get((matter, user)) is some(:partner),
-  )
-    and after.documents.all_changes(
-      before.documents,
-      (key, _, _) => before.seats.get((key.0, user)) is some(:partner),
-    )
-    and after.contracts.all_changes(
-      before.contracts,
-      (key, _, _) => before.seats.get((key.0, user)) is some(:partner | :senior),
-    )
-    and after.batches.all_changes(
-      before.batches,
-      (key, was, _) => before.seats.get((key.0, user)) is some(role)
-        and (was is not none or role is :partner),
-    )
-    and after.reviews.all_changes(
-      before.reviews,
-      (key, _, _) => before.seats.get((key.0, user)) is some(:reviewer),
-    )
-}
-
-fn keeps_a_partner(before: State, after: State) -> Bool {
-  after.matters.all_changes(before.matters, (matter, _, _) => after.has_partner(matter))
-    and after.seats.all_changes(before.seats, (key, _, _) => after.has_partner(key.0))
-}
-
-// This doesn't stop the admin from disabling a matter's last partner, who may have left the firm.
-fn leaves_enabled_partner(before: State, after: State, accounts: Members) -> Bool {
-  after.seats.all_changes(before.seats, (key, was, _) => {
-    was is not some(:partner) or after.has_enabled_partner(key.0, accounts)
-  })
-}
-
-fn are_claimants_new(before: State, after: State, user: Str) -> Bool {
-  after.batches.all_changes(before.batches, ((matter, _), was, now) => {
-    batch = now else return true
-    :in_review(reviewer) = batch.stage else return true
-    was?.stage is some(:open)
-      and reviewer == user
-      and before.seats.get((matter, user)) is some(:reviewer)
-      and batch.returned.all(
-        past => past.reviewer != user and past.checks.all(check => check.senior != user)
-      )
-  })
-}
-
-fn is_screening_last_resort(before: State, after: State, user: Str, accounts: Members) -> Bool {
-  after.batches.all_changes(before.batches, ((matter, _), was, now) => {
-    if now?.stage is not some(:in_screening | :screened) { return true }
-    earlier = was else return false
-    earlier.stage is :in_screening
-      or (earlier.stage is :open
-        and not earlier.returned.is_empty()
-        and before.seats.get((matter, user)) is some(:partner)
-        and before.enabled_reviewers(matter, accounts).all(reviewer => {
-          earlier.returned.any(
-            past => past.reviewer == reviewer or past.checks.any(check => check.senior == reviewer)
-          )
-        }))
-  })
-}
-
-// Screening can't be undone, so its only end is a batch that's screened.
-fn is_screening_complete(before: State, after: State) -> Bool {
-  after.batches.all_changes(before.batches, (_, was, now) => {
-    if was?.stage is some(:screened) { return false }
-    batch = now else return true
-    if batch.stage is not :screened {
-      return was?.stage is not some(:in_screening) or batch.stage is :in_screening
-    }
-
-    last = batch.returned.last() else return false
-    batch.contracts.all(reference => {
-      last.checks.any(check => is_outside_check(batch, check, reference))
-        or batch.screening.any(check => is_outside_check(batch, check, reference))
-    })
-  })
-}
-
-fn is_outside_check(batch: Batch, check: Check, reference: Str) -> Bool {
-  check.contract == reference and batch.returned.all(past => past.reviewer != check.senior)
-}
+// ---- Rulings ----
 
 fn keeps_rulings(before: State, after: State) -> Bool {
   after.rulings.all_old_rows(before.rulings, _ => false)
@@ -413,6 +384,8 @@ fn are_rulings_current(before: State, after: State, user: Str) -> Bool {
       and position == after.rulings.count_under((matter, reference, question)) - 1
   })
 }
+
+// ---- Withdrawals ----
 
 // So it never waits again, and `keeps_batches` lets no new batch have it.
 fn keeps_withdrawn(before: State, after: State) -> Bool {
@@ -442,4 +415,49 @@ fn has_confirmation(state: State, key: (Text, Text)) -> Bool {
   }
 
   state.rulings.all().under(key).values().any(ruling => ruling.decision is :confirmed)
+}
+
+// ---- The team and its roles ----
+
+fn partners_change_teams(before: State, after: State, user: Str) -> Bool {
+  after.seats.all_changes(before.seats, ((matter, _), _, _) => {
+    not before.matters.has(matter) or before.seats.get((matter, user)) is some(:partner)
+  })
+}
+
+fn keeps_a_partner(before: State, after: State) -> Bool {
+  after.matters.all_changes(before.matters, (matter, _, _) => after.has_partner(matter))
+    and after.seats.all_changes(before.seats, (key, _, _) => after.has_partner(key.0))
+}
+
+// This doesn't stop the admin from disabling a matter's last partner, who may have left the firm.
+fn leaves_enabled_partner(before: State, after: State, accounts: Members) -> Bool {
+  after.seats.all_changes(before.seats, (key, was, _) => {
+    was is not some(:partner) or after.has_enabled_partner(key.0, accounts)
+  })
+}
+
+// The seats and the checks have rules of their own.
+fn roles_allow_changes(before: State, after: State, user: Str) -> Bool {
+  after.matters.all_changes(
+    before.matters,
+    (matter, was, _) => was is none or before.seats.get((matter, user)) is some(:partner),
+  )
+    and after.documents.all_changes(
+      before.documents,
+      (key, _, _) => before.seats.get((key.0, user)) is some(:partner),
+    )
+    and after.contracts.all_changes(
+      before.contracts,
+      (key, _, _) => before.seats.get((key.0, user)) is some(:partner | :senior),
+    )
+    and after.batches.all_changes(
+      before.batches,
+      (key, was, _) => before.seats.get((key.0, user)) is some(role)
+        and (was is not none or role is :partner),
+    )
+    and after.reviews.all_changes(
+      before.reviews,
+      (key, _, _) => before.seats.get((key.0, user)) is some(:reviewer),
+    )
 }

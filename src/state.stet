@@ -179,7 +179,8 @@ pub const database = saved_state.Database<State>.new()
 pub State is saved_state.Stored {
   keeps_members = true
 
-  // Each rule is tested on every change, and proved for every route.
+  // Each rule is tested on every change, and proved for every route. The log names the first that a
+  // change breaks. rules.stet and state.tests have the same headings, in the same order.
   fn rules(before: State, after: State, edit tx: Tx) {
     // A new table won't compile until it's listed here.
     State {
@@ -196,15 +197,11 @@ pub State is saved_state.Stored {
 
     user = copy tx.user_id
 
+    // ---- Checklists and documents ----
+
     kept_checklists =
       tx.keeps_rule("a matter's checklist never changes", keeps_checklists(before, after))
     proved require kept_checklists
-
-    kept_teams = tx.keeps_rule(
-      "only a matter's partners change its team",
-      partners_change_teams(before, after, user),
-    )
-    proved require kept_teams
 
     kept_documents = tx.keeps_rule("a filed document never changes", keeps_documents(before, after))
     proved require kept_documents
@@ -213,39 +210,31 @@ pub State is saved_state.Stored {
       tx.keeps_rule("an amendment stays beside its contract", keeps_amendments(before, after))
     proved require kept_amendments
 
+    // ---- Batches and their samples ----
+
     kept_batches = tx.keeps_rule(
       "a batch is made of waiting contracts, and keeps them",
       keeps_batches(before, after),
     )
     proved require kept_batches
 
-    kept_answers = tx.keeps_rule(
-      "answers change only while their author holds the batch",
-      holders_change_answers(before, after, user),
+    kept_claims = tx.keeps_rule(
+      "a batch goes only to a reviewer who is new to it",
+      are_claimants_new(before, after, user),
     )
-    proved require kept_answers
+    proved require kept_claims
 
     kept_samples =
       tx.keeps_rule("a plan, its sample and its checks never change", keeps_samples(before, after))
     proved require kept_samples
-
-    kept_independence = tx.keeps_rule(
-      "a check is made once, by a senior, of someone else's work",
-      are_checks_independent(before, after, user),
-    )
-    proved require kept_independence
-
-    kept_acceptance = tx.keeps_rule(
-      "a contract is accepted only with its batch, and when read in full",
-      is_acceptance_earned(before, after),
-    )
-    proved require kept_acceptance
 
     kept_plans = tx.keeps_rule(
       "a round begins with all its answers, at its reviewer's level",
       are_rounds_planned(before, after, user),
     )
     proved require kept_plans
+
+    // ---- Reviewers' records ----
 
     kept_tightening = tx.keeps_rule(
       "only tightened samples count toward ending tightened sampling",
@@ -259,6 +248,20 @@ pub State is saved_state.Stored {
     )
     proved require kept_records
 
+    // ---- Answers and their checks ----
+
+    kept_answers = tx.keeps_rule(
+      "answers change only while their author holds the batch",
+      holders_change_answers(before, after, user),
+    )
+    proved require kept_answers
+
+    kept_independence = tx.keeps_rule(
+      "a check is made once, by a senior, of someone else's work",
+      are_checks_independent(before, after, user),
+    )
+    proved require kept_independence
+
     kept_complete =
       tx.keeps_rule("saved answers cover the whole checklist", are_answers_complete(before, after))
     proved require kept_complete
@@ -269,15 +272,32 @@ pub State is saved_state.Stored {
     )
     proved require kept_errors
 
-    // This one's proof also needs facts about rows that the change didn't read.
+    // ---- Screening ----
+
+    kept_last_resort = tx.keeps_rule(
+      "a partner starts screening only if no reviewer could take the batch",
+      is_screening_last_resort(before, after, user, tx.members),
+    )
+    proved require kept_last_resort
+
+    // This one is proved at the end.
+    is_screened_in_full = is_screening_complete(before, after)
+    tx.guard_rule(
+      "screening ends only when others have checked every contract",
+      is_screened_in_full,
+    )
+
+    // ---- A contract's acceptance, and the work behind its findings ----
+
+    kept_acceptance = tx.keeps_rule(
+      "a contract is accepted only with its batch, and when read in full",
+      is_acceptance_earned(before, after),
+    )
+    proved require kept_acceptance
+
+    // This one is proved at the end.
     is_backed = are_contracts_backed(before, after)
     tx.guard_rule("a contract's review and check are ones that its batch records", is_backed)
-
-    if not tx.skips_proof {
-      proved require if before.matches_batches() { after.matches_batches() and is_backed }
-      proved require if before.is_valid() { after.is_in_order() }
-      proved require if before.is_valid() { after.keeps_work_of(before) }
-    }
 
     kept_new_work = tx.keeps_rule(
       "a contract notes each new check and accepted review",
@@ -291,45 +311,7 @@ pub State is saved_state.Stored {
     )
     proved require kept_latest_work
 
-    kept_roles = tx.keeps_rule(
-      "only a matter's team changes it, each in their role",
-      roles_allow_changes(before, after, user),
-    )
-    proved require kept_roles
-
-    kept_partner = tx.keeps_rule("a matter always has a partner", keeps_a_partner(before, after))
-    proved require kept_partner
-
-    kept_successor = tx.keeps_rule(
-      "a partner who steps down leaves one who can sign in",
-      leaves_enabled_partner(before, after, tx.members),
-    )
-    proved require kept_successor
-
-    kept_claims = tx.keeps_rule(
-      "a batch goes only to a reviewer who is new to it",
-      are_claimants_new(before, after, user),
-    )
-    proved require kept_claims
-
-    kept_last_resort = tx.keeps_rule(
-      "a partner starts screening only if no reviewer could take the batch",
-      is_screening_last_resort(before, after, user, tx.members),
-    )
-    proved require kept_last_resort
-
-    // Like `is_backed`, this one's proof needs a fact about the batch's earlier checks.
-    is_screened_in_full = is_screening_complete(before, after)
-    tx.guard_rule(
-      "screening ends only when others have checked every contract",
-      is_screened_in_full,
-    )
-
-    if not tx.skips_proof {
-      proved require if before.are_checkers_new() {
-        after.are_checkers_new() and is_screened_in_full
-      }
-    }
+    // ---- Rulings ----
 
     kept_rulings = tx.keeps_rule("a ruling never changes", keeps_rulings(before, after))
     proved require kept_rulings
@@ -339,6 +321,8 @@ pub State is saved_state.Stored {
       are_rulings_current(before, after, user),
     )
     proved require kept_current
+
+    // ---- Withdrawals ----
 
     kept_withdrawn =
       tx.keeps_rule("a withdrawn contract never changes", keeps_withdrawn(before, after))
@@ -355,5 +339,42 @@ pub State is saved_state.Stored {
       keeps_confirmed(before, after),
     )
     proved require kept_confirmed
+
+    // ---- The team and its roles ----
+
+    kept_teams = tx.keeps_rule(
+      "only a matter's partners change its team",
+      partners_change_teams(before, after, user),
+    )
+    proved require kept_teams
+
+    kept_partner = tx.keeps_rule("a matter always has a partner", keeps_a_partner(before, after))
+    proved require kept_partner
+
+    kept_successor = tx.keeps_rule(
+      "a partner who steps down leaves one who can sign in",
+      leaves_enabled_partner(before, after, tx.members),
+    )
+    proved require kept_successor
+
+    kept_roles = tx.keeps_rule(
+      "only a matter's team changes it, each in their role",
+      roles_allow_changes(before, after, user),
+    )
+    proved require kept_roles
+
+    // ---- Valid data stays valid ----
+
+    // These never run. Two of the rules above need facts about rows that the change didn't read, so
+    // each is proved with the part of `is_valid` that has those facts.
+    if not tx.skips_proof {
+      proved require if before.matches_batches() { after.matches_batches() and is_backed }
+      proved require if before.are_checkers_new() {
+        after.are_checkers_new() and is_screened_in_full
+      }
+
+      proved require if before.is_valid() { after.is_in_order() }
+      proved require if before.is_valid() { after.keeps_work_of(before) }
+    }
   }
 }

@@ -43,52 +43,6 @@ fn broken_after(before: State, lawyer: Str, make_edit: fn(edit State)) -> Text {
   tx.broken_rule?.text() else ""
 }
 
-test "a matter's checklist never changes" {
-  expect broken_by("pat", state => state.matters.remove("m")).contains("checklist")
-  expect broken_by("pat", state => {
-    _ = state.matters.update("m", matter => {
-      matter.checklist = [Question { id: "a", text: "A?" }]
-    })
-  }).contains("checklist")
-}
-
-test "only a matter's partners change its team" {
-  expect broken_by("pat", state => state.seats.put(("m", "eve"), :senior)) == ""
-  for lawyer in ["rae", "eve", ""] {
-    expect broken_by(lawyer, state => state.seats.put(("m", lawyer), :partner)).contains("its team")
-  }
-}
-
-test "a filed document never changes" {
-  expect broken_by("pat", state => {
-    _ = state.documents.update(("m", "rent"), document => { document.text = "Other" })
-  }).contains("filed document")
-
-  expect broken_by("pat", state => state.documents.remove(("m", "rent"))).contains("filed document")
-}
-
-test "an amendment stays beside its contract" {
-  rule = "an amendment stays beside its contract"
-  expect broken_by("pat", state => state.contracts.put(("m", "lease"), Contract("Lease"))) == rule
-  expect broken_by("pat", state => state.contracts.remove(("m", "lease"))) == rule
-  expect broken_by("pat", state => state.documents.put(("m", "a"), document_of("lease"))) == rule
-}
-
-test "a batch is made of waiting contracts, and keeps them" {
-  rule = "a batch is made of waiting contracts, and keeps them"
-  expect broken_by("pat", state => state.batches.put(("m", "b2"), Batch(["lease"]))) == rule
-  expect broken_by("pat", state => state.batches.put(("m", "b"), Batch(["rent"]))) == rule
-  expect broken_by("pat", state => state.batches.remove(("m", "b"))) == rule
-}
-
-test "answers change only while their author holds the batch" {
-  rule = "answers change only while their author holds the batch"
-  reading = reading_of(false)
-  expect broken_by("rae", state => state.reviews.put(("m", "b", "rae", "lease"), reading)) == ""
-  expect broken_by("pat", state => state.reviews.put(("m", "b", "rae", "lease"), reading)) == rule
-  expect broken_by("pat", state => state.reviews.put(("m", "b", "pat", "lease"), reading)) == rule
-}
-
 // Rae has submitted this batch, and a senior has checked the first `checked` of its sample.
 fn submitted(level: sampling.Level, seed: u64, checked: Int) -> Batch {
   var batch = Batch(List.filled_by(10, n => "c{n}"))
@@ -101,47 +55,8 @@ fn submitted(level: sampling.Level, seed: u64, checked: Int) -> Batch {
   batch
 }
 
-test "a plan, its sample and its checks never change" {
-  rule = "a plan, its sample and its checks never change"
-  var before = starting_state()
-  before.batches.put(("m", "b"), submitted(:normal, 1, 1))
-  for batch in [submitted(:normal, 1, 0), submitted(:normal, 2, 1), submitted(:reduced, 1, 1)] {
-    expect broken_after(before, "sam", state => state.batches.put(("m", "b"), batch)) == rule
-  }
-
-  expect broken_after(checked_state(1), "sam", state => state.check_sampled(1)) == ""
-}
-
-test "a check is made once, by a senior, of someone else's work" {
-  rule = "a check is made once, by a senior, of someone else's work"
-  reading = reading_of(false)
-  var before = starting_state()
-  before.seats.put(("m", "sam"), :senior)
-  key: WorkKey = ("m", "b", "rae", "lease")
-  expect broken_after(checked_state(0), "sam", state => state.check_sampled(0)) == ""
-  expect broken_after(before, "pat", state => state.checks.put(key, reading)) == rule
-  expect broken_after(before, "sam", state => state.checks.put(("m", "b", "sam", "lease"), reading))
-    == rule
-
-  before.checks.put(key, reading)
-  expect broken_after(before, "sam", state => state.checks.remove(key)) == rule
-}
-
-test "a contract is accepted only with its batch, and when read in full" {
-  rule = "a contract is accepted only with its batch, and when read in full"
-  work = contract.Work { batch: "b", reviewer: "rae", amendments_read: 1 }
-  expect broken_after(checked_state(2), "sam", state => state.check_sampled(2)) == ""
-  for (checked, amendments_read) in [(2, 1), (3, 0)] {
-    var before = starting_state()
-    before.batches.put(("m", "b"), submitted(:normal, 1, checked))
-    before.reviews.put(("m", "b", "rae", "lease"), Reading { amendments_read, answers: [] })
-    expect rule == broken_after(before, "sam", state => {
-      _ = state.contracts.update(("m", "lease"), lease => lease.accept(work))
-    })
-  }
-}
-
-// The tests below make a fair change with the routes' own functions, and then spoil a part of it.
+// With the helpers below, a test makes a fair change by the routes' own functions. It can then
+// spoil a part of it.
 
 const references: List<Text> = ["c0", "c1", "c2", "c3"]
 
@@ -186,6 +101,79 @@ fn checked_state(checked: Int) -> State {
   state
 }
 
+// Replaces a contract in batch w with one that has this check and this accepted review.
+fn State.forge(edit self, reference: Str, check: Work?, review: Work?) {
+  var contract = Contract("Title")
+  contract.join_batch("w")
+  if check is some(work) { contract.note_check(work) }
+  if review is some(work) { contract.accept(work) }
+  @contracts.put(("m", reference), contract)
+}
+
+// ---- Checklists and documents ----
+
+test "a matter's checklist never changes" {
+  expect broken_by("pat", state => state.matters.remove("m")).contains("checklist")
+  expect broken_by("pat", state => {
+    _ = state.matters.update("m", matter => {
+      matter.checklist = [Question { id: "a", text: "A?" }]
+    })
+  }).contains("checklist")
+}
+
+test "a filed document never changes" {
+  expect broken_by("pat", state => {
+    _ = state.documents.update(("m", "rent"), document => { document.text = "Other" })
+  }).contains("filed document")
+
+  expect broken_by("pat", state => state.documents.remove(("m", "rent"))).contains("filed document")
+}
+
+test "an amendment stays beside its contract" {
+  rule = "an amendment stays beside its contract"
+  expect broken_by("pat", state => state.contracts.put(("m", "lease"), Contract("Lease"))) == rule
+  expect broken_by("pat", state => state.contracts.remove(("m", "lease"))) == rule
+  expect broken_by("pat", state => state.documents.put(("m", "a"), document_of("lease"))) == rule
+}
+
+// ---- Batches and their samples ----
+
+test "a batch is made of waiting contracts, and keeps them" {
+  rule = "a batch is made of waiting contracts, and keeps them"
+  expect broken_by("pat", state => state.batches.put(("m", "b2"), Batch(["lease"]))) == rule
+  expect broken_by("pat", state => state.batches.put(("m", "b"), Batch(["rent"]))) == rule
+  expect broken_by("pat", state => state.batches.remove(("m", "b"))) == rule
+}
+
+test "a batch goes only to a reviewer who is new to it" {
+  rule = "a batch goes only to a reviewer who is new to it"
+  var before = checked_state(0)
+  before.check_sampled(0, found: true)
+  for (user, holder, broken) in [("rob", "rob", ""), ("pat", "pat", rule), ("pat", "rob", rule)] {
+    expect broken == broken_after(before, user, state => {
+      _ = state.batches.update(("m", "w"), batch => batch.claim_for(holder))
+    })
+  }
+
+  expect rule == broken_after(answered_state(), "rob", state => {
+    _ = state.batches.update(("m", "w"), batch => {
+      batch.release()
+      batch.claim_for("rob")
+    })
+  })
+}
+
+test "a plan, its sample and its checks never change" {
+  rule = "a plan, its sample and its checks never change"
+  var before = starting_state()
+  before.batches.put(("m", "b"), submitted(:normal, 1, 1))
+  for batch in [submitted(:normal, 1, 0), submitted(:normal, 2, 1), submitted(:reduced, 1, 1)] {
+    expect broken_after(before, "sam", state => state.batches.put(("m", "b"), batch)) == rule
+  }
+
+  expect broken_after(checked_state(1), "sam", state => state.check_sampled(1)) == ""
+}
+
 test "a round begins with all its answers, at its reviewer's level" {
   rule = "a round begins with all its answers, at its reviewer's level"
   var before = answered_state()
@@ -201,6 +189,32 @@ test "a round begins with all its answers, at its reviewer's level" {
 
   before.reviews.remove(("m", "w", "rae", "c3"))
   expect broken_after(before, "rae", state => state.batches.put(("m", "w"), batch)) == rule
+}
+
+// ---- Reviewers' records ----
+
+test "only tightened samples count toward ending tightened sampling" {
+  rule = "only tightened samples count toward ending tightened sampling"
+  sampled_at = each(sampling.Level.all)
+  var before = answered_state()
+  before.records.put("rae", Record { level: sampled_at })
+  before.submit()
+  last = before.batch().rounds()[0].sample.size - 1
+  for at in 0..last { before.check_sampled(at) }
+
+  for (streak, later) in [
+    (0, Record { level: :tightened, streak: 1, accepted: 1 }),
+    (4, Record { level: :normal, streak: 5, accepted: 1 }),
+  ] {
+    before.records.put("rae", Record { level: :tightened, streak })
+    broken = broken_after(before, "sam", state => {
+      state.check_sampled(last)
+      state.records.put("rae", later)
+    })
+
+    expect broken == if sampled_at is :tightened { "" } else { rule }
+    expect broken_after(before, "sam", state => state.records.put("rae", Record {})) == rule
+  }
 }
 
 test "a record changes once for each verdict on its reviewer" {
@@ -230,30 +244,6 @@ test "a record changes once for each verdict on its reviewer" {
   expect broken_after(before, "sam", state => state.records.put("rae", earned)) == rule
 }
 
-test "only tightened samples count toward ending tightened sampling" {
-  rule = "only tightened samples count toward ending tightened sampling"
-  sampled_at = each(sampling.Level.all)
-  var before = answered_state()
-  before.records.put("rae", Record { level: sampled_at })
-  before.submit()
-  last = before.batch().rounds()[0].sample.size - 1
-  for at in 0..last { before.check_sampled(at) }
-
-  for (streak, later) in [
-    (0, Record { level: :tightened, streak: 1, accepted: 1 }),
-    (4, Record { level: :normal, streak: 5, accepted: 1 }),
-  ] {
-    before.records.put("rae", Record { level: :tightened, streak })
-    broken = broken_after(before, "sam", state => {
-      state.check_sampled(last)
-      state.records.put("rae", later)
-    })
-
-    expect broken == if sampled_at is :tightened { "" } else { rule }
-    expect broken_after(before, "sam", state => state.records.put("rae", Record {})) == rule
-  }
-}
-
 test "two verdicts don't share one step of a record" {
   var before = checked_state(2)
   before.batches.put(("m", "twin"), before.batch())
@@ -262,6 +252,31 @@ test "two verdicts don't share one step of a record" {
     state.check_sampled(2, found: is_returned)
     state.batches.put(("m", "twin"), state.batch())
   }).contains("once for each verdict")
+}
+
+// ---- Answers and their checks ----
+
+test "answers change only while their author holds the batch" {
+  rule = "answers change only while their author holds the batch"
+  reading = reading_of(false)
+  expect broken_by("rae", state => state.reviews.put(("m", "b", "rae", "lease"), reading)) == ""
+  expect broken_by("pat", state => state.reviews.put(("m", "b", "rae", "lease"), reading)) == rule
+  expect broken_by("pat", state => state.reviews.put(("m", "b", "pat", "lease"), reading)) == rule
+}
+
+test "a check is made once, by a senior, of someone else's work" {
+  rule = "a check is made once, by a senior, of someone else's work"
+  reading = reading_of(false)
+  var before = starting_state()
+  before.seats.put(("m", "sam"), :senior)
+  key: WorkKey = ("m", "b", "rae", "lease")
+  expect broken_after(checked_state(0), "sam", state => state.check_sampled(0)) == ""
+  expect broken_after(before, "pat", state => state.checks.put(key, reading)) == rule
+  expect broken_after(before, "sam", state => state.checks.put(("m", "b", "sam", "lease"), reading))
+    == rule
+
+  before.checks.put(key, reading)
+  expect broken_after(before, "sam", state => state.checks.remove(key)) == rule
 }
 
 test "saved answers cover the whole checklist" {
@@ -309,153 +324,7 @@ test "a check is an error just when its saved answers differ" {
   expect broken_after(before, "sue", state => state.check_sampled(0, found)) == rule
 }
 
-// Replaces a contract in batch w with one that has this check and this accepted review.
-fn State.forge(edit self, reference: Str, check: Work?, review: Work?) {
-  var contract = Contract("Title")
-  contract.join_batch("w")
-  if check is some(work) { contract.note_check(work) }
-  if review is some(work) { contract.accept(work) }
-  @contracts.put(("m", reference), contract)
-}
-
-fn State.unsampled(self) -> Text {
-  sample = @batch().rounds()[0].sample
-  references.first_where(it => not sample.has(it)) else panic("one of the four is left out")
-}
-
-test "a contract's review and check are ones that its batch records" {
-  rule = "a contract's review and check are ones that its batch records"
-  work = Work { batch: "w", reviewer: "rae", amendments_read: 0 }
-  before = checked_state(2)
-  (sampled, unsampled) = (before.sampled(0), before.unsampled())
-  cases: List<(Text, Work?, Work?, Str)> = [
-    (sampled, work, work, ""),
-    (unsampled, none, work, ""),
-    (unsampled, work, work, rule),
-    (sampled, none, work, rule),
-    (unsampled, Work { ..work, reviewer: "rob" }, work, rule),
-    (sampled, Work { ..work, amendments_read: 1 }, none, rule),
-    (unsampled, none, Work { ..work, amendments_read: 1 }, rule),
-  ]
-
-  for (reference, check, review, broken) in cases {
-    expect broken == broken_after(before, "sam", state => {
-      state.check_sampled(2)
-      state.forge(reference, check, review)
-    })
-  }
-}
-
-test "a contract notes each new check and accepted review" {
-  rule = "a contract notes each new check and accepted review"
-  expect rule == broken_after(checked_state(0), "sam", state => {
-    state.check_sampled(0, found: true)
-    state.forge(state.sampled(0), none, none)
-  })
-
-  expect rule == broken_after(checked_state(2), "sam", state => {
-    state.check_sampled(2)
-    state.forge(state.unsampled(), none, none)
-  })
-}
-
-test "a contract keeps its check and review until later work replaces them" {
-  rule = "a contract keeps its check and review until later work replaces them"
-  (in_check, accepted) = (checked_state(1), checked_state(3))
-  expect broken_after(in_check, "sam", state => state.forge(state.sampled(0), none, none)) == rule
-  expect broken_after(accepted, "sam", state => state.forge(state.unsampled(), none, none)) == rule
-}
-
-test "a senior's check outlasts an accepted review of the same documents" {
-  var before = checked_state(2)
-  missed = before.unsampled()
-  before.forge(missed, Work { batch: "earlier", reviewer: "rob", amendments_read: 0 }, none)
-  expect broken_after(before, "sam", state => {
-    state.check_sampled(2)
-    state.forge(missed, none, Work { batch: "w", reviewer: "rae", amendments_read: 0 })
-  }) == "a contract keeps its check and review until later work replaces them"
-}
-
-test "only a matter's team changes it, each in their role" {
-  rule = "only a matter's team changes it, each in their role"
-  lawyer = each("pat", "sam", "rob", "eve")
-  for_partners = if lawyer == "pat" { "" } else { rule }
-  var before = answered_state()
-  before.seats.put(("elsewhere", "eve"), :partner)
-  before.contracts.put(("m", "loan"), Contract("Loan"))
-  before.documents.put(("m", "loan"), document_of("loan"))
-
-  expect for_partners == broken_after(before, lawyer, state => {
-    _ = state.matters.update("m", matter => { matter.name = "Other" })
-  })
-
-  expect for_partners == broken_after(before, lawyer, state => {
-    state.documents.put(("m", "c0"), document_of("c0"))
-  })
-
-  expect for_partners == broken_after(before, lawyer, state => {
-    _ = state.contracts.update(("m", "loan"), loan => loan.join_batch("new"))
-    state.batches.put(("m", "new"), Batch(["loan"]))
-  })
-
-  expect broken_after(before, lawyer, state => state.contracts.put(("m", "new"), Contract("New")))
-    == if lawyer == "pat" or lawyer == "sam" { "" } else { rule }
-  expect broken_after(before, lawyer, state => state.batches.put(("m", "w"), Batch(references)))
-    == if lawyer == "eve" { rule } else { "" }
-
-  // Rae still holds the batch, but has left the team.
-  before.seats.remove(("m", "rae"))
-  expect rule == broken_after(before, "rae", state => {
-    state.reviews.put(("m", "w", "rae", "c0"), reading_of(true))
-  })
-}
-
-test "a matter always has a partner" {
-  rule = "a matter always has a partner"
-  expect broken_by("pat", state => state.seats.remove(("m", "pat"))) == rule
-  expect broken_by("pat", state => state.seats.put(("m", "pat"), :senior)) == rule
-  expect broken_by("pat", state => state.matters.put("new", state.matter("m"))) == rule
-  expect "" == broken_by("pat", state => {
-    state.seats.put(("m", "rae"), :partner)
-    state.seats.remove(("m", "pat"))
-  })
-}
-
-test "a partner who steps down leaves one who can sign in" {
-  (is_disabled, is_leaving) = (each(false, true), each(false, true))
-  var before = starting_state(), tx = saved_state.fake_tx("pat", Moment.epoch())
-  pam = members.add_account(edit tx, "pam", members.no_password(), database).id
-  if is_disabled {
-    members.disable(edit tx, pam, members.allowed_by_app(), database)
-  }
-
-  before.seats.put(("m", pam), :partner)
-  before.seats.put(("other", "rae"), :partner)
-
-  var after = copy before
-  if is_leaving { after.seats.remove(("m", "pat")) } else { after.seats.put(("m", "pat"), :senior) }
-  saved_state.run_rules(before, after, edit tx)
-  expect (tx.broken_rule?.text() else "")
-    == if is_disabled { "a partner who steps down leaves one who can sign in" } else { "" }
-}
-
-test "a batch goes only to a reviewer who is new to it" {
-  rule = "a batch goes only to a reviewer who is new to it"
-  var before = checked_state(0)
-  before.check_sampled(0, found: true)
-  for (user, holder, broken) in [("rob", "rob", ""), ("pat", "pat", rule), ("pat", "rob", rule)] {
-    expect broken == broken_after(before, user, state => {
-      _ = state.batches.update(("m", "w"), batch => batch.claim_for(holder))
-    })
-  }
-
-  expect rule == broken_after(answered_state(), "rob", state => {
-    _ = state.batches.update(("m", "w"), batch => {
-      batch.release()
-      batch.claim_for("rob")
-    })
-  })
-}
+// ---- Screening ----
 
 // Sam has returned batch w from Rae, and Rob has left the team.
 fn returned_state() -> State {
@@ -572,6 +441,82 @@ test "a contract is accepted as screening ends, and no sooner" {
   }
 }
 
+// ---- A contract's acceptance, and the work behind its findings ----
+
+fn State.unsampled(self) -> Text {
+  sample = @batch().rounds()[0].sample
+  references.first_where(it => not sample.has(it)) else panic("one of the four is left out")
+}
+
+test "a contract is accepted only with its batch, and when read in full" {
+  rule = "a contract is accepted only with its batch, and when read in full"
+  work = contract.Work { batch: "b", reviewer: "rae", amendments_read: 1 }
+  expect broken_after(checked_state(2), "sam", state => state.check_sampled(2)) == ""
+  for (checked, amendments_read) in [(2, 1), (3, 0)] {
+    var before = starting_state()
+    before.batches.put(("m", "b"), submitted(:normal, 1, checked))
+    before.reviews.put(("m", "b", "rae", "lease"), Reading { amendments_read, answers: [] })
+    expect rule == broken_after(before, "sam", state => {
+      _ = state.contracts.update(("m", "lease"), lease => lease.accept(work))
+    })
+  }
+}
+
+test "a contract's review and check are ones that its batch records" {
+  rule = "a contract's review and check are ones that its batch records"
+  work = Work { batch: "w", reviewer: "rae", amendments_read: 0 }
+  before = checked_state(2)
+  (sampled, unsampled) = (before.sampled(0), before.unsampled())
+  cases: List<(Text, Work?, Work?, Str)> = [
+    (sampled, work, work, ""),
+    (unsampled, none, work, ""),
+    (unsampled, work, work, rule),
+    (sampled, none, work, rule),
+    (unsampled, Work { ..work, reviewer: "rob" }, work, rule),
+    (sampled, Work { ..work, amendments_read: 1 }, none, rule),
+    (unsampled, none, Work { ..work, amendments_read: 1 }, rule),
+  ]
+
+  for (reference, check, review, broken) in cases {
+    expect broken == broken_after(before, "sam", state => {
+      state.check_sampled(2)
+      state.forge(reference, check, review)
+    })
+  }
+}
+
+test "a contract notes each new check and accepted review" {
+  rule = "a contract notes each new check and accepted review"
+  expect rule == broken_after(checked_state(0), "sam", state => {
+    state.check_sampled(0, found: true)
+    state.forge(state.sampled(0), none, none)
+  })
+
+  expect rule == broken_after(checked_state(2), "sam", state => {
+    state.check_sampled(2)
+    state.forge(state.unsampled(), none, none)
+  })
+}
+
+test "a contract keeps its check and review until later work replaces them" {
+  rule = "a contract keeps its check and review until later work replaces them"
+  (in_check, accepted) = (checked_state(1), checked_state(3))
+  expect broken_after(in_check, "sam", state => state.forge(state.sampled(0), none, none)) == rule
+  expect broken_after(accepted, "sam", state => state.forge(state.unsampled(), none, none)) == rule
+}
+
+test "a senior's check outlasts an accepted review of the same documents" {
+  var before = checked_state(2)
+  missed = before.unsampled()
+  before.forge(missed, Work { batch: "earlier", reviewer: "rob", amendments_read: 0 }, none)
+  expect broken_after(before, "sam", state => {
+    state.check_sampled(2)
+    state.forge(missed, none, Work { batch: "w", reviewer: "rae", amendments_read: 0 })
+  }) == "a contract keeps its check and review until later work replaces them"
+}
+
+// ---- Rulings ----
+
 fn ruling_by(partner: Str, amendments: Int = 0) -> Ruling {
   Ruling { decision: :confirmed, reason: "It's there", partner, amendments }
 }
@@ -600,6 +545,8 @@ test "a partner rules in their own name, on an accepted contract as it is now" {
     })
   }
 }
+
+// ---- Withdrawals ----
 
 fn withdrawn_by(partner: Str) -> Contract {
   var contract = Contract("Title")
@@ -654,4 +601,76 @@ test "a contract with a confirmed clause is never withdrawn" {
   broken =
     broken_after(before, "pat", state => state.contracts.put(("m", "loan"), withdrawn_by("pat")))
   expect broken == if reference == "loan" and decision is :confirmed { rule } else { "" }
+}
+
+// ---- The team and its roles ----
+
+test "only a matter's partners change its team" {
+  expect broken_by("pat", state => state.seats.put(("m", "eve"), :senior)) == ""
+  for lawyer in ["rae", "eve", ""] {
+    expect broken_by(lawyer, state => state.seats.put(("m", lawyer), :partner)).contains("its team")
+  }
+}
+
+test "a matter always has a partner" {
+  rule = "a matter always has a partner"
+  expect broken_by("pat", state => state.seats.remove(("m", "pat"))) == rule
+  expect broken_by("pat", state => state.seats.put(("m", "pat"), :senior)) == rule
+  expect broken_by("pat", state => state.matters.put("new", state.matter("m"))) == rule
+  expect "" == broken_by("pat", state => {
+    state.seats.put(("m", "rae"), :partner)
+    state.seats.remove(("m", "pat"))
+  })
+}
+
+test "a partner who steps down leaves one who can sign in" {
+  (is_disabled, is_leaving) = (each(false, true), each(false, true))
+  var before = starting_state(), tx = saved_state.fake_tx("pat", Moment.epoch())
+  pam = members.add_account(edit tx, "pam", members.no_password(), database).id
+  if is_disabled {
+    members.disable(edit tx, pam, members.allowed_by_app(), database)
+  }
+
+  before.seats.put(("m", pam), :partner)
+  before.seats.put(("other", "rae"), :partner)
+
+  var after = copy before
+  if is_leaving { after.seats.remove(("m", "pat")) } else { after.seats.put(("m", "pat"), :senior) }
+  saved_state.run_rules(before, after, edit tx)
+  expect (tx.broken_rule?.text() else "")
+    == if is_disabled { "a partner who steps down leaves one who can sign in" } else { "" }
+}
+
+test "only a matter's team changes it, each in their role" {
+  rule = "only a matter's team changes it, each in their role"
+  lawyer = each("pat", "sam", "rob", "eve")
+  for_partners = if lawyer == "pat" { "" } else { rule }
+  var before = answered_state()
+  before.seats.put(("elsewhere", "eve"), :partner)
+  before.contracts.put(("m", "loan"), Contract("Loan"))
+  before.documents.put(("m", "loan"), document_of("loan"))
+
+  expect for_partners == broken_after(before, lawyer, state => {
+    _ = state.matters.update("m", matter => { matter.name = "Other" })
+  })
+
+  expect for_partners == broken_after(before, lawyer, state => {
+    state.documents.put(("m", "c0"), document_of("c0"))
+  })
+
+  expect for_partners == broken_after(before, lawyer, state => {
+    _ = state.contracts.update(("m", "loan"), loan => loan.join_batch("new"))
+    state.batches.put(("m", "new"), Batch(["loan"]))
+  })
+
+  expect broken_after(before, lawyer, state => state.contracts.put(("m", "new"), Contract("New")))
+    == if lawyer == "pat" or lawyer == "sam" { "" } else { rule }
+  expect broken_after(before, lawyer, state => state.batches.put(("m", "w"), Batch(references)))
+    == if lawyer == "eve" { rule } else { "" }
+
+  // Rae still holds the batch, but has left the team.
+  before.seats.remove(("m", "rae"))
+  expect rule == broken_after(before, "rae", state => {
+    state.reviews.put(("m", "w", "rae", "c0"), reading_of(true))
+  })
 }
