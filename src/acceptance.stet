@@ -3,8 +3,9 @@ import ./batch { Batch }
 import ./contract { Work }
 import ./state { State }
 
-// Call this after each step that could finish the batch.
-pub fn accept_if_finished(edit state: State, matter: Str, id: Str, batch: Batch) {
+// Call this after each step that could finish the batch. It's `inline` so that its callers' proofs
+// can see what it does.
+pub inline fn accept_if_finished(edit state: State, matter: Str, id: Str, batch: Batch) {
   if batch.accepted_reviewer() is some(reviewer) {
     accept_contracts(edit state, matter, id, reviewer, batch)
   }

@@ -223,15 +223,7 @@ pub fn Batch.add_sample_check(edit self, check: Check) -> Verdict {
     }
   }
 
-  // No other check is added.
-  claim if succeeds {
-    every now in @rounds() {
-      every made in now.checks {
-        (old self).has_check(now.reviewer, made.contract)
-          or (made == check and now.reviewer == (old self).latest_round()?.reviewer)
-      }
-    }
-  }
+  claim if succeeds { @adds_only(old self, check) }
 
   var round = @round_for_sample_check(check.senior, check.contract)
   round.add(check)
@@ -310,11 +302,8 @@ pub fn Batch.add_screening_check(edit self, check: Check) {
 
   claim if fails { self == old self }
   claim if (old self).has_new_checkers() { @has_new_checkers() }
-
-  // It's kept apart from the rounds, and no other check is added.
-  claim if succeeds {
-    @screening == old @screening + [check] and @rounds() == (old self).rounds()
-  }
+  claim if succeeds { @screening == old @screening + [check] }
+  claim if succeeds { @adds_only(old self, check) }
 
   round = @round_for_screening_check(check.senior, check.contract)
   @screening.push(check)
@@ -331,6 +320,23 @@ pub spec fn Batch.has_new_checkers(self) -> Bool {
   (every check in round.checks {
     check.senior != round.reviewer and not @was_returned_from(check.senior)
   }) and every check in @screening { not @was_returned_from(check.senior) }
+}
+
+// It has gained `check`, on the answers that were being checked, and no other check.
+spec fn Batch.adds_only(self, earlier: Batch, check: Check) -> Bool {
+  checked = earlier.latest_round() else return false
+  @has_check(checked.reviewer, check.contract)
+    and not earlier.has_check(checked.reviewer, check.contract)
+    and (every round in @rounds() {
+      every made in round.checks {
+        earlier.has_check(round.reviewer, made.contract)
+          or (made == check and round.reviewer == checked.reviewer)
+      }
+    })
+    and every made in @screening {
+      @returned.last()?.reviewer == checked.reviewer
+        and (made == check or earlier.has_check(checked.reviewer, made.contract))
+    }
 }
 
 spec fn follows(now: Round, was: Round, check: Check) -> Bool {

@@ -106,14 +106,7 @@ pub fn add_check(
   reference: Str,
   reading: Reading,
 ) -> Outcome {
-  // This change does the most, so the proof in `State.rules` takes `is_valid` a part at a time.
-  claim if succeeds and (old state).matches_batches() { state.are_reviews_backed() }
-  claim if succeeds and (old state).matches_batches() { state.are_checks_backed() }
-  claim if succeeds and (old state).matches_batches() { state.are_contracts_held() }
-  claim if succeeds and (old state).matches_batches() { state.are_samples_inside() }
-  claim if succeeds and (old state).are_checks_recorded() { state.are_checks_recorded() }
-  claim if succeeds and (old state).is_valid() { state.is_in_order() }
-  claim if succeeds and (old state).are_checkers_new() { state.are_checkers_new() }
+  claim if succeeds { state.stays_as_valid_as(old state) }
 
   var batch = error.found(state.batches.get(seat.key(id)))
   spec key = seat.work_key(id, batch.latest_round()?.reviewer else "", reference)
@@ -125,13 +118,22 @@ pub fn add_check(
 
   acceptance.accept_if_finished(edit state, seat.matter, id, batch)
   state.batches.put(seat.key(id), batch)
+
+  // This change does the most, so its claim is proved a part at a time.
   prove if (old state).are_samples_inside() { adds_check(old state, state, key) }
   proof if (old state).is_valid() { a_check_keeps_order(old state, state, key) }
+  prove if (old state).matches_batches() { state.are_reviews_backed() }
+  prove if (old state).matches_batches() { state.are_checks_backed() }
+  prove if (old state).matches_batches() { state.are_contracts_held() }
+  prove if (old state).matches_batches() { state.are_samples_inside() }
+  prove if (old state).are_checks_recorded() { state.are_checks_recorded() }
   outcome
 }
 
+// The helpers below are `inline` so that the proofs about `add_check` can see what they do.
+
 // A check of the sample may bring a verdict, which goes on the reviewer's record.
-fn check_in_sample(
+inline fn check_in_sample(
   edit state: State,
   edit batch: Batch,
   seat: Seat,
@@ -147,7 +149,7 @@ fn check_in_sample(
 }
 
 // A check in screening leaves the verdict and the reviewer's record as they were at the return.
-fn check_in_screening(
+inline fn check_in_screening(
   edit state: State,
   edit batch: Batch,
   seat: Seat,
@@ -164,7 +166,7 @@ fn check_in_screening(
 }
 
 // Saves the senior's answers as the contract's latest check, and compares them with the reviewer's.
-fn save_answers(
+inline fn save_answers(
   edit state: State,
   seat: Seat,
   id: Str,
@@ -183,7 +185,7 @@ fn save_answers(
   Check { contract: reference, senior: seat.lawyer, is_error: reading.differs_from(review) }
 }
 
-fn step_record(edit state: State, round: Round, verdict: Verdict) {
+inline fn step_record(edit state: State, round: Round, verdict: Verdict) {
   record = match verdict {
     :undecided => return
     :accepted => state.record_of(round.reviewer).after_acceptance(round.plan.level)

@@ -265,11 +265,17 @@ fn is_screening_complete(before: State, after: State) -> Bool {
       return was?.stage is not some(:in_screening) or batch.stage is :in_screening
     }
 
-    last = batch.returned.last() else return false
-    batch.contracts.all(reference => {
-      last.checks.any(check => is_outside_check(batch, check, reference))
-        or batch.screening.any(check => is_outside_check(batch, check, reference))
-    })
+    is_checked_by_others(batch)
+  })
+}
+
+fn is_checked_by_others(batch: Batch) -> Bool {
+  claim if batch.stage is :screened and batch.has_new_checkers() { result }
+
+  last = batch.returned.last() else return false
+  batch.contracts.all(reference => {
+    last.checks.any(check => is_outside_check(batch, check, reference))
+      or batch.screening.any(check => is_outside_check(batch, check, reference))
   })
 }
 

@@ -23,15 +23,7 @@ fn screen(caller: SignedIn<Text>, request: Request, matter: Str, id: Str) -> Res
 }
 
 pub fn screen_batch(edit state: State, seat: Seat, id: Str, accounts: Members) -> Batch {
-  claim if succeeds and (old state).matches_batches() { state.are_reviews_backed() }
-  claim if succeeds and (old state).matches_batches() { state.are_checks_backed() }
-  claim if succeeds and (old state).matches_batches() { state.are_contracts_held() }
-  claim if succeeds and (old state).matches_batches() { state.are_samples_inside() }
-  claim if succeeds and (old state).is_valid() { state.are_checks_recorded() }
-  claim if succeeds and (old state).is_valid() { state.are_reviews_latest() }
-  claim if succeeds and (old state).is_valid() { state.are_contracts_in_order() }
-  claim if succeeds and (old state).is_valid() { state.are_rounds_in_order() }
-  claim if succeeds and (old state).is_valid() { state.is_latest_work_known() }
+  claim if succeeds { state.stays_as_valid_as(old state) }
 
   var batch = error.found(state.batches.get(seat.key(id)))
   batch.screen(state.enabled_reviewers(seat.matter, accounts)) catch e { fail refusals.to_error(e) }

@@ -43,6 +43,16 @@ pub spec fn State.are_checkers_new(self) -> Bool {
   }
 }
 
+// Each part of `is_valid` holds, if the parts that it rests on held earlier. A change that can
+// finish a batch does too much for the proof in `State.rules` to take in at once, so it claims this
+// itself.
+pub spec fn State.stays_as_valid_as(self, earlier: State) -> Bool {
+  (if earlier.matches_batches() { @matches_batches() })
+    and (if earlier.are_checkers_new() { @are_checkers_new() })
+    and (if earlier.are_checks_recorded() { @are_checks_recorded() })
+    and if earlier.is_valid() { @is_in_order() }
+}
+
 pub proof fn new_state_is_valid() { claim State {}.is_valid() }
 
 // Until it's accepted or screened, a batch has its contracts to itself, and they carry the checks
