@@ -131,10 +131,6 @@ pub fn Batch.has_check(self, reviewer: Str, contract: Str) -> Bool {
       round.reviewer == reviewer and any check in round.checks { check.contract == contract }
     }) or (@screens(reviewer) and any check in @screening { check.contract == contract }))
 
-  claim if result {
-    any round in @rounds() { round.reviewer == reviewer }
-  }
-
   (@stage is :in_check(round) | :accepted(round)
       and round.reviewer == reviewer
       and round.has_checked(contract))

@@ -86,13 +86,14 @@ spec fn was_checked_and_accepted(state: State, key: (Text, Text), contract: Cont
 
 fn count_contracts(contracts: [Contract]) -> ContractCounts {
   claim result.waiting + result.in_batches + result.accepted == result.total
-  claim result.independently_checked <= result.accepted
   claim result.total + result.withdrawn == contracts.size
   claim result.withdrawn == contracts.count(contract => contract.place is :withdrawn(_))
   claim result.accepted == contracts.count(contract => contract.place is :accepted)
 
-  // A check of other answers than the accepted ones doesn't count, nor one that an amendment
-  // followed.
+  // The exact count below calls the same method as the code. These two limits don't, so they'd
+  // catch a slip in it. Only an accepted contract counts. A check of other answers than the
+  // accepted ones doesn't, and nor does one that an amendment followed.
+  claim result.independently_checked <= result.accepted
   claim result.independently_checked <= contracts.count(contract => {
     contract.check is some(work)
       and contract.review == work

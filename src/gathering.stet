@@ -130,6 +130,8 @@ pub fn has_any_finding(state: State, key: (Text, Text), contract: Contract) -> B
     result == any question: Text { is_on_show(state, key, contract, question) }
   }
 
+  // This says more than the claim above, since it holds even of data that isn't known to be valid,
+  // such as an earlier version's.
   claim every question: Text {
     if confirmations.is_kept(state, key, contract, question) { result }
   }

@@ -155,7 +155,6 @@ pub fn State.standing_ruling(
   contract: Contract,
   question: Str,
 ) -> Ruling? {
-  claim if result is some(ruling) { ruling.amendments == contract.amendments.size }
   claim result
     == if @last_ruling(key, question) is some(latest)
         and latest.amendments == contract.amendments.size {
