@@ -1,129 +1,91 @@
 # Contract review by sampling
 
-An HTTP service for reading a company's contracts before it's bought. A partner files the contracts
-and has them batched. A reviewer claims a batch, and answers a checklist for each contract with its
-amendments. The service then draws a random sample, which a senior answers again without seeing the
-reviewer's answers. Too many differences send the batch to another reviewer, or if there's none, a
-partner can have seniors screen all of it. Partners see the findings and how much was independently
-checked, and record their rulings on the clauses.
+Before a company is bought, a law firm has to read thousands of its contracts for troublesome
+clauses. This HTTP service shares that work out, and has senior lawyers check a random sample of it.
+The partners in charge then see which clauses were found, and how much was independently checked.
+
+## How a review works
+
+A **matter** is one purchase. It has a **checklist**, whose questions each ask about one kind of
+clause, and a team, on which each lawyer is a **partner**, a **senior** or a **reviewer**.
+
+1. A partner files the contracts and their amendments, and has the contracts cut into **batches**.
+   A contract and its amendments always travel together.
+2. A reviewer claims a batch, answers the checklist for each contract, and submits it.
+3. That begins a **round**, which is the check of one reviewer's work on one batch. The service fixes
+   the round's **plan**, which says how many contracts to sample and how many errors to allow, and
+   draws the sample. The plan depends on the reviewer's **level**, which their record has earned.
+4. A senior answers the checklist for each sampled contract, without seeing the reviewer's answers.
+   A contract on which they differ counts as one **error**, however many questions they differ on.
+5. One error beyond the allowed count **returns** the batch, which goes to another reviewer for a new
+   round. If there's no other, a partner can have seniors **screen** all of it. A batch whose whole
+   sample is checked within the count is **accepted**.
+6. Partners read the **findings**, which are the clauses that were found, and record a **ruling** on
+   any that needs one. **Coverage** tells them how much has been accepted and checked.
+
+There are two kinds of partner. A **partner of the firm** has `is_partner` on their account, and may
+open matters and list the firm's lawyers. A **matter's partner** has that role on one team, and runs
+that matter. Whoever opens a matter is its first partner, and can give the role to any lawyer. Below,
+"partner" by itself means a matter's. An **admin** manages the accounts, and is also a partner of the
+firm.
 
 ## Running it
+
+Build the server and start it. It keeps running, so leave this terminal open.
 
     stet build
     ADMIN_NAME=admin ADMIN_PASSWORD='a long password' tmp/main
 
-It listens on 127.0.0.1:8080 and saves to data/, unless you set HOST, PORT or DATA. Everything,
-including the documents' text, is also held in memory. The admin sets lawyers' passwords, and so has
-to be someone whom the firm trusts with every matter. Once a batch has gone to screening or a
-contract has been withdrawn, a version from before that feature can't open the data.
-
-This takes one contract from filing to a finding:
+It listens on 127.0.0.1:8080 and saves to data/, unless you set HOST, PORT or DATA. Once it prints
+`ready 8080`, run this in a second terminal, to take one contract from filing to a finding. It needs
+curl 7.82 or later, and a server that has no data yet.
 
 ```sh
-call() { curl -s "127.0.0.1:8080$3" -X "$2" -H "Authorization: Bearer $1" ${4:+--json "$4"}; echo; }
-field() { sed "s/.*\"$1\":\"\([^\"]*\)\".*/\1/"; }
+call() { curl -s "127.0.0.1:8080$3" -X "$2" -H "Authorization: Bearer $1" ${4:+--json} ${4:+"$4"}; echo; }
+field() { grep -o "\"$1\":\"[^\"]*" | head -n 1 | cut -d '"' -f 4; }
 log_in() { curl -s 127.0.0.1:8080/login -d "name=$1&password=a+long+password" | field token; }
-seat() {
-  id=$(call "$pat" POST /lawyers "{\"name\":\"$1\",\"password\":\"a long password\"}" | field id)
-  call "$pat" PUT "$matter/team/$id" "{\"role\":\"$2\"}"
-}
+hire() { call "$admin" POST /lawyers "{\"name\":\"$1\",\"password\":\"a long password\",\"is_partner\":$2}" | field id; }
 
-pat=$(log_in admin)
-call "$pat" POST /matters '{"name":"Acme","checklist":[{"id":"control","text":"Change of control?"}]}'
-matter=/matters/$(call "$pat" GET /matters | field id)
-seat rae reviewer; rae=$(log_in rae)
-seat sam senior; sam=$(log_in sam)
+# The admin adds three lawyers, of whom Pat is a partner of the firm.
+admin=$(log_in admin)
+pat_id=$(hire pat true); rae_id=$(hire rae false); sam_id=$(hire sam false)
+pat=$(log_in pat); rae=$(log_in rae); sam=$(log_in sam)
 
+# Pat opens a matter, picks its team, and files and batches a lease with its amendment.
+acme='{"name":"Acme","checklist":[{"id":"control","text":"Change of control?"}]}'
+matter=/matters/$(call "$pat" POST /matters "$acme" | field id)
+call "$pat" PUT "$matter/team/$rae_id" '{"role":"reviewer"}'
+call "$pat" PUT "$matter/team/$sam_id" '{"role":"senior"}'
 call "$pat" POST "$matter/documents" '{"reference":"lease","title":"Lease","text":"..."}'
 call "$pat" POST "$matter/documents" '{"reference":"rider","title":"Rider","text":"...","amends":"lease"}'
 batch=$matter/batches/$(call "$pat" POST "$matter/batches" '{"size":50}' | field id)
 
+# Rae reviews the batch, and finds the clause.
 answers='{"amendments_read":1,"answers":[{"question":"control","found":true,"note":"Clause 14"}]}'
 call "$rae" POST "$batch/claim"
 call "$rae" PUT "$batch/answers/lease" "$answers"
 call "$rae" POST "$batch/submit"
+
+# Sam looks up the sample, and gives the same answers. Pat then reads the results.
 call "$sam" GET "$batch/rounds"
 call "$sam" POST "$batch/checks/lease" "$answers"
 call "$pat" GET "$matter/findings"
 call "$pat" GET "$matter/coverage"
 ```
 
-### Replacing an admin
+Each call prints its reply. The last three say that the batch is accepted, what was found, and that
+the matter's one contract was independently checked:
 
-1. Restart with an ADMIN_NAME that no account has, and its ADMIN_PASSWORD. A name that's been used
-   changes nothing, not even its password.
-2. Sign in as the new admin, and find the old one's id in `GET /lawyers`.
-3. Send `PATCH /lawyers/:id` with `{"is_disabled":true}`, which also ends their sessions. If they're
-   staying at the firm, set `is_partner` instead, either way, to make theirs an ordinary account.
-4. The old admin may know any password that they set. So set new ones for those lawyers, and disable
-   any account that you don't recognize.
-
-An admin can change the account of any admin who was added earlier. Changing a later admin's, or
-their own by that route, gets 403.
-
-### Recovering a matter whose last partner is disabled
-
-1. As an admin, send `PATCH /lawyers/:id` for that partner with `"is_disabled":false` and a new
-   `password`. Send both at once, so that the old password never works. If it's a former admin's
-   account, set `is_partner` too, or it comes back as an admin's.
-2. Sign in to that account, and send `PUT /matters/:matter/team/:lawyer` with `{"role":"partner"}`
-   for the lawyer who's taking over. `GET /matters` lists any other matters that may need this.
-3. As the admin, disable the account again. The new partner can then take it off the team.
-
-## Routes
-
-M stands for `/matters/:matter`, and B for `M/batches/:id`. Roles belong to a matter, and anyone
-outside its team gets 404. A list has `items` and `next`, and takes `?from=NEXT&limit=50`. An error
-has `error` and `message`. Send an `idempotency-key` header to make a write safe to retry.
-
-| Route | Who | What |
-|-|-|-|
-| `POST /login` | anyone | Takes `name` and `password`, and gives a bearer `token` |
-| `POST /logout`, `POST /password` | any lawyer | The second takes `old_password` and `new_password` |
-| `POST /lawyers` | admin | Takes `name`, `password` and perhaps `is_partner` |
-| `PATCH /lawyers/:id` | admin | Takes any of `password`, `is_partner` and `is_disabled` |
-| `GET /lawyers` | firm's partners | Lists the firm |
-| `POST /matters` | firm's partners | Opens a matter, with the caller as its partner |
-| `GET /matters`, `GET M`, `GET M/team` | team | The caller's matters, a checklist and a team |
-| `PUT`, `DELETE M/team/:lawyer` | partner | Sets `role` to `reviewer`, `senior` or `partner`, or removes them |
-| `GET M/team/:lawyer/record` | that lawyer, senior, partner | Their sampling level and record |
-| `POST M/documents` | partner | Files a contract, or with `amends`, an amendment |
-| `GET M/documents/:reference`, `GET M/contracts` | team | A text, and the contracts with their amendments |
-| `POST M/contracts/:reference/withdraw` | partner | Takes `reason` and `amendments_read`, and takes a waiting contract out of the review |
-| `POST M/batches` | partner | Cuts the waiting contracts into batches of `size`. Repeat while `still_waiting` isn't 0 |
-| `GET M/batches`, `GET B` | team | `?status=` is `open`, `in_review`, `in_check`, `accepted`, `in_screening` or `screened` |
-| `POST B/claim` | reviewer | Takes an open batch |
-| `POST B/release` | its reviewer, partner | Gives it up before it's submitted |
-| `PUT`, `GET B/answers/:reference` | its reviewer | Their own answers for one contract |
-| `POST B/submit` | its reviewer | Fixes the answers and the plan, and draws the sample |
-| `POST B/screen` | partner | Has seniors check all of a returned batch that no reviewer can take |
-| `GET B/rounds` | senior, partner, that round's reviewer | Each plan, sample and verdict, and any `screening` |
-| `POST B/checks/:reference` | senior | Their answers for a contract that's sampled or in screening |
-| `GET B/checks/:reference` | senior, partner, that round's reviewer | Both sets of answers, once checked |
-| `GET M/findings` | partner | The clauses found, which `?question=` and `?ruling=` narrow |
-| `POST M/rulings/:reference/:question` | partner | Takes `decision`, `reason` and `amendments_read` |
-| `GET M/rulings/:reference/:question` | partner | Every ruling that was made there, oldest first |
-| `GET M/coverage` | partner | How much is accepted and independently checked, and `rulings_needed` |
-| `GET /healthz` | anyone | Whether it's up |
-
-## Withdrawing a contract
-
-A partner can withdraw a contract that was filed by mistake, while it's waiting for a batch. That
-can't be undone. The reply has `reference`, `reason`, `partner` and `amendments`, which lists the
-references that went with the contract, in filing order.
-
-An amendment's reference gets 404, like an unknown one. Then comes 409 `withdrawn` if it already is,
-and `not_waiting` if it's in a batch or accepted. A contract that waits again after an amendment
-gets 409 `has_findings` if it has any, even dismissed ones, since a found clause has to stay on
-show. Last comes 409 `wrong_amendments`, unless `amendments_read` is the number that the contract
-has. As in answers, it's 0 if it's left out, and a negative one gets 400.
-
-A withdrawn contract is never batched, and isn't in the list of contracts or the findings. Coverage
-counts it in `contracts.withdrawn`, and not in `total`. Its documents can still be read, and each
-has `withdrawal`, with the `reason` and `partner`. Their references stay in use, and an amendment to
-any of them gets 409 `withdrawn`.
+```json
+{"is_error":false,"verdict":"accepted"}
+{"items":[{"reference":"lease","title":"Lease","findings":[{"question":"control","note":"Clause 14","by":"senior","is_outdated":false,"is_disputed":false,"other_notes":[]}]}],"next":null}
+{"contracts":{"total":1,"waiting":0,"in_batches":0,"accepted":1,"independently_checked":1,"percent_checked":100,"withdrawn":0},"batches":{"open":0,"in_review":0,"in_check":0,"accepted":1,"in_screening":0,"screened":0,"returns":0,"checks":1,"errors":0},"rulings_needed":0}
+```
 
 ## Sampling
+
+A round's plan comes from the size of the batch, and from its reviewer's level at the moment that
+they submit it. The level is reduced, normal or tightened.
 
 | Contracts in the batch | Reduced sample | Normal | Tightened | Errors allowed |
 |-|-|-|-|-|
@@ -141,8 +103,10 @@ tightened adds to their `accepted`, but leaves `streak` and `level` as they are.
 
 ## Screening
 
-`POST B/screen` can't be undone. It gets 409 `not_open`, then `not_returned` if the batch never was,
-and then `can_be_claimed` if a reviewer on the team who isn't disabled could claim it.
+A returned batch stays open until another reviewer claims it. If none can, a partner can add one to
+the team, or have the batch screened, which can't be undone. That request gets 409 `not_open` unless
+the batch is open, then `not_returned` if it never was returned, and then `can_be_claimed` if a
+reviewer on the team who isn't disabled could claim it.
 
 Seniors then check the last round's answers for each contract that wasn't checked in that round, as
 they would a sample. That round's `screening` lists all the contracts, with the amendments to read
@@ -196,6 +160,89 @@ that question's findings, which are otherwise unchanged. `?ruling=` is `confirme
 `needed`, which means disputed with no ruling standing. Coverage's `rulings_needed` counts those
 pairs of contract and question. It reads every checked contract's answers to do so, which takes about
 a second for 3,000 of them with the largest checklist and notes.
+
+## Withdrawing a contract
+
+A partner can withdraw a contract that was filed by mistake, while it's waiting for a batch. That
+can't be undone. The reply has `reference`, `reason`, `partner` and `amendments`, which lists the
+references that went with the contract, in filing order.
+
+An amendment's reference gets 404, like an unknown one. Then comes 409 `withdrawn` if it already is,
+and `not_waiting` if it's in a batch or accepted. A contract that waits again after an amendment
+gets 409 `has_findings` if it has any, even dismissed ones, since a found clause has to stay on
+show. Last comes 409 `wrong_amendments`, unless `amendments_read` is the number that the contract
+has. As in answers, it's 0 if it's left out, and a negative one gets 400.
+
+A withdrawn contract is never batched, and isn't in the list of contracts or the findings. Coverage
+counts it in `contracts.withdrawn`, and not in `total`. Its documents can still be read, and each
+has `withdrawal`, with the `reason` and `partner`. Their references stay in use, and an amendment to
+any of them gets 409 `withdrawn`.
+
+## Routes
+
+M stands for `/matters/:matter`, and B for `M/batches/:id`. Roles belong to a matter, and anyone
+outside its team gets 404. A list has `items` and `next`, and takes `?from=NEXT&limit=50`. An error
+has `error` and `message`. Send an `idempotency-key` header to make a write safe to retry.
+
+| Route | Who | What |
+|-|-|-|
+| `POST /login` | anyone | Takes `name` and `password`, and gives a bearer `token` |
+| `POST /logout`, `POST /password` | any lawyer | The second takes `old_password` and `new_password` |
+| `POST /lawyers` | admin | Takes `name`, `password` and perhaps `is_partner` |
+| `PATCH /lawyers/:id` | admin | Takes any of `password`, `is_partner` and `is_disabled` |
+| `GET /lawyers` | partners of the firm | Lists the firm |
+| `POST /matters` | partners of the firm | Opens a matter, with the caller as its partner |
+| `GET /matters`, `GET M`, `GET M/team` | team | The caller's matters, a checklist and a team |
+| `PUT`, `DELETE M/team/:lawyer` | partner | Sets `role` to `reviewer`, `senior` or `partner`, or removes them |
+| `GET M/team/:lawyer/record` | that lawyer, senior, partner | Their sampling level and record |
+| `POST M/documents` | partner | Files a contract, or with `amends`, an amendment |
+| `GET M/documents/:reference`, `GET M/contracts` | team | A text, and the contracts with their amendments |
+| `POST M/contracts/:reference/withdraw` | partner | Takes `reason` and `amendments_read`, and takes a waiting contract out of the review |
+| `POST M/batches` | partner | Cuts the waiting contracts into batches of `size`. Repeat while `still_waiting` isn't 0 |
+| `GET M/batches`, `GET B` | team | `?status=` is `open`, `in_review`, `in_check`, `accepted`, `in_screening` or `screened` |
+| `POST B/claim` | reviewer | Takes an open batch |
+| `POST B/release` | its reviewer, partner | Gives it up before it's submitted |
+| `PUT`, `GET B/answers/:reference` | its reviewer | Their own answers for one contract |
+| `POST B/submit` | its reviewer | Fixes the answers and the plan, and draws the sample |
+| `POST B/screen` | partner | Has seniors check all of a returned batch that no reviewer can take |
+| `GET B/rounds` | senior, partner, that round's reviewer | Each plan, sample and verdict, and any `screening` |
+| `POST B/checks/:reference` | senior | Their answers for a contract that's sampled or in screening |
+| `GET B/checks/:reference` | senior, partner, that round's reviewer | Both sets of answers, once checked |
+| `GET M/findings` | partner | The clauses found, which `?question=` and `?ruling=` narrow |
+| `POST M/rulings/:reference/:question` | partner | Takes `decision`, `reason` and `amendments_read` |
+| `GET M/rulings/:reference/:question` | partner | Every ruling that was made there, oldest first |
+| `GET M/coverage` | partner | How much is accepted and independently checked, and `rulings_needed` |
+| `GET /healthz` | anyone | Whether it's up |
+
+## Looking after the server
+
+Everything, including the documents' text, is held in memory as well as on disk. Once a batch has
+gone to screening or a contract has been withdrawn, a version from before that feature can't open
+the data.
+
+The admin sets lawyers' passwords, and so has to be someone whom the firm trusts with every matter.
+
+### Replacing an admin
+
+1. Restart with an ADMIN_NAME that no account has, and its ADMIN_PASSWORD. A name that's been used
+   changes nothing, not even its password.
+2. Sign in as the new admin, and find the old one's id in `GET /lawyers`.
+3. Send `PATCH /lawyers/:id` with `{"is_disabled":true}`, which also ends their sessions. If they're
+   staying at the firm, set `is_partner` instead, either way, to make theirs an ordinary account.
+4. The old admin may know any password that they set. So set new ones for those lawyers, and disable
+   any account that you don't recognize.
+
+An admin can change the account of any admin who was added earlier. Changing a later admin's, or
+their own by that route, gets 403.
+
+### Recovering a matter whose last partner is disabled
+
+1. As an admin, send `PATCH /lawyers/:id` for that partner with `"is_disabled":false` and a new
+   `password`. Send both at once, so that the old password never works. If it's a former admin's
+   account, set `is_partner` too, or it comes back as an admin's.
+2. Sign in to that account, and send `PUT /matters/:matter/team/:lawyer` with `{"role":"partner"}`
+   for the lawyer who's taking over. `GET /matters` lists any other matters that may need this.
+3. As the admin, disable the account again. The new partner can then take it off the team.
 
 ## What's proved, and what isn't
 
