@@ -244,118 +244,199 @@ their own by that route, gets 403.
    for the lawyer who's taking over. `GET /matters` lists any other matters that may need this.
 3. As the admin, disable the account again. The new partner can then take it off the team.
 
-## What's proved, and what isn't
+## What's proved, and what's only tested
 
-**Proved of saved data, for every route,** including any that's added later. Each is also checked on
-every change, which is refused if it fails.
-- Filed documents, checklists, submitted answers, plans, samples and checks never change, and a
-  batch keeps its contracts.
-- An amendment stays with the contract that it was saved under. That this is the contract that
-  `amends` pointed to is only tested.
-- Only a matter's team changes it. Only its partners change the team, file documents and make
-  batches. It always has a partner, and one who steps down leaves another who isn't disabled.
-- A batch is claimed only by a reviewer who never submitted or checked it. Only they can answer for
-  it, and they can submit it only when every contract is answered with all its amendments.
-- A round's plan is the one for its reviewer's level as they submit.
-- A check is made once, by a senior who isn't that round's reviewer. It's an error just when the two
-  saved sets of answers differ, and both cover the whole checklist.
-- A reviewer's record takes one step for each verdict on their work, and changes in no other way.
-  While they're at tightened, only an accepted tightened sample adds to their streak or eases their
-  level.
+`stet prove --thorough` checks the proofs, and `stet test --thorough --scripts` runs the tests. Each
+subject below has up to three lists, and the names in brackets say where to find a claim in src/.
+- **Proved of every change** means that no route can save data that breaks the rule, including any
+  route that's added later. The server also checks it on each change. These are in src/rules.stet.
+- **Proved** means that it holds of the function that decides it, for every input.
+- **Only tested** means that it's tried on examples or on random input.
+
+### Documents and batches
+Proved of every change:
+- Checklists and filed documents never change (`keeps_checklists`, `keeps_documents`).
+- An amendment stays with the contract that it was saved under (`keeps_amendments`).
+- A batch is made of waiting contracts, and keeps them (`keeps_batches`).
+- A batch is claimed only by a reviewer who never submitted or checked it (`are_claimants_new`).
+- Only the reviewer who holds a batch can answer for it, so submitted answers never change
+  (`holders_change_answers`).
+- A batch is submitted only when every contract is answered with all its amendments
+  (`are_rounds_planned`).
+
+Proved:
+- An open batch turns a reviewer away only if they submitted or checked it (`Batch.claim_for`).
+
+Only tested:
+- An amendment is saved under the contract that `amends` pointed to.
+
+### Samples and checks
+Proved of every change:
+- A round's plan is the one for its reviewer's level as they submit (`are_rounds_planned`).
+- Plans, samples and checks never change (`keeps_samples`).
+- A check is made once, by a senior who isn't that round's reviewer (`are_checks_independent`).
+- A check is an error just when the two saved sets of answers differ, and both cover the whole
+  checklist (`are_checks_saved`, `are_answers_complete`).
 - A contract is accepted only when its batch is accepted or screened, and all its amendments were
-  read.
-- A contract keeps track of its latest check and its latest accepted answers, from which its
-  findings are worked out. Only a later check or acceptance replaces those.
-- Only a partner starts screening, on a returned batch that's open, and that no reviewer on the team
-  who isn't disabled could claim. It can't be undone, and ends only when seniors who never submitted
-  the batch have checked every contract. It changes no plan, sample, verdict or record.
-- A ruling is never changed or removed. It's made by one of the matter's partners in their own name,
-  on an accepted contract, and records how many amendments that has.
-- A contract is withdrawn only by one of the matter's partners in their own name, while it's
-  waiting. It never changes again, and no new batch has it. One with a confirmed clause isn't
-  withdrawn.
+  read (`is_acceptance_earned`).
 
-**Proved of the decisions,** for every input:
-- A sample has the planned number of different contracts, all from its batch, and starts with no
-  checks. Each submission draws a new one, and is given fresh random bytes to do it. That the draw
-  is even, and owes nothing to a returned sample, is only tested.
-- A batch is returned exactly at one error beyond the allowed count. It's accepted exactly when its
-  whole sample is checked without that, and then stays accepted. A clause that the senior found and
-  the reviewer missed is always an error.
-- An open batch turns a reviewer away only if they submitted or checked it before.
-- Nobody who ever submitted a batch can check it.
-- A batch in screening is screened exactly when each contract has a check of the last round's
-  answers.
-- A partner's withdrawal is allowed exactly when the contract is waiting, no clause was found in the
-  answers that count for it or ever confirmed, and `amendments_read` is the number that it has.
-- A ruling is made only if its `amendments_read` is the number that the contract has.
-- The rank that's chosen for a new admin is above that of every account it's compared with. That
-  this lets them manage all earlier admins, and no later one, is only tested.
+Proved:
 - Every plan samples at least 6% of the batch, and fails a sample that's a sixth wrong. A stricter
-  level never samples less or allows more. A return never eases a level, and an acceptance never
-  tightens one.
+  level never samples less or allows more (`plan_for`, `stricter_is_never_easier`).
+- A sample has the planned number of different contracts, all from its batch, and starts with no
+  checks. Each submission draws a new one from fresh random bytes (`Round.draw`, src/main.stet).
+- A batch is returned exactly at one error beyond the allowed count. It's accepted exactly when its
+  whole sample is checked without that, and then stays accepted (`Round.verdict`, `Batch`).
+- A clause that the senior found and the reviewer missed is always an error
+  (`a_missed_clause_is_an_error`).
+- Nobody who ever submitted a batch can check it (`Batch.add_sample_check`,
+  `Batch.add_screening_check`).
 
-**Proved of what people are told:**
+Only tested:
+- The plans have the numbers in the table above.
+- The draw is even, and owes nothing to a returned sample.
+
+### Reviewers' records
+Proved of every change:
+- A record takes one step for each verdict on its reviewer's work, and changes in no other way
+  (`records_follow_verdicts`).
+- At tightened, only an accepted tightened sample adds to the streak or eases the level
+  (`is_easing_earned`).
+
+Proved:
+- A return never eases a level, and an acceptance never tightens one (`Record.after_return`,
+  `Record.after_acceptance`).
+
+Only tested:
+- The levels switch just when this page says that they do.
+
+### Screening
+Proved of every change:
+- Only a partner starts screening, on a returned batch that's open, and that no reviewer on the team
+  who isn't disabled could claim (`is_screening_last_resort`).
+- It can't be undone, and ends only when seniors who never submitted the batch have checked every
+  contract (`is_screening_complete`).
+- It changes no plan, sample, verdict or record (`keeps_samples`, `records_follow_verdicts`).
+
+Proved:
+- A batch in screening is screened exactly when each contract has a check of the last round's
+  answers (`screening_stage`).
+
+Only tested:
+- The refusals come in the order above, and `screening` has the right entries.
+
+### Findings
+Proved of every change:
+- A contract keeps track of its latest check and its latest accepted answers, from which its
+  findings are worked out. Only a later check or acceptance replaces those (`notes_new_work`,
+  `keeps_latest_work`).
+
+Proved:
 - A contract's findings come from its confirmations and all the saved answers that count, and from
   no others, so a reviewer's show only once they're checked or accepted. The entries and both flags
-  are as described above. Their order, that none is repeated, and which senior's or reviewer's note
-  counts as the latest are only tested.
+  are as described above (`counted_for`, `item_for`).
+- Once answers put a clause in a contract's findings, its question stays there until checked or
+  accepted answers cover more amendments, whatever is ruled (`a_found_clause_stays`).
 - A clause that a partner confirmed is in its contract's full findings, whatever was answered or
-  ruled since, unless an earlier version let that contract be withdrawn.
+  ruled since, unless an earlier version let that contract be withdrawn
+  (`a_confirmed_clause_stays`).
 - Under any filter, a finding comes with every note with which the answers that count found its
-  clause. `other_notes` has just those that no entry for its question has as its `note`. Their
-  order, and that none is repeated, are only tested.
-- Once a clause is in a contract's findings, no route takes its question off them, until checked or
-  accepted answers cover more amendments. So no ruling takes a finding off the full list.
-- A finding's `ruling` is the last one on its contract and question, and is left out once the
-  contract has been amended. A new ruling becomes the last, with its partner's decision and reason.
+  clause. `other_notes` has just those that no entry for its question has as its `note`
+  (`every_note_is_shown`, `item_for`).
 - If an accepted contract has no findings, it was answered with all its amendments and nothing was
-  found, by the senior if it was sampled or screened, and otherwise by the reviewer.
-- The count of independently checked contracts is exactly those that are accepted, and were in the
-  sample that accepted their batch or in a screened batch. Its percentage is of `total`, rounded
-  down.
-- Coverage's `total` counts exactly the contracts that aren't withdrawn, and `withdrawn` the rest.
-- A senior can't read the answers that they're about to check, in screening either. They can read
-  any that were checked already, including an earlier round's for the same contract.
-- A reviewer can't read another reviewer's answers, or a senior's check of someone else's work.
-- The rounds that a reviewer is shown all bear their own name. That those show nothing of another
-  round's plan, sample or errors is only tested.
+  found, by the senior if it was sampled or screened, and otherwise by the reviewer
+  (`clean_means_nothing_found`).
 
-**Where the proofs stop:**
+Only tested:
+- Entries and other notes are in the order above, and none is repeated.
+- The note that's taken as the latest senior's or reviewer's really is the latest.
+
+### Rulings
+Proved of every change:
+- A ruling is never changed or removed (`keeps_rulings`).
+- It's made by one of the matter's partners in their own name, on an accepted contract, and records
+  how many amendments that has (`are_rulings_current`).
+
+Proved:
+- A ruling is made only if its `amendments_read` is the number that the contract has. It then becomes
+  the last one, with its partner's decision and reason (`add_ruling`).
+- A finding's `ruling` is the last one on its contract and question, and is left out once the
+  contract has been amended (`State.standing_ruling`, `item_for`).
+
+Only tested:
+- A ruling needs a finding, and its refusals come in the order above.
+- Each value of `?ruling=` lists what it should, and a history is oldest first.
+
+### Withdrawals
+Proved of every change:
+- A contract is withdrawn only by one of the matter's partners in their own name, while it's waiting
+  (`partners_withdraw_waiting`).
+- It never changes again, and no new batch has it (`keeps_withdrawn`, `keeps_batches`).
+- A contract with a confirmed clause isn't withdrawn (`keeps_confirmed`).
+
+Proved:
+- A partner's withdrawal is allowed exactly when the contract is waiting, no clause was found in the
+  answers that count for it or ever confirmed, and `amendments_read` is the number that it has
+  (`withdraw_contract`).
+
+Only tested:
+- A withdrawal gets the right refusal, and its reply names its amendments.
+- A withdrawn contract stays out of the list of contracts and gains no findings later, and its
+  documents show `withdrawal`.
+
+### Coverage
+Proved:
+- The count of independently checked contracts is exactly those that are accepted, and were in the
+  sample that accepted their batch or in a screened batch (`count_in_matter`).
+- `total` counts exactly the contracts that aren't withdrawn, and `withdrawn` the rest. The
+  percentage is of `total`, rounded down (`count_contracts`).
+
+Only tested:
+- `rulings_needed` is right, and so are the counts of batches, checks and errors.
+
+### Who can change and read what
+Proved of every change:
+- Only a matter's team changes it. Only its partners change the team, file documents and make
+  batches (`roles_allow_changes`, `partners_change_teams`).
+- A matter always has a partner, and one who steps down leaves another who isn't disabled
+  (`keeps_a_partner`, `leaves_enabled_partner`).
+
+Proved:
+- A senior can't read the answers that they're about to check, in screening either. That doesn't
+  cover any that were checked already, such as an earlier round's for the same contract
+  (`a_review_is_hidden`).
+- A reviewer can't read another reviewer's answers, or a senior's check of someone else's work
+  (`a_review_is_hidden`, `a_check_is_hidden`).
+- The rounds that a reviewer is shown all bear their own name (`other_rounds_are_hidden`).
+- A new admin's rank is above that of every account that it's compared with (`rank_for_new_admin`).
+
+Only tested:
+- A reviewer's rounds show nothing of another round's plan, sample or errors, and a refused check
+  gives nothing away.
+- Nobody reads anything else that they shouldn't. Every GET route has to give the same reply on two
+  servers that differ only in a secret, and an access test keeps matters apart. That test can't
+  recognize a record, or vary the answers in a PUT, so other tests cover those.
+- Only the right lawyers open a matter, manage accounts or release a batch. An admin can manage all
+  earlier admins, and no later one. A plain model follows random restarts and changes to accounts.
+
+### The server as a whole
+Only tested:
+- Fair requests are accepted, and save what was sent. A plain model follows random deals, and
+  compares the findings, the counts and the records after each step (src/model.tests).
+- Replies are put together, cut into pages and written as JSON correctly, and each is built for the
+  lawyer who asked.
+- Races, crashes and a failing disk lose nothing that was acknowledged.
+- Rights can be taken away when memory is full (test/full.py).
+- Data from earlier versions still works. Each test/upgrade_*.py opens the .tar.gz of the same name.
+- The largest document, checklist and batch work, in a matter of 5,200 contracts (test/largest.py).
+
+### Where the proofs stop
 - They take the store, sign-in and the system's random bytes on trust, and say nothing of a request
-  that panics. A server that refused every request would keep the rules about saved data too.
+  that panics. A server that refused every request would keep the rules about changes too.
 - An amendment counts as read when the lawyer's `amendments_read` says so.
 - The proofs about coverage, findings, the end of screening and when a withdrawal is allowed assume
   that the saved data is consistent, as src/valid.stet and src/order.stet define. A new server's is,
   and every change keeps it so, but data from an earlier version isn't checked for that.
-- Coverage's counts and each contract's findings are proved as they're worked out. Gathering them
-  into a reply, cutting a list into pages and writing JSON are only tested, and so is that each
-  reply is built for the lawyer who asked.
 - The proofs of who can read answers cover the matter's six GET routes that use them, and go by a
   lawyer's present role. They don't cover timing, what someone saw in an earlier role, or what a
-  verdict gives away: the whole team sees that a batch was returned. That a refused check gives
-  nothing away is only tested.
-
-**Only tested:**
-- That fair requests are accepted, and save what was sent. A plain model follows random deals, and
-  compares the findings, page by page, the counts and the records after each step.
-- The order of the refusals to screen or to rule, that a ruling needs a finding, what each value of
-  `?ruling=` means, `rulings_needed`, a history's order and the entries in `screening`.
-- Which refusal a withdrawal gets, that a withdrawn contract stays out of the list of contracts and
-  gains no findings later, that its reply names its amendments, and that its documents show
-  `withdrawal`.
-- The numbers in the table, when levels switch, and the counts of batches, checks and errors.
-- Who may open a matter, manage accounts or release a batch. A plain model follows random restarts
-  and changes to accounts.
-- Who can read everything else. Every GET route has to give the same reply on two servers that
-  differ only in a secret, and an access test keeps matters apart. That test can't recognize a
-  record, or vary the answers in a PUT, so scenes cover those.
-- That races, crashes and a failing disk lose nothing that was acknowledged.
-- That rights can be taken away when memory is full, which test/full.py tries on the built server.
-- That data from an earlier version shows its disputed clauses, and that a new admin can shut out
-  its admins, which test/upgrade_disputes.py tries. test/upgrade_screening.py screens a batch in such data,
-  test/upgrade_withdrawal.py withdraws a contract, and test/upgrade_confirmed.py gets back a
-  confirmed clause.
-- The largest sizes. test/largest.py takes the built server through 5,200 contracts, with the
-  largest document, checklist and batch, and screens such a batch. It then withdraws as many in
-  another matter.
+  verdict gives away: the whole team sees that a batch was returned.
