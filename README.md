@@ -12,22 +12,23 @@ clause, and a team, on which each lawyer is a **partner**, a **senior** or a **r
 1. A partner files the contracts and their amendments, and has the contracts cut into **batches**.
    A contract and its amendments always travel together.
 2. A reviewer claims a batch, answers the checklist for each contract, and submits it.
-3. That begins a **round**, which is the check of one reviewer's work on one batch. The service fixes
-   the round's **plan**, which says how many contracts to sample and how many errors to allow, and
-   draws the sample. The plan depends on the reviewer's **level**, which their record has earned.
+3. That begins a **round**, which is the check of one reviewer's work on one batch. The service
+   fixes the round's **plan**, which says how many contracts to sample and how many errors to allow,
+   and draws the sample. The plan depends on the reviewer's **level**, which their record has
+   earned.
 4. A senior answers the checklist for each sampled contract, without seeing the reviewer's answers.
    A contract on which they differ counts as one **error**, however many questions they differ on.
-5. One error beyond the allowed count **returns** the batch, which goes to another reviewer for a new
-   round. If there's no other, a partner can have seniors **screen** all of it. A batch whose whole
-   sample is checked within the count is **accepted**.
+5. One error beyond the allowed count **returns** the batch, which goes to another reviewer for a
+   new round. If there's no other, a partner can have seniors **screen** all of it. A batch whose
+   whole sample is checked within the count is **accepted**.
 6. Partners read the **findings**, which are the clauses that were found, and record a **ruling** on
    any that needs one. **Coverage** tells them how much has been accepted and checked.
 
 There are two kinds of partner. A **partner of the firm** has `is_partner` on their account, and may
 open matters and list the firm's lawyers. A **matter's partner** has that role on one team, and runs
-that matter. Whoever opens a matter is its first partner, and can give the role to any lawyer. Below,
-"partner" by itself means a matter's. An **admin** manages the accounts, and is also a partner of the
-firm.
+that matter. Whoever opens a matter is its first partner, and can give any lawyer any role. Below,
+"partner" by itself means a matter's. An **admin** manages the accounts, and is also a partner of
+the firm.
 
 ## Running it
 
@@ -130,7 +131,8 @@ findings list:
 
 So a confirmed clause stays listed for good, even if it's dismissed later. **A clause that nobody
 confirmed can still go.** If the answers that cover a new amendment miss it, it leaves the findings
-without notice, even when no senior checked them.
+without notice, even when no senior checked them. And what a reviewer found in a returned round is
+never listed unless a senior checked those answers.
 
 Seniors' entries come first, then reviewers', and then partners'. A finding has `question`, `note`,
 `by` (`senior`, `reviewer` or `partner`) and two flags. `is_disputed` says that a senior's check
@@ -152,14 +154,15 @@ error or dispute.
 A partner rules that a clause is `confirmed` or `dismissed`, and gives a reason. The reply adds
 `partner` and `amendments`, which is how many the contract has. An unknown contract or question gets
 404. Then comes 409 `not_accepted` unless the contract counts as accepted, and then `no_finding`
-unless that question is in its findings, disputed or not. Last comes `wrong_amendments`, since a
-ruling takes `amendments_read` just as a withdrawal does.
+unless that question is in its findings, disputed or not. Last comes `wrong_amendments`, unless the
+ruling's `amendments_read` is the number that the contract has. As in answers, it's 0 if it's left
+out, and a negative one gets 400.
 
 A ruling stands until another replaces it or the contract is amended. Meanwhile it's the `ruling` of
 that question's findings, which are otherwise unchanged. `?ruling=` is `confirmed`, `dismissed` or
 `needed`, which means disputed with no ruling standing. Coverage's `rulings_needed` counts those
-pairs of contract and question. It reads every checked contract's answers to do so, which takes about
-a second for 3,000 of them with the largest checklist and notes.
+pairs of contract and question. It reads every checked contract's answers to do so, which takes
+about a second for 3,000 of them with the largest checklist and notes.
 
 ## Withdrawing a contract
 
@@ -170,19 +173,26 @@ references that went with the contract, in filing order.
 An amendment's reference gets 404, like an unknown one. Then comes 409 `withdrawn` if it already is,
 and `not_waiting` if it's in a batch or accepted. A contract that waits again after an amendment
 gets 409 `has_findings` if it has any, even dismissed ones, since a found clause has to stay on
-show. Last comes 409 `wrong_amendments`, unless `amendments_read` is the number that the contract
-has. As in answers, it's 0 if it's left out, and a negative one gets 400.
+show. Last comes 409 `wrong_amendments`, since a withdrawal takes `amendments_read` just as a ruling
+does.
 
 A withdrawn contract is never batched, and isn't in the list of contracts or the findings. Coverage
 counts it in `contracts.withdrawn`, and not in `total`. Its documents can still be read, and each
 has `withdrawal`, with the `reason` and `partner`. Their references stay in use, and an amendment to
 any of them gets 409 `withdrawn`.
 
+There's no list of withdrawn contracts, and some mistakes can't be put right. No batch can be
+undone, even one that nobody has claimed, and an amendment that's filed against the wrong contract
+stays with it for good.
+
 ## Routes
 
 M stands for `/matters/:matter`, and B for `M/batches/:id`. Roles belong to a matter, and anyone
 outside its team gets 404. A list has `items` and `next`, and takes `?from=NEXT&limit=50`. An error
 has `error` and `message`. Send an `idempotency-key` header to make a write safe to retry.
+
+A misspelled query name is ignored, so `?rulings=confirmed` lists dismissed findings too. A
+misspelled value or JSON field gets 400.
 
 | Route | Who | What |
 |-|-|-|
@@ -216,11 +226,24 @@ has `error` and `message`. Send an `idempotency-key` header to make a write safe
 
 ## Looking after the server
 
-Everything, including the documents' text, is held in memory as well as on disk. Once a batch has
-gone to screening or a contract has been withdrawn, a version from before that feature can't open
-the data.
+An admin sets lawyers' passwords, and so can read any matter by signing in as its partner. They have
+to be someone whom the firm trusts with every matter. Taking away `is_partner` leaves a lawyer's
+roles in their matters. To end those, another partner takes them off each team, or an admin disables
+their account.
 
-The admin sets lawyers' passwords, and so has to be someone whom the firm trusts with every matter.
+A restart with the same ADMIN_NAME logs a warning that no working admin has that name. The admin
+still works, and you needn't give a new one.
+
+Everything, including the documents' text, is held in memory as well as on disk. When memory is
+full, new work gets 507. When it's nearly full, a large text can get 503, or 500 `unsure` if several
+are sent at once. A role can still be changed or taken away, using a small reserve that sign-ins and
+the admins' writes share. With as little as `STET_MEMORY=200M`, resetting a password can get 503
+too.
+
+The server won't start if its data file `state.1` is missing or has a changed byte. But if it was
+cut short, it starts with what's left, and only its log says that it removed an incomplete line.
+Once a batch has gone to screening or a contract has been withdrawn, a version from before that
+feature can't open the data.
 
 ### Replacing an admin
 
@@ -236,6 +259,9 @@ An admin can change the account of any admin who was added earlier. Changing a l
 their own by that route, gets 403.
 
 ### Recovering a matter whose last partner is disabled
+
+An admin may disable a matter's last partner, and nobody can then run it until these steps are
+taken.
 
 1. As an admin, send `PATCH /lawyers/:id` for that partner with `"is_disabled":false` and a new
    `password`. Send both at once, so that the old password never works. If it's a former admin's
@@ -358,8 +384,8 @@ Proved of every change:
   how many amendments that has (`are_rulings_current`).
 
 Proved:
-- A ruling is made only if its `amendments_read` is the number that the contract has. It then becomes
-  the last one, with its partner's decision and reason (`add_ruling`).
+- A ruling is made only if its `amendments_read` is the number that the contract has. It then
+  becomes the last one, with its partner's decision and reason (`add_ruling`).
 - A finding's `ruling` is the last one on its contract and question, and is left out once the
   contract has been amended (`State.standing_ruling`, `item_for`).
 

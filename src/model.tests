@@ -1,5 +1,5 @@
 // Takes the server and a plain model through the same random deal, and compares what a partner is
-// told after each step. The model keeps each contract's whole history, and follows NOTES.md.
+// told after each step. The model keeps each contract's whole history, and follows README.md.
 import json
 import random { Rng }
 import server/scenarios { kill, start }
